@@ -9,7 +9,9 @@ fn is_title(text: Str) -> Bool {
 }
 
 // 1 is the highest priority.
-pub type Priority = Int where 1 <= it <= 5
+pub type Priority = Int where 1 <= it <= lowest_priority
+
+pub const lowest_priority = 5
 
 pub data Meeting { title: Title, start: Time, end: Time }
   where start < end, "the meeting has to end after it starts"

@@ -1,5 +1,5 @@
 // Shares out the minutes of one stretch, which is the time between two fixed points.
-import ./agenda { Priority }
+import ./agenda { Priority, lowest_priority }
 import ./clock { minutes_per_day }
 
 pub type Minutes = Int where 0 <= it <= minutes_per_day
@@ -7,7 +7,110 @@ pub type Minutes = Int where 0 <= it <= minutes_per_day
 // What an item asks of its stretch. A session's heading or a parked topic asks for no minutes.
 pub data Need { shortest: Minutes, ideal: Minutes, priority: Priority } where shortest <= ideal
 
-pub const no_need = Need { shortest: 0, ideal: 0, priority: 5 }
+pub const no_need = Need { shortest: 0, ideal: 0, priority: lowest_priority }
+
+// Returns the minutes that each need gets, which are 0 for one that doesn't fit.
+pub fn share(needs: [Need], room: Minutes) -> List<Minutes> {
+  claim result.size == needs.size and result.sum() <= room
+  claim every i in 0..needs.size {
+    result[i] == 0 or needs[i].shortest <= result[i] <= needs[i].ideal
+  }
+
+  // Time is left free only when nothing that was kept has been shortened.
+  claim result.sum() == room
+    or every i in 0..needs.size { result[i] == 0 or result[i] == needs[i].ideal }
+
+  claim every i in 0..needs.size {
+    every j in 0..needs.size {
+      if 0 < result[i] < needs[i].ideal and needs[i].priority < needs[j].priority {
+        result[j] <= needs[j].shortest
+      }
+    }
+  }
+
+  // A need is left out only if it wouldn't fit even with every lower priority gone, and everything
+  // else that was kept at its shortest.
+  claim every i in 0..needs.size {
+    if result[i] < needs[i].shortest {
+      needs[i].shortest + kept_minimums(needs, result, needs[i].priority) > room
+    }
+  }
+
+  kept = keep_what_fits(needs, room)
+  given = stretch_out(kept, room)
+  prove every priority in 1..lowest_priority + 1 {
+    kept_minimums(needs, given, priority) == minimums(kept, priority)
+  } by {
+    same_minimums(needs, kept, given, priority)
+  }
+
+  given
+}
+
+// The shortest lengths of the needs that were given time, down to this priority.
+pub spec fn kept_minimums(needs: [Need], given: [Minutes], priority: Int) -> Int {
+  range_list(0, min(needs.size, given.size))
+    .sum(i => if given[i] > 0 and needs[i].priority <= priority { needs[i].shortest } else { 0 })
+}
+
+spec fn minimums(needs: [Need], priority: Int) -> Int {
+  needs.sum(need => if need.priority <= priority { need.shortest } else { 0 })
+}
+
+proof fn same_minimums(needs: [Need], kept: [Need], given: [Minutes], priority: Int) {
+  require kept.size == needs.size, given.size == needs.size
+  require every i in 0..needs.size {
+    (kept[i] == needs[i] or kept[i] == no_need) and kept[i].shortest <= given[i] <= kept[i].ideal
+  }
+
+  claim kept_minimums(needs, given, priority) == minimums(kept, priority)
+}
+
+// Admits the highest priorities first, and the earlier of two equals. Those that no longer fit at
+// their shortest are replaced by `no_need`.
+fn keep_what_fits(needs: [Need], room: Minutes) -> List<Need> {
+  claim result.size == needs.size and result.sum(need => need.shortest) <= room
+  claim every i in 0..needs.size { is_settled(needs[i], result[i], result, room) }
+
+  var kept = List.filled(needs.size, no_need), left: Int = room
+  for priority in 1..lowest_priority + 1 {
+    invariant kept.size == needs.size and 0 <= left == room - kept.sum(need => need.shortest)
+    invariant every i in 0..needs.size {
+      if needs[i].priority < priority {
+        is_settled(needs[i], kept[i], kept, room)
+      } else {
+        kept[i] == no_need
+      }
+    }
+
+    for at, need in needs {
+      invariant kept.size == needs.size and 0 <= left == room - kept.sum(each => each.shortest)
+      invariant every i in 0..needs.size {
+        if needs[i].priority < priority or (needs[i].priority == priority and i < at) {
+          is_settled(needs[i], kept[i], kept, room)
+        } else {
+          kept[i] == no_need
+        }
+      }
+
+      prove minimums(kept, priority) == room - left
+      if need.priority == priority and need.shortest <= left {
+        spec before = kept
+        kept[at] = need
+        left -= need.shortest
+        prove every level in 1..lowest_priority + 1 {
+          minimums(kept, level) >= minimums(before, level)
+        }
+      }
+    }
+  }
+
+  kept
+}
+
+spec fn is_settled(need: Need, outcome: Need, kept: [Need], room: Int) -> Bool {
+  outcome == need or (outcome == no_need and need.shortest + minimums(kept, need.priority) > room)
+}
 
 // Starts everything at its shortest, and hands out the rest of the room a minute at a time.
 fn stretch_out(needs: [Need], room: Minutes) -> List<Minutes> {

@@ -22,3 +22,38 @@ test "equal priorities give up the same share of what they can spare" {
 test "an odd minute goes to the earlier topic" {
   expect stretch_out([need(10, 20), need(10, 20), need(10, 20)], 44) == [15, 15, 14]
 }
+
+test "when the minimums don't fit, the lowest priority is left out" {
+  needs = [need(20, 30, 2), need(20, 30, 3), need(20, 30, 1)]
+  expect share(needs, 60) == [20, 20, 20]
+  expect share(needs, 59) == [29, 0, 30]
+  expect share(needs, 39) == [0, 0, 30]
+  expect share(needs, 0) == [0, 0, 0]
+}
+
+test "between equal priorities, the later one is left out" {
+  expect share([need(20, 20), need(20, 20)], 30) == [20, 0]
+}
+
+test "a topic that could never fit doesn't take others with it" {
+  expect share([need(90, 90, 1), need(10, 20, 5)], 60) == [0, 20]
+}
+
+test "one higher priority outweighs any number of lower ones" {
+  expect share([need(10, 10), need(10, 10), need(25, 25, 2)], 30) == [0, 0, 25]
+}
+
+test "one more minute of room shortens nothing, unless it lets another topic in" (
+  asked: List<(u8, u8, Priority)>,
+  room: u8,
+) {
+  needs = asked.map(((shortest, slack, priority)) => {
+    need(1 + Int(shortest) % 20, 1 + Int(shortest) % 20 + Int(slack) % 40, priority)
+  })
+
+  before = share(needs, Int(room))
+  after = share(needs, Int(room) + 1)
+  if before.map(minutes => minutes > 0) == after.map(minutes => minutes > 0) {
+    for at, minutes in before { expect after[at] >= minutes }
+  }
+}
