@@ -36,6 +36,25 @@ pub fn Item.fixed(self) -> Fixed? {
   if @kind is :fixed(fixed) { fixed } else { none }
 }
 
+// Returns the position just after this item and all that it holds.
+pub fn end_of(items: [Item], at: Size) -> Size {
+  require at < items.size
+
+  claim at < result <= items.size
+
+  var end = at + 1
+  while end < items.size and items[end].depth > items[at].depth { end += 1 }
+  end
+}
+
+// Returns the position of the session that this item is directly in.
+pub fn parent_of(items: [Item], at: Size) -> Size? {
+  require at < items.size
+
+  if items[at].depth == 0 { return none }
+  items[..at].find_last_where(item => item.depth < items[at].depth)
+}
+
 pub type Agenda { pub readonly meeting: Meeting, pub readonly items: List<Item> }
   // Every fixed item can keep its time: it's within the meeting, and after those listed before it.
   claim fixed_items_fit(@meeting, @items)

@@ -25,3 +25,32 @@ pub fn session(take title: Title, depth: Size = 0) -> Item { Item { title, kind:
 pub fn morning(take items: List<Item>) -> Agenda {
   Agenda(Meeting { title: "Morning", start: at(9), end: at(12) }, items)
 }
+
+// A generated item. Its numbers are folded into ranges that make a morning crowded.
+pub data Sketch { shape: Shape, first: u8, second: u8, priority: Priority, depth: u8 }
+pub type Shape = short_topic | long_topic | parked_topic | session | fixed
+
+// Returns a morning with an item for each sketch, whose titles are all different.
+pub fn sketched(sketches: [Sketch]) -> Agenda {
+  var items = List<Item>(), deepest = 0, earliest = at(9)
+  for number, sketch in sketches {
+    depth = deepest - Int(sketch.depth) % (deepest + 1)
+    shortest = 1 + Int(sketch.first) % 40 + if sketch.shape is :long_topic { 40 } else { 0 }
+    slack = Int(sketch.second) % 50
+    deepest = depth
+    if sketch.shape is :session {
+      items.push(session("Session{number}", depth))
+      deepest += 1
+    } else if sketch.shape is :fixed and earliest + slack + shortest <= at(12) {
+      items.push(fixed("Fixed{number}", earliest + slack, shortest, depth))
+      earliest += slack + shortest
+    } else {
+      is_parked = sketch.shape is :parked_topic
+      items.push(
+        topic("Topic{number}", shortest, shortest + slack, sketch.priority, depth, is_parked)
+      )
+    }
+  }
+
+  morning(items)
+}

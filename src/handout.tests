@@ -1,0 +1,99 @@
+import ./samples { Sketch, at, fixed, morning, session, sketched, topic }
+
+fn handout(take items: List<Item>) -> Text { text(Timetable(morning(items))) }
+
+test "the handout has times, sessions, free time and what was left out" {
+  expect handout([
+    topic("Welcome", 5, 10, 2),
+    session("Strategy"),
+    topic("Market", 20, 40, 1, depth: 1),
+    topic("Pricing", 40, 40, 4, depth: 1),
+    topic("Questions", 5, 20, 5, depth: 1),
+    fixed("Call", at(10), 30),
+    topic("Hiring", 30, 60),
+    topic("Office", is_parked: true),
+  ]) == """
+    Morning
+    09:00–12:00
+
+    09:00–09:10  Welcome (10 min)
+    09:10–10:00  Strategy (50 min)
+    09:10–09:50    Market (40 min)
+    09:50–10:00    Questions (10 min)
+    10:00–10:30  Call (30 min)
+    10:30–11:30  Hiring (60 min)
+    11:30–12:00  Free time (30 min)
+
+    No time for:
+    - Pricing (Strategy)
+
+    Parked:
+    - Office
+
+    """
+}
+
+test "free time comes before a session that opens with a fixed item, and inside one that doesn't" {
+  expect handout([
+    session("Guests"),
+    fixed("First", at(10), 30, depth: 1),
+    fixed("Second", at(11), 60, depth: 1),
+    session("Empty"),
+  ]) == """
+    Morning
+    09:00–12:00
+
+    09:00–10:00  Free time (60 min)
+    10:00–12:00  Guests (120 min)
+    10:00–10:30    First (30 min)
+    10:30–11:00    Free time (30 min)
+    11:00–12:00    Second (60 min)
+
+    """
+}
+
+// One line of a handout, as its reader takes it.
+data Entry { start: Int, end: Int, title: Text }
+
+fn read_entry(line: Str) -> Entry? {
+  (times, rest) = line.cut(' ')
+  (start, end) = times.cut_text("–")
+  title = try (try rest).words().first()
+  Entry { start: try read_time(start), end: try read_time(try end), title }
+}
+
+fn read_time(time: Str) -> Int? {
+  (hour, minute) = time.cut(':')
+  (try hour.to_int()) * 60 + (try (try minute).to_int())
+}
+
+test "any handout fills the day, keeps every limit and names every topic once" (
+  sketches: List<Sketch>,
+) {
+  meeting = sketched(sketches)
+  lines = text(Timetable(meeting)).lines()
+  entries = lines.filter_map(line => read_entry(line))
+
+  // Each line starts where the last one ended, and a session's heading takes no time itself.
+  var now = at(9)
+  for entry in entries {
+    expect entry.start == now and entry.end > entry.start
+    if not entry.title.starts_with("Session") { now = entry.end }
+  }
+
+  expect now == at(12)
+
+  for item in meeting.items {
+    found = entries.filter(entry => entry.title == item.title)
+    match item.kind {
+      :fixed(set) => expect found == [Entry { start: set.start, end: set.end(), title: item.title }]
+      :topic(asked) => {
+        expect lines.count(line => line.words().has(item.title)) == 1
+        for entry in found {
+          expect not asked.is_parked and asked.shortest <= entry.end - entry.start <= asked.ideal
+        }
+      }
+      :session => {}
+    }
+  }
+}
