@@ -1,37 +1,77 @@
-// These tests run the real main on a fake terminal. Time is simulated, so waiting takes no time.
-import sockets { FakeSignals }
-import system { FakeEnv, FakeLog, FakeStdin, FakeStdout }
-import unix { FakeTerminal }
-
-with Env = FakeEnv.new(),
-  Log = FakeLog.new(),
-  Signals = FakeSignals.new(),
-  Stdin = FakeStdin { input: [], stays_open: true },
-  Stdout, Console = FakeStdout.new(),
-  Terminal = FakeTerminal.new()
-
-test "q quits, and the terminal is put back" {
-  // If the q were lost, the program would rightly keep running.
-  run_as_written()
-  Stdin.after(2s, "q")
-  expect main() == 0 and Terminal.mode is :normal
-  expect Stdout.out.contains("Meeting")
+// These tests run the real main on a simulated machine, where waiting takes no time.
+import extra/tui
+import server/scenarios {
+  CommandResult, HostProcess, becomes_true, read_file, run_command, start_command, write_file,
 }
 
-test "Ctrl-C isn't a success" {
-  run_as_written()
-  Stdin.after(1s, "\x03")
-  expect main() == 130
+const offsite: [u8] = embed "../examples/offsite.json"
+
+fn on_machine(scene: fn()) {
+  scenarios.run(main, autostart: false, files: [("day.json", offsite)], scene)
 }
 
-test "the terminal is put back after SIGTERM" {
-  run_as_written()  // If the signal were lost, the program would rightly keep running.
-  Signals.after(1s, :term)
-  _ = main()
-  expect Terminal.mode is :normal and Signals.exit_signal == :term
+fn screen(process: HostProcess) -> Text {
+  var pane = tui.Pane.new(80, 24, 0)
+  _ = pane.push(process.terminal_output().bytes)
+  pane.frame(0).text()
 }
 
-test "it says so if there's no terminal" {
-  Terminal.attached = false
-  expect main() == 1 and Log.lines.any(line => line.contains("can't use the terminal"))
+// Types the keys, and waits for the screen to show the text.
+fn press(process: HostProcess, keys: Str, expected: Str) {
+  process.type_text(keys)
+  expect becomes_true(2s, () => screen(process).contains(expected))
+}
+
+fn open(arguments: Str) -> HostProcess {
+  process = start_command(arguments, has_terminal: true)
+  press(process, "", "quit")
+  process
+}
+
+fn quit(process: HostProcess) -> Int? {
+  process.type_text("q")
+  process.wait_for_exit(10s)
+}
+
+test "--print writes the timed agenda" with scenarios {
+  on_machine(() => {
+    printed = run_command("day.json --print")
+    expect printed.exit_code == 0 and printed.stdout.contains("12:30–13:30  Lunch (60 min)\n")
+    expect run_command("--print")
+      == CommandResult { exit_code: 1, stderr: "agenda: there's no agenda in agenda.json\n" }
+  })
+}
+
+test "the screen opens on the file, and Ctrl-C isn't a success" with scenarios {
+  on_machine(() => {
+    process = open("day.json")
+    press(process, "", "Product offsite")
+    process.type_text("\x03")
+    expect process.wait_for_exit(10s) == 130
+    expect quit(open("")) == 0
+  })
+}
+
+test "a file that isn't an agenda is left alone" with scenarios {
+  on_machine(() => {
+    write_file("list.txt", "milk")
+    process = start_command("list.txt", has_terminal: true)
+    expect process.wait_for_exit(10s) == 1 and read_file("list.txt") == "milk"
+    expect run_command("list.txt -p").stderr.contains("isn't a valid agenda")
+  })
+}
+
+test "it says so if there's no terminal" with scenarios {
+  on_machine(() => {
+    result = run_command("day.json")
+    expect result.exit_code == 1 and result.stderr.contains("can't use the terminal")
+  })
+}
+
+test "the terminal is put back after SIGTERM" with scenarios {
+  on_machine(() => {
+    process = open("day.json")
+    process.signal(:term)
+    expect process.wait_for_exit(10s) == 143 and process.terminal_output().contains("\x1b[?1049l")
+  })
 }
