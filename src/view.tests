@@ -1,7 +1,63 @@
-import ./samples { morning }
+// A Session runs the view with no terminal.
+import ./agenda { Item }
+import ./samples { Sketch, at, fixed, morning, session, sketched, topic }
 
-test "the screen shows the meeting and its hours" {
-  var app = App(morning([])), session = ui.Session.new((40, 10))
-  frame = session.render((edit provider) => with ui.View = edit provider { show(edit app) })
-  expect frame.text().contains("Morning  09:00–12:00")
+const up = "\x1b[A"
+const down = "\x1b[B"
+const end = "\x1b[F"
+
+// An organizer at her terminal.
+type Desk { app: App, terminal: ui.Session }
+
+fn Desk.new(take items: List<Item>, size: (Int, Int) = (80, 24)) -> Desk {
+  Desk { app: App(morning(items)), terminal: ui.Session.new(size) }
+}
+
+fn Desk.press(edit self, keys: Str) -> tui.Frame {
+  @terminal.send_keys(keys)
+  edit state = @app
+  @terminal.render((edit provider) => with ui.View = edit provider { show(edit state) })
+}
+
+fn crowded() -> List<Item> {
+  [
+    topic("Welcome", 5, 10, 1),
+    session("Strategy"),
+    topic("Market", 20, 60, 2, depth: 1),
+    topic("Pricing", 40, 40, 4, depth: 1),
+    topic("Questions", 5, 20, 5, depth: 1),
+    fixed("Call", at(10), 30),
+    topic("Hiring", 30, 60),
+    topic("Office", is_parked: true),
+  ]
+}
+
+test "the board shows what each item gets, and why" {
+  var desk = Desk(crowded())
+  expect desk.press("").text().contains("""
+     Time         Min   Item                       Pri  Length
+    ─────────────────── 09:00–10:00: 60 min, but needs at least 70 ─────────────────
+     09:00–09:10   10   Welcome                    P1    5 ━━━━━━● 10    ideal
+     09:10–10:00   50   ▾ Strategy
+     09:10–09:55   45     Market                   P2   20 ━━━━●── 60    cut by 15
+                          Pricing                  P4   40 ······· 40    doesn't fit
+     09:55–10:00    5     Questions                P5    5 ●────── 20    shortest
+     10:00–10:30   30   ◆ Call                                           fixed
+    ─────────────────── 10:30–12:00: 90 min, 30 to spare ───────────────────────────
+     10:30–11:30   60   Hiring                     P3   30 ━━━━━━● 60    ideal
+                        Office                     P3   10 ······· 20    parked
+     11:30–12:00   30   Free time
+    """)
+}
+
+test "the selection stays in the list, and on the screen" {
+  var desk = Desk(List.filled_by(40, number => topic("Topic {number}.", 1, 2)), (80, 12))
+  expect ui.highlighted_text(desk.press(up)).contains("Topic 0.")
+  expect ui.highlighted_text(desk.press("jj{down}k")).contains("Topic 2.")
+  expect ui.highlighted_text(desk.press("{end}{down}")).contains("Topic 39.")
+}
+
+test "any agenda can be drawn at any size" (sketches: List<Sketch>, columns: u8, rows: u8) {
+  var desk = Desk(sketched(sketches).items, (Int(columns), Int(rows) % 40))
+  _ = desk.press("j")
 }
