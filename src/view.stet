@@ -9,6 +9,12 @@ const page_step = 10
 
 // This runs again after every key, so the state changes only inside `if ui.is_pressed(…)`.
 pub fn show(edit app: App) {
+  // A notice lasts until the next key.
+  ui.intercept_keys(_ => {
+    app.notice.clear()
+    false
+  })
+
   meeting = app.day.agenda.meeting
   ui.row(gap: 2, padding: (1, 0), () => {
     ui.label(meeting.title, style: Style { bold: true }, width: :fill)
@@ -16,9 +22,15 @@ pub fn show(edit app: App) {
   })
 
   ui.canvas((edit frame) => board.draw(edit frame, app.day, app.selected))
-  ui.label(" ↑↓ select  q quit", style: board.muted)
+  ui.column(padding: (1, 0), () => {
+    ui.text(app.notice, style: Style { bold: true })
+    ui.label("↑↓ select  J K move  ←→ nest  u undo  q quit", style: board.muted)
+  })
 
   selection_keys(edit app)
+  moving_keys(edit app)
+  if is_typed('u') { app.undo() }
+  if is_typed('r') { app.redo() }
   if is_typed('q') { ui.quit() }
 }
 
@@ -31,4 +43,11 @@ fn selection_keys(edit app: App) {
   if ui.is_pressed(:page_down) { app.select(app.selected + page_step) }
   if ui.is_pressed(:home) { app.select(0) }
   if ui.is_pressed(:end) { app.select(app.day.agenda.items.size) }
+}
+
+fn moving_keys(edit app: App) {
+  if ui.is_pressed(:up, mods: :shift) or is_typed('K') { app.move(:up) }
+  if ui.is_pressed(:down, mods: :shift) or is_typed('J') { app.move(:down) }
+  if ui.is_pressed(:right) or is_typed('l') { app.move(:inward) }
+  if ui.is_pressed(:left) or is_typed('h') { app.move(:outward) }
 }

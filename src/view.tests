@@ -19,6 +19,8 @@ fn Desk.press(edit self, keys: Str) -> tui.Frame {
   @terminal.render((edit provider) => with ui.View = edit provider { show(edit state) })
 }
 
+fn Desk.items(self) -> List<Item> { @app.day.agenda.items }
+
 fn crowded() -> List<Item> {
   [
     topic("Welcome", 5, 10, 1),
@@ -60,4 +62,28 @@ test "the selection stays in the list, and on the screen" {
 test "any agenda can be drawn at any size" (sketches: List<Sketch>, columns: u8, rows: u8) {
   var desk = Desk(sketched(sketches).items, (Int(columns), Int(rows) % 40))
   _ = desk.press("j")
+}
+
+test "a topic that's moved past a fixed item is timed in its new stretch" {
+  var desk = Desk(crowded())
+  expect ui.highlighted_text(desk.press("jjj")).contains("doesn't fit")
+  expect ui.highlighted_text(desk.press("JJ\x1b[1;2B")).contains("10:30–11:10   40   Pricing")
+}
+
+test "fixed items can't pass each other, and the reason is shown until the next key" {
+  items: List<Item> = [fixed("Call", at(10), 30), fixed("Lunch", at(11), 60)]
+  var desk = Desk(items)
+  expect desk.press("J").text().contains("“Lunch” can't come before “Call”")
+  expect desk.items() == items and not desk.press("j").text().contains("can't")
+  expect desk.press("l").text().contains("There's no session above “Lunch”")
+}
+
+test "changes are undone and redone in order, until a new one is made" {
+  var desk = Desk([topic("A"), topic("B"), topic("C")])
+  _ = desk.press("JJu")
+  expect desk.items() == [topic("B"), topic("A"), topic("C")] and desk.app.selected == 1
+  expect desk.press("uu").text().contains("nothing to undo")
+  _ = desk.press("rr")
+  expect desk.items() == [topic("B"), topic("C"), topic("A")]
+  expect desk.press("uKr").text().contains("nothing to redo")
 }

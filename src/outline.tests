@@ -1,0 +1,71 @@
+import ./samples { Sketch, session, sketched, topic }
+
+// In "a S .b", a capital is a session, and each dot is one level of nesting.
+fn parse(outline: Str) -> List<Item> {
+  outline.words().map(word => {
+    depth = word.count(".")
+    title = word.trim_chars(".")
+    if title == title.upper_ascii() { session(title, depth) } else { topic(title, depth: depth) }
+  })
+}
+
+fn written(items: [Item]) -> Text {
+  items.map(item => "{".".repeat(item.depth)}{item.title}").join(" ")
+}
+
+// Moves an item until it can go no further, and returns the outline after each step.
+fn journey(outline: Str, from: Size, direction: Direction) -> List<Text> {
+  var current = Arranged { items: parse(outline), at: from }, steps = List<Text>()
+  loop {
+    current = move(current.items, current.at, direction) else return steps
+    steps.push(written(current.items))
+  }
+}
+
+test "a topic walks through a session" {
+  expect journey("x a S .b c", 0, :down)
+    == ["a x S .b c", "a S .x .b c", "a S .b .x c", "a S .b x c", "a S .b c x"]
+  expect journey("a S .b c x", 4, :up)
+    == ["a S .b x c", "a S .b .x c", "a S .x .b c", "a x S .b c", "x a S .b c"]
+}
+
+test "a session hops over its neighbors, with all that it holds" {
+  expect journey("S .a T .b c", 0, :down) == ["T .b S .a c", "T .b c S .a"]
+  expect journey("c T .b .S ..a", 3, :up) == ["c T .S ..a .b", "c S .a T .b", "S .a c T .b"]
+}
+
+test "an item nests in the session above it, and leaves without breaking that up" {
+  expect journey("S .T ..a U .b", 3, :inward) == ["S .T ..a .U ..b", "S .T ..a ..U ...b"]
+  expect journey("S .T ..x ..a .b", 2, :outward) == ["S .T ..a .x .b", "S .T ..a .b x"]
+  expect journey("a b", each(0, 1), each(Direction.inward, Direction.outward)).is_empty()
+}
+
+// Returns each item, less its depth, and the title of the session that it's in.
+fn by_title(items: [Item]) -> Map<Text, (agenda.Kind, Text?)> {
+  var found = Map<Text, (agenda.Kind, Text?)>()
+  for at, item in items {
+    parent: Text? = if parent_of(items, at) is some(above) { items[above].title } else { none }
+    found[item.title] = (item.kind, parent)
+  }
+
+  found
+}
+
+test "a move loses nothing, and puts no other item in a different session" (
+  sketches: List<Sketch>,
+  pick: u8,
+  direction: Direction,
+) {
+  items = sketched(sketches).items
+  if items.is_empty() { return }
+  at = Int(pick) % items.size
+  moved = move(items, at, direction) else return
+  expect moved.items.size == items.size and moved.items[moved.at].title == items[at].title
+
+  after = by_title(moved.items)
+  for title, (kind, parent) in by_title(items) {
+    expect after[title].0 == kind and (title == items[at].title or after[title].1 == parent)
+  }
+
+  _ = samples.morning(moved.items) catch problem { expect problem is :out_of_order(_, _) }
+}
