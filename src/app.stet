@@ -10,6 +10,8 @@ pub type App {
   pub readonly selected: Size = 0,
   // What came of the last key.
   pub notice: Text = "",
+  // Why the latest changes aren't in the file.
+  pub warning: Text = "",
   past: List<Version> = [],
   undone: List<Version> = [],
 }

@@ -25,9 +25,13 @@ Options is cli.Cli { file as "FILE", print as "-p --print" }
 // How long the program has to finish after a signal such as SIGTERM.
 const time_to_stop = 5s
 
+const save_delay = 200ms
+
+type State { app: App, file: storage.Record }
+
 type Failure { message: LogLine }
 
-fn load(path: Path) -> Agenda? {
+fn load(path: Path) -> storage.Record {
   storage.load(path) catch e {
     fail Failure {
       message: match e {
@@ -41,22 +45,50 @@ fn load(path: Path) -> Agenda? {
 }
 
 fn print_handout(path: Path) {
-  loaded = load(path) else fail Failure { message: "there's no agenda in {path.display()}" }
+  loaded = load(path).agenda else fail Failure { message: "there's no agenda in {path.display()}" }
   io.write_stdout(handout.text(Timetable(loaded))) catch e { fail Failure { message: "{e}" } }
 }
 
+// A failure doesn't stop the work. It's shown, and the save is tried again.
+fn autosave(path: Path, edit state: State) {
+  is_due = not state.file.is_current(state.app.day.agenda) or not state.app.warning.is_empty()
+  if is_due and ui.every("save", save_delay) {
+    state.app.warning.clear()
+    state.file.save(path, state.app.day.agenda) catch e { state.app.warning = "Not saved: {e}" }
+  }
+}
+
+// Work that can't go in its own file goes in a new one, or failing that, to standard output.
+fn save_at_exit(path: Path, edit state: State) {
+  state.file.save(path, state.app.day.agenda) catch e {
+    unsaved = storage.encode(state.app.day.agenda)
+    io.save_new("agenda-unsaved.json", unsaved) catch _ {
+      Console.print(unsaved)
+      fail Failure { message: "can't save the agenda, so it's printed above: {e}" }
+    }
+
+    fail Failure { message: "can't save the agenda, so it's in agenda-unsaved.json: {e}" }
+  }
+}
+
 fn edit_on_screen(path: Path) -> ui.Ending {
-  var app = App(load(path) else Agenda.blank())
-  (ending, received) = terminal.full_screen(time_to_stop, screen => with ScreenIo = screen.io() {
-    ui.run(edit app, (edit draft, edit provider) => with ui.View = edit provider {
-      view.show(edit draft)
+  file = load(path)
+  var state = State { app: App(file.agenda else Agenda.blank()), file }
+  options = ui.Options { uses_mouse: false, uses_alt: false }
+  outcome = terminal.full_screen(time_to_stop, screen => with ScreenIo = screen.io() {
+    ui.run(edit state, options, (edit draft, edit provider) => with ui.View = edit provider {
+      view.show(edit draft.app)
+      autosave(path, edit draft)
     })
   }) catch e {
+    save_at_exit(path, edit state)
     fail Failure { message: "can't use the terminal: {e}" }
   }
 
   // If a signal stopped the program, it exits by that signal once main has returned.
+  (ending, received) = outcome
   if received is some(signal) { Signals.exit_with_signal(signal) }
+  save_at_exit(path, edit state)
   ending
 }
 

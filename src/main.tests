@@ -1,7 +1,9 @@
 // These tests run the real main on a simulated machine, where waiting takes no time.
+import sim
 import extra/tui
 import server/scenarios {
-  CommandResult, HostProcess, becomes_true, read_file, run_command, start_command, write_file,
+  CommandResult, HostProcess, becomes_true, read_file, run_command, set_disk_fault, start_command,
+  wait, write_file,
 }
 
 const offsite: [u8] = embed "../examples/offsite.json"
@@ -73,5 +75,95 @@ test "the terminal is put back after SIGTERM" with scenarios {
     process = open("day.json")
     process.signal(:term)
     expect process.wait_for_exit(10s) == 143 and process.terminal_output().contains("\x1b[?1049l")
+  })
+}
+
+fn first_title(path: Str) -> Text {
+  storage.decode(read_file(path) else panic("{path} is missing")).items[0].title
+}
+
+test "looking at an agenda writes nothing" with scenarios {
+  on_machine(() => {
+    expect quit(open("day.json")) == 0 and scenarios.read_file_bytes("day.json") == copy offsite
+    expect quit(open("")) == 0 and read_file("agenda.json") is none
+  })
+}
+
+test "a change is saved in a moment, or as the program ends" with scenarios {
+  on_machine(() => {
+    process = open("day.json")
+    process.type_text("J")
+    match each("power cut", "quit", "Ctrl-C", "hangup") {
+      "power cut" => {
+        wait(1s)
+        scenarios.power_loss()
+      }
+      "quit" => process.type_text("q")
+      "Ctrl-C" => process.type_text("\x03")
+      else => {
+        wait(50ms)
+        process.signal(:hup)
+      }
+    }
+
+    _ = process.wait_for_exit(10s)
+    expect first_title("day.json") == "Strategy"
+  })
+}
+
+test "a power cut during a save leaves the old agenda or the new one" with scenarios {
+  on_machine(() => {
+    process = open("day.json")
+    operation = each(1..=30)
+    (_, cut) = sim.pause_at_file_operation(
+      operation,
+      1m,
+      () => {
+        process.type_text("Jq")
+        _ = process.wait_for_exit(10s)
+      },
+      _ => scenarios.power_loss(),
+    )
+
+    if operation == 1 { expect cut is not none }
+    if operation == 30 { expect cut is none }  // So no operation was left out.
+    expect first_title("day.json") is "Welcome" | "Strategy"
+  })
+}
+
+test "of two copies that change one file, neither loses its work" with scenarios {
+  on_machine(() => {
+    first = open("day.json")
+    second = open("day.json")
+    first.type_text("J")
+    second.type_text("jjjKKK")
+    wait(1s)
+    expect [first, second].count(process => screen(process).contains("Not saved")) == 1
+    expect [quit(first), quit(second)].count(code => code == 1) == 1
+    titles = [first_title("day.json"), first_title("agenda-unsaved.json")]
+    expect titles.sorted() == ["Next year's goals", "Strategy"]
+  })
+}
+
+test "a save that fails at any point is shown, and tried again" with scenarios {
+  on_machine(() => {
+    process = open("day.json")
+    set_disk_fault(:error_after(each(0..8)), optional: true, checks_next_run: false)
+    process.type_text("J")
+    wait(1s)
+    expect screen(process).contains("Not saved") or first_title("day.json") == "Strategy"
+    set_disk_fault(:ok)
+    wait(1s)
+    expect not screen(process).contains("Not saved") and first_title("day.json") == "Strategy"
+  })
+}
+
+test "an agenda that can't be saved anywhere is printed" with scenarios {
+  on_machine(() => {
+    process = open("day.json")
+    set_disk_fault(:full)
+    press(process, "J", "Not saved")
+    expect quit(process) == 1 and process.terminal_output().contains(`"title": "Welcome"`)
+    expect first_title("day.json") == "Welcome"
   })
 }

@@ -23,6 +23,7 @@ pub fn show(edit app: App) {
 
   ui.canvas((edit frame) => board.draw(edit frame, app.day, app.selected))
   ui.column(padding: (1, 0), () => {
+    if not app.warning.is_empty() { ui.text(app.warning, style: board.misfit) }
     ui.text(app.notice, style: Style { bold: true })
     ui.label("↑↓ select  J K move  ←→ nest  u undo  q quit", style: board.muted)
   })
