@@ -1,5 +1,6 @@
 // The state of the interface, and what the organizer can do to it. It knows nothing of the screen.
-import ./agenda { Agenda, Meeting }
+import ./agenda { Agenda, Meeting, Priority, Topic, end_of }
+import ./clock { minutes_per_day }
 import ./outline { Arranged, Direction }
 import ./timetable { Timetable }
 
@@ -37,6 +38,66 @@ pub fn App.move(edit self, direction: Direction) {
   }
 
   @rearrange(moved)
+}
+
+pub fn App.set_priority(edit self, priority: Priority) {
+  @change_topics(@selected_topics(), topic => Topic { ..topic, priority })
+}
+
+// A length stops when it reaches the topic's other one.
+pub fn App.adjust_ideal(edit self, step: Int) {
+  @change_topics(@selected_topics(), topic => {
+    Topic { ..topic, ideal: (topic.ideal + step).clamp(topic.shortest, minutes_per_day) }
+  })
+}
+
+pub fn App.adjust_shortest(edit self, step: Int) {
+  @change_topics(@selected_topics(), topic => {
+    Topic { ..topic, shortest: (topic.shortest + step).clamp(1, topic.ideal) }
+  })
+}
+
+// A session is brought back only when all of it is parked.
+pub fn App.toggle_parked(edit self) {
+  chosen = @selected_topics()
+  is_parked = chosen.any(at => @day.agenda.items[at].topic()?.is_parked == false)
+  @change_topics(chosen, topic => Topic { ..topic, is_parked })
+}
+
+pub fn App.park_proposals(edit self) {
+  proposed = @day.proposals()
+  if proposed.is_empty() {
+    return @notice.add("Everything fits, so there's nothing to park.")
+  }
+
+  @change_topics(proposed, topic => Topic { ..topic, is_parked: true })
+  @notice = "Parked {proposed.size.with_noun("topic", "topics")}."
+}
+
+// Returns the position of the selected topic, or of each one in the selected session.
+fn App.selected_topics(self) -> List<Size> {
+  items = @day.agenda.items
+  var found = List<Size>()
+  if items.is_empty() { return found }
+  for at in @selected..end_of(items, @selected) {
+    if items[at].kind is :topic(_) { found.push(at) }
+  }
+
+  found
+}
+
+fn App.change_topics(edit self, positions: [Size], change: fn(Topic) -> Topic) {
+  if positions.is_empty() {
+    return @notice.add("That key is for a topic, or a session's topics.")
+  }
+
+  var items = @day.agenda.items
+  for at in positions {
+    topic = items[at].topic() else panic("only topics are chosen")
+    items[at].kind = :topic(change(topic))
+  }
+
+  @rearrange(Arranged { items, at: @selected })
 }
 
 pub fn App.undo(edit self) {

@@ -6,6 +6,7 @@ import ./board
 import ./clock
 
 const page_step = 10
+const minutes_step = 5
 
 // This runs again after every key, so the state changes only inside `if ui.is_pressed(…)`.
 pub fn show(edit app: App) {
@@ -24,15 +25,27 @@ pub fn show(edit app: App) {
   ui.canvas((edit frame) => board.draw(edit frame, app.day, app.selected))
   ui.column(padding: (1, 0), () => {
     if not app.warning.is_empty() { ui.text(app.warning, style: board.misfit) }
-    ui.text(app.notice, style: Style { bold: true })
-    ui.label("↑↓ select  J K move  ←→ nest  u undo  q quit", style: board.muted)
+    status_line(app)
+    ui.label(
+      "↑↓ select  J K move  ←→ nest  1-5 priority  +- ideal  p park  u undo  q quit",
+      style: board.muted,
+    )
   })
 
   selection_keys(edit app)
   moving_keys(edit app)
+  topic_keys(edit app)
   if is_typed('u') { app.undo() }
   if is_typed('r') { app.redo() }
   if is_typed('q') { ui.quit() }
+}
+
+fn status_line(app: App) {
+  if not app.notice.is_empty() { return ui.text(app.notice, style: Style { bold: true }) }
+  titles = app.day.proposals().map(at => app.day.agenda.items[at].title)
+  if titles.is_empty() { return ui.label("Everything fits.", style: board.at_ideal) }
+  count = titles.size.with_noun("topic that doesn't", "topics that don't")
+  ui.label("P parks {count} fit: {titles.join(", ")}", style: board.misfit)
 }
 
 fn is_typed(char: Char) -> Bool { ui.is_pressed(:char(char)) }
@@ -51,4 +64,17 @@ fn moving_keys(edit app: App) {
   if ui.is_pressed(:down, mods: :shift) or is_typed('J') { app.move(:down) }
   if ui.is_pressed(:right) or is_typed('l') { app.move(:inward) }
   if ui.is_pressed(:left) or is_typed('h') { app.move(:outward) }
+}
+
+fn topic_keys(edit app: App) {
+  for index, digit in "12345".char_list() {
+    if is_typed(digit) { app.set_priority(index + 1) }
+  }
+
+  if is_typed('+') or is_typed('=') { app.adjust_ideal(minutes_step) }
+  if is_typed('-') { app.adjust_ideal(-minutes_step) }
+  if is_typed(']') { app.adjust_shortest(minutes_step) }
+  if is_typed('[') { app.adjust_shortest(-minutes_step) }
+  if is_typed('p') { app.toggle_parked() }
+  if is_typed('P') { app.park_proposals() }
 }

@@ -87,3 +87,35 @@ test "changes are undone and redone in order, until a new one is made" {
   expect desk.items() == [topic("B"), topic("C"), topic("A")]
   expect desk.press("uKr").text().contains("nothing to redo")
 }
+
+test "a higher priority changes which topic is proposed" {
+  var desk = Desk(crowded())
+  expect desk.press("").text().contains("P parks 1 topic that doesn't fit: Pricing")
+  expect desk.press("jjj1").text().contains("P parks 1 topic that doesn't fit: Market")
+}
+
+test "parking the proposals makes any agenda fit, and changes no time" (sketches: List<Sketch>) {
+  var desk = Desk(sketched(sketches).items)
+  before = copy desk.app.day.spans
+  _ = desk.press("P")
+  expect desk.app.day.spans == before and desk.press("k").text().contains("Everything fits.")
+}
+
+test "p parks a topic or a whole session, and brings it back" {
+  var desk = Desk(crowded())
+  expect ui.highlighted_text(desk.press("jjp")).contains("parked")
+  expect desk.press("kp").text().count("parked") == 4
+  _ = desk.press("p")
+  expect desk.items() == crowded()
+  expect desk.press("jjjjp").text().contains("That key is for a topic")
+}
+
+test "the lengths change by five minutes, and stop at each other" {
+  var desk = Desk([topic("A", 7, 20)])
+  _ = desk.press("++]")
+  expect desk.items() == [topic("A", 12, 30)]
+  _ = desk.press("----]")
+  expect desk.items() == [topic("A", 12, 12)]
+  _ = desk.press("[[[[")
+  expect desk.items() == [topic("A", 1, 12)]
+}
