@@ -1,6 +1,7 @@
 // The state of the interface, and what the organizer can do to it. It knows nothing of the screen.
-import ./agenda { Agenda, Meeting, Priority, Topic, end_of }
+import ./agenda { Agenda, Item, Kind, Meeting, Priority, Topic, end_of }
 import ./clock { minutes_per_day }
+import ./form { Form }
 import ./outline { Arranged, Direction }
 import ./timetable { Timetable }
 
@@ -9,6 +10,7 @@ pub type App {
   pub readonly day: Frozen<Timetable>,
   // The position of an item, or 0 if there are none.
   pub readonly selected: Size = 0,
+  pub form: Form? = none,
   // What came of the last key.
   pub notice: Text = "",
   // Why the latest changes aren't in the file.
@@ -38,6 +40,62 @@ pub fn App.move(edit self, direction: Direction) {
   }
 
   @rearrange(moved)
+}
+
+pub fn App.remove(edit self) {
+  title = @day.agenda.items.get(@selected)?.title else return
+  @notice = "Deleted “{title}”. Press u to undo."
+  @rearrange(outline.remove(@day.agenda.items, @selected))
+}
+
+pub fn App.edit_selected(edit self) {
+  item = @day.agenda.items.get(@selected) else return
+  @form = form.of_item(item)
+}
+
+// Closes the form, or else leaves it open with its error, and returns the field to correct.
+pub fn App.submit(edit self) -> form.Field? {
+  typed = @form else return none
+  @apply(typed) catch e {
+    message = match e {
+      form.Mistake(mistake) => mistake.message
+      agenda.Problem(problem) => problem.message()
+    }
+
+    @form = Form { ..typed, error: message }
+    return if e is form.Mistake(mistake) { mistake.field } else { none }
+  }
+
+  @form = none
+  none
+}
+
+fn App.apply(edit self, typed: Form) {
+  title = typed.title()
+  kind: Kind = match typed.subject {
+    :topic => :topic(typed.topic())
+    :session => :session
+  }
+
+  items = @day.agenda.items
+  arranged = if typed.is_new {
+    outline.add(items, @selected, Item { title, kind })
+  } else {
+    var changed = copy items
+    changed[@selected] = revised(items[@selected], title, kind)
+    Arranged { items: changed, at: @selected }
+  }
+
+  @change(@day.agenda.meeting, arranged)
+}
+
+// A form doesn't ask where an item is nested, or whether it's parked.
+fn revised(item: Item, take title: agenda.Title, kind: Kind) -> Item {
+  if item.kind is :topic(before) and kind is :topic(after) {
+    return Item { ..item, title, kind: :topic(Topic { ..after, is_parked: before.is_parked }) }
+  }
+
+  Item { ..item, title, kind }
 }
 
 pub fn App.set_priority(edit self, priority: Priority) {

@@ -22,6 +22,35 @@ pub fn move(items: [Item], at: Size, direction: Direction) -> Arranged? {
   relocate(items, at, position, depth)
 }
 
+// Adds an item below the selected one. A topic joins the session that's there, and anything else
+// goes after that whole session.
+pub fn add(items: [Item], selected: Size, take item: Item) -> Arranged {
+  if items.is_empty() { return insert(items, (0, 0), item) }
+  above = items[selected]
+  if item.kind is :topic(_) {
+    depth = if above.kind is :session { above.depth + 1 } else { above.depth }
+    return insert(items, (selected + 1, depth), item)
+  }
+
+  var next = selected + 1
+  while next < items.size and items[next].depth > 0 { next += 1 }
+  insert(items, (next, 0), item)
+}
+
+// Removing a session keeps what it held.
+pub fn remove(items: [Item], at: Size) -> Arranged {
+  require at < items.size
+
+  end = end_of(items, at)
+  held = items[at + 1..end].map(item => Item { ..item, depth: item.depth - 1 })
+  Arranged { items: items[..at] + held + items[end..], at }
+}
+
+fn insert(items: [Item], place: Place, take item: Item) -> Arranged {
+  (at, depth) = place
+  Arranged { items: items[..at] + [Item { ..item, depth }] + items[at..], at }
+}
+
 // A place is the position of the item to go in front of, and the depth to have there.
 type Place = (Size, Size)
 

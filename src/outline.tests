@@ -69,3 +69,15 @@ test "a move loses nothing, and puts no other item in a different session" (
 
   _ = samples.morning(moved.items) catch problem { expect problem is :out_of_order(_, _) }
 }
+
+test "a new topic joins the selected session, and a new session comes after it" {
+  expect written(add([], 0, topic("x")).items) == "x"
+  expect written(add(parse("S .a b"), 0, topic("x")).items) == "S .x .a b"
+  expect written(add(parse("S .a b"), 1, topic("x")).items) == "S .a .x b"
+  expect written(add(parse("S .a .b c"), each(0..3), session("X")).items) == "S .a .b X c"
+}
+
+test "removing a session keeps what it held" {
+  expect written(remove(parse("S .T ..a .b c"), 0).items) == "T .a b c"
+  expect written(remove(parse("S .T ..a .b c"), 2).items) == "S .T .b c"
+}

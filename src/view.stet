@@ -4,6 +4,7 @@ import extra/tui { Style }
 import ./app { App }
 import ./board
 import ./clock
+import ./form
 
 const page_step = 10
 const minutes_step = 5
@@ -26,6 +27,7 @@ pub fn show(edit app: App) {
   ui.column(padding: (1, 0), () => {
     if not app.warning.is_empty() { ui.text(app.warning, style: board.misfit) }
     status_line(app)
+    ui.label("a add topic  s session  Enter edit  d delete", style: board.muted)
     ui.label(
       "↑↓ select  J K move  ←→ nest  1-5 priority  +- ideal  p park  u undo  q quit",
       style: board.muted,
@@ -35,9 +37,11 @@ pub fn show(edit app: App) {
   selection_keys(edit app)
   moving_keys(edit app)
   topic_keys(edit app)
+  entry_keys(edit app)
   if is_typed('u') { app.undo() }
   if is_typed('r') { app.redo() }
   if is_typed('q') { ui.quit() }
+  form_dialog(edit app)
 }
 
 fn status_line(app: App) {
@@ -77,4 +81,34 @@ fn topic_keys(edit app: App) {
   if is_typed('[') { app.adjust_shortest(-minutes_step) }
   if is_typed('p') { app.toggle_parked() }
   if is_typed('P') { app.park_proposals() }
+}
+
+fn entry_keys(edit app: App) {
+  if is_typed('a') { app.form = form.blank(:topic) }
+  if is_typed('s') { app.form = form.blank(:session) }
+  if ui.is_pressed(:enter) or is_typed('e') { app.edit_selected() }
+  if ui.is_pressed(:delete) or is_typed('d') { app.remove() }
+}
+
+fn form_dialog(edit app: App) {
+  edit open = app.form else return
+  var is_submitted = false, is_canceled = false
+  heading = "{if open.is_new { "New" } else { "Edit" }} {open.subject.noun}"
+  ui.dialog("form", heading, width: :fixed(64), () => {
+    for field in open.answers.keys() {
+      ui.row(() => {
+        ui.label(field.label, style: Style { bold: ui.has_focus(field.name) }, width: :fixed(10))
+        if ui.text_input(field.name, edit open.answers[field], placeholder: field.hint) {
+          is_submitted = true
+        }
+      })
+    }
+
+    ui.text(open.error, style: board.misfit)
+    ui.label("Tab next field  Enter save  Esc cancel", style: board.muted)
+    if ui.is_pressed(:escape) { is_canceled = true }
+  })
+
+  if is_canceled { app.form = none }
+  if is_submitted and app.submit() is some(field) { ui.focus(field.name) }
 }

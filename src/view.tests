@@ -119,3 +119,38 @@ test "the lengths change by five minutes, and stop at each other" {
   _ = desk.press("[[[[")
   expect desk.items() == [topic("A", 1, 12)]
 }
+
+test "sessions and topics are typed in, with defaults for what's left blank" {
+  var desk = Desk([])
+  _ = desk.press("s  Big   plans \raquit?\t1h\t20\t1\raNext\t25\raLast\r")
+  expect desk.items() == [
+    session("Big plans"),
+    topic("quit?", 20, 60, 1, depth: 1),
+    topic("Next", 13, 25, depth: 1),
+    topic("Last", 15, 30, depth: 1),
+  ]
+}
+
+test "a mistake keeps the form open at its field, and Esc drops the form" {
+  var desk = Desk([])
+  expect desk.press("a\r").text().contains("It needs a title.")
+  expect desk.press("A\t10\t11\t6\r").text().contains("more than the ideal 10")
+  expect desk.terminal.focused_name() == "shortest"
+  expect desk.press("\x7f\r").text().contains("A priority is 1 to 5.")
+  expect not desk.press("\x1b").text().contains("New topic") and desk.items().is_empty()
+}
+
+test "editing a topic leaves it nested and parked" {
+  var desk = Desk([session("S"), topic("A", depth: 1, is_parked: true)])
+  _ = desk.press("j\rB\t0\r")
+  expect desk.items() == [session("S"), topic("AB", 10, 200, depth: 1, is_parked: true)]
+}
+
+test "a deletion can be undone" {
+  var desk = Desk([topic("A"), topic("B")])
+  expect desk.press("jd").text().contains("Deleted “B”") and desk.app.selected == 0
+  _ = desk.press("dd")
+  expect desk.items().is_empty()
+  _ = desk.press("uu")
+  expect desk.items() == [topic("A"), topic("B")]
+}

@@ -1,0 +1,85 @@
+// What the organizer types to describe an item, and how it's read.
+import unicode
+import ./agenda { Item, Kind, Priority, Title, Topic, lowest_priority }
+import ./clock { Length, minutes_per_day }
+
+pub table Subject | noun: Str {
+  topic           | "topic"
+  session         | "session"
+}
+
+pub table Field | label: Str | hint: Str {
+  title         | "Title"    | ""
+  ideal         | "Ideal"    | "minutes, or as in 1h30 (30 if blank)"
+  shortest      | "Shortest" | "minutes (half the ideal if blank)"
+  priority      | "Priority" | "1 is highest, 5 lowest (3 if blank)"
+}
+
+const usual_ideal = 30
+const usual_priority = 3
+
+pub data Form {
+  subject: Subject,
+  is_new: Bool,
+  // The fields are shown in this order.
+  answers: Map<Field, Text>,
+  error: Text = "",
+}
+
+pub data Mistake { field: Field, message: Text }
+
+pub fn blank(subject: Subject) -> Form {
+  fields: List<Field> = match subject {
+    :topic => [:title, :ideal, :shortest, :priority]
+    :session => [:title]
+  }
+
+  Form { subject, is_new: true, answers: Map.of(fields, field => (field, Text())) }
+}
+
+pub fn of_item(item: Item) -> Form? {
+  match item.kind {
+    :topic(topic) =>
+      filled(:topic, [item.title, "{topic.ideal}", "{topic.shortest}", "{topic.priority}"])
+    :session => filled(:session, [item.title])
+    :fixed(_) => none
+  }
+}
+
+fn filled(subject: Subject, values: [Text]) -> Form {
+  var form = Form { ..blank(subject), is_new: false }
+  for at, field in form.answers.keys() { form.answers[field] = values[at] }
+  form
+}
+
+pub fn Form.title(self) -> Title {
+  typed = unicode.words(@answers[:title]).join(" ")
+  if typed.is_empty() { fail Mistake { field: :title, message: "It needs a title." } }
+  Title.of(typed)
+    else fail Mistake { field: :title, message: "A title can't hold control characters." }
+}
+
+pub fn Form.topic(self) -> Topic {
+  ideal = if @answers[:ideal].is_blank() { usual_ideal } else { @length(:ideal) }
+  shortest = if @answers[:shortest].is_blank() { ideal.ceil_div(2) } else { @length(:shortest) }
+  if shortest > ideal {
+    fail Mistake {
+      field: :shortest,
+      message: "The shortest length is more than the ideal {ideal}.",
+    }
+  }
+
+  Topic { shortest, ideal, priority: @priority() }
+}
+
+fn Form.length(self, field: Field) -> Length {
+  clock.parse_length(@answers[field])
+    else fail Mistake { field, message: "A length is 1 to {minutes_per_day} whole minutes." }
+}
+
+fn Form.priority(self) -> Priority {
+  typed = @answers[:priority].trim()
+  if typed.is_empty() { return usual_priority }
+  if typed.to_int() is some(number) and Priority.of(number) is some(priority) { return priority }
+  fail Mistake { field: :priority, message: "A priority is 1 to {lowest_priority}." }
+}
