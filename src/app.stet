@@ -75,6 +75,9 @@ fn App.apply(edit self, typed: Form) {
   kind: Kind = match typed.subject {
     :topic => :topic(typed.topic())
     :session => :session
+    :fixed => :fixed(typed.fixed())
+    :meeting =>
+      return @change(typed.meeting(), Arranged { items: @day.agenda.items, at: @selected })
   }
 
   items = @day.agenda.items
@@ -86,7 +89,7 @@ fn App.apply(edit self, typed: Form) {
     Arranged { items: changed, at: @selected }
   }
 
-  @change(@day.agenda.meeting, arranged)
+  @change(@day.agenda.meeting, outline.into_time_order(arranged))
 }
 
 // A form doesn't ask where an item is nested, or whether it's parked.

@@ -1,11 +1,13 @@
-// What the organizer types to describe an item, and how it's read.
+// What the organizer types to describe an item or the meeting, and how it's read.
 import unicode
-import ./agenda { Item, Kind, Priority, Title, Topic, lowest_priority }
-import ./clock { Length, minutes_per_day }
+import ./agenda { Fixed, Item, Meeting, Priority, Title, Topic, lowest_priority }
+import ./clock { Length, Time, minutes_per_day }
 
 pub table Subject | noun: Str {
   topic           | "topic"
   session         | "session"
+  fixed           | "fixed item"
+  meeting         | "meeting"
 }
 
 pub table Field | label: Str | hint: Str {
@@ -13,6 +15,9 @@ pub table Field | label: Str | hint: Str {
   ideal         | "Ideal"    | "minutes, or as in 1h30 (30 if blank)"
   shortest      | "Shortest" | "minutes (half the ideal if blank)"
   priority      | "Priority" | "1 is highest, 5 lowest (3 if blank)"
+  start         | "Starts"   | "as in 12:30 or 2pm"
+  end           | "Ends"     | "as in 17:00 or 5pm"
+  length        | "Length"   | "minutes, or as in 1h30"
 }
 
 const usual_ideal = 30
@@ -32,18 +37,24 @@ pub fn blank(subject: Subject) -> Form {
   fields: List<Field> = match subject {
     :topic => [:title, :ideal, :shortest, :priority]
     :session => [:title]
+    :fixed => [:title, :start, :length]
+    :meeting => [:title, :start, :end]
   }
 
   Form { subject, is_new: true, answers: Map.of(fields, field => (field, Text())) }
 }
 
-pub fn of_item(item: Item) -> Form? {
+pub fn of_item(item: Item) -> Form {
   match item.kind {
     :topic(topic) =>
       filled(:topic, [item.title, "{topic.ideal}", "{topic.shortest}", "{topic.priority}"])
     :session => filled(:session, [item.title])
-    :fixed(_) => none
+    :fixed(fixed) => filled(:fixed, [item.title, clock.time_text(fixed.start), "{fixed.minutes}"])
   }
+}
+
+pub fn of_meeting(meeting: Meeting) -> Form {
+  filled(:meeting, [meeting.title, clock.time_text(meeting.start), clock.time_text(meeting.end)])
 }
 
 fn filled(subject: Subject, values: [Text]) -> Form {
@@ -70,6 +81,22 @@ pub fn Form.topic(self) -> Topic {
   }
 
   Topic { shortest, ideal, priority: @priority() }
+}
+
+pub fn Form.fixed(self) -> Fixed { Fixed { start: @time(:start), minutes: @length(:length) } }
+
+pub fn Form.meeting(self) -> Meeting {
+  (start, end) = (@time(:start), @time(:end))
+  if end <= start {
+    fail Mistake { field: :end, message: "It has to end after it starts." }
+  }
+
+  Meeting { title: @title(), start, end }
+}
+
+fn Form.time(self, field: Field) -> Time {
+  clock.parse_time(@answers[field])
+    else fail Mistake { field, message: "Write a time as 9, 14:30 or 2:30pm." }
 }
 
 fn Form.length(self, field: Field) -> Length {

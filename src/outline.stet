@@ -37,6 +37,21 @@ pub fn add(items: [Item], selected: Size, take item: Item) -> Arranged {
   insert(items, (next, 0), item)
 }
 
+// A fixed item that has just been given its time moves as little as it can, to be in order with the
+// other fixed items.
+pub fn into_time_order(take arranged: Arranged) -> Arranged {
+  (items, at) = (arranged.items, arranged.at)
+  start = items[at].fixed()?.start else return arranged
+  if items[..at].find_where(item => item.kind is :fixed(other) and other.start > start)
+      is some(later) {
+    return relocate(items, at, later, items[later].depth)
+  }
+
+  earlier = items.find_last_where(item => item.kind is :fixed(other) and other.start < start)
+  if earlier is some(last) and last > at { return relocate(items, at, last + 1, items[last].depth) }
+  arranged
+}
+
 // Removing a session keeps what it held.
 pub fn remove(items: [Item], at: Size) -> Arranged {
   require at < items.size

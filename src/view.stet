@@ -27,7 +27,10 @@ pub fn show(edit app: App) {
   ui.column(padding: (1, 0), () => {
     if not app.warning.is_empty() { ui.text(app.warning, style: board.misfit) }
     status_line(app)
-    ui.label("a add topic  s session  Enter edit  d delete", style: board.muted)
+    ui.label(
+      "a add topic  s session  f fixed item  m meeting  Enter edit  d delete",
+      style: board.muted,
+    )
     ui.label(
       "↑↓ select  J K move  ←→ nest  1-5 priority  +- ideal  p park  u undo  q quit",
       style: board.muted,
@@ -86,6 +89,8 @@ fn topic_keys(edit app: App) {
 fn entry_keys(edit app: App) {
   if is_typed('a') { app.form = form.blank(:topic) }
   if is_typed('s') { app.form = form.blank(:session) }
+  if is_typed('f') { app.form = form.blank(:fixed) }
+  if is_typed('m') { app.form = form.of_meeting(app.day.agenda.meeting) }
   if ui.is_pressed(:enter) or is_typed('e') { app.edit_selected() }
   if ui.is_pressed(:delete) or is_typed('d') { app.remove() }
 }

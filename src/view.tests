@@ -154,3 +154,27 @@ test "a deletion can be undone" {
   _ = desk.press("uu")
   expect desk.items() == [topic("A"), topic("B")]
 }
+
+test "a fixed item takes its place among the others by its time" {
+  var desk = Desk([topic("A"), fixed("Call", at(10), 30), topic("B")])
+  _ = desk.press("{end}fCoffee\t9:30\t10\r")
+  expect desk.items().map(item => item.title) == ["A", "Coffee", "Call", "B"]
+  expect ui.highlighted_text(desk.press("e\t\x1511am\r")).contains("11:00–11:10   10   ◆ Coffee")
+  expect desk.items().map(item => item.title) == ["A", "Call", "Coffee", "B"]
+}
+
+test "a fixed item that clashes is refused, and can be corrected" {
+  var desk = Desk([fixed("Call", at(10), 30)])
+  expect desk.press("fLunch\t10:15\t2h\r").text().contains("“Lunch” would be outside")
+  expect desk.press("\x1560\r").text().contains("“Call” and “Lunch” would overlap.")
+  expect desk.items().size == 1
+  _ = desk.press("\x1b[Z\x1511\r")
+  expect desk.items() == [fixed("Call", at(10), 30), fixed("Lunch", at(11), 60)]
+}
+
+test "the meeting's hours can change, but can't leave a fixed item out" {
+  var desk = Desk([fixed("Call", at(10), 30)])
+  expect desk.press("m\t\t\x159\r").text().contains("It has to end after it starts.")
+  expect desk.press("\x1510:29\r").text().contains("“Call” would be outside")
+  expect desk.press("\x1524:00\r").text().contains("10:30–24:00  810   Free time")
+}
