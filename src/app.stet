@@ -10,6 +10,7 @@ pub type App {
   pub readonly day: Frozen<Timetable>,
   // The position of an item, or 0 if there are none.
   pub readonly selected: Size = 0,
+  pub page: Page = :board,
   pub form: Form? = none,
   // What came of the last key.
   pub notice: Text = "",
@@ -18,6 +19,8 @@ pub type App {
   past: List<Version> = [],
   undone: List<Version> = [],
 }
+
+pub type Page = board | handout | help
 
 data Version { agenda: Frozen<Agenda>, selected: Size }
 

@@ -17,10 +17,11 @@ import ./view
 // Plans the running order of a meeting, which is kept in FILE (agenda.json by default).
 data Options {
   file: cli.File?,
-  print: Bool,  // print the timed agenda, and don't open the screen
-}
+  out: cli.File?,  // where the w key writes the timed agenda (timed-agenda.txt by default)
+  print: Bool,     // print the timed agenda, and don't open the screen
+} where not print or out is none, "--print writes to standard output, so it takes no --out"
 
-Options is cli.Cli { file as "FILE", print as "-p --print" }
+Options is cli.Cli { file as "FILE", out as "-o --out", print as "-p --print" }
 
 // How long the program has to finish after a signal such as SIGTERM.
 const time_to_stop = 5s
@@ -49,6 +50,21 @@ fn print_handout(path: Path) {
   io.write_stdout(handout.text(Timetable(loaded))) catch e { fail Failure { message: "{e}" } }
 }
 
+// Returns what to tell the organizer.
+fn write_handout(path: Path, out: Path, text: Str) -> Text {
+  {
+    if out.display() == path.display() or io.is_same_file(out, path) {
+      return "Not written: --out names the agenda's own file."
+    }
+
+    io.save(out, text)
+  } catch e {
+    return "Not written: {e}"
+  }
+
+  "Wrote the timed agenda to {out.display()}."
+}
+
 // A failure doesn't stop the work. It's shown, and the save is tried again.
 fn autosave(path: Path, edit state: State) {
   is_due = not state.file.is_current(state.app.day.agenda) or not state.app.warning.is_empty()
@@ -71,13 +87,13 @@ fn save_at_exit(path: Path, edit state: State) {
   }
 }
 
-fn edit_on_screen(path: Path) -> ui.Ending {
+fn edit_on_screen(path: Path, out: Path) -> ui.Ending {
   file = load(path)
   var state = State { app: App(file.agenda else Agenda.blank()), file }
   options = ui.Options { uses_mouse: false, uses_alt: false }
   outcome = terminal.full_screen(time_to_stop, screen => with ScreenIo = screen.io() {
     ui.run(edit state, options, (edit draft, edit provider) => with ui.View = edit provider {
-      view.show(edit draft.app)
+      view.show(edit draft.app, text => write_handout(path, out, text))
       autosave(path, edit draft)
     })
   }) catch e {
@@ -99,7 +115,8 @@ fn run(options: Options) -> u8 {
     return 0
   }
 
-  match edit_on_screen(path) {
+  out: Path = if options.out is some(file) { file.path() } else { "timed-agenda.txt" }
+  match edit_on_screen(path, out) {
     :quit => 0
     :interrupted => 130  // as a shell reports Ctrl-C
   }

@@ -167,3 +167,22 @@ test "an agenda that can't be saved anywhere is printed" with scenarios {
     expect first_title("day.json") == "Welcome"
   })
 }
+
+test "w writes what --print prints" with scenarios {
+  on_machine(() => {
+    printed = run_command("day.json --print").stdout
+    press(open("day.json"), "w", "Wrote the timed agenda to timed-agenda.txt.")
+    press(open("day.json --out mail.txt"), "w", "Wrote the timed agenda to mail.txt.")
+    expect read_file("timed-agenda.txt") == printed and read_file("mail.txt") == printed
+    expect run_command("day.json --print --out mail.txt").exit_code == 2
+  })
+}
+
+test "w says when it can't write, and never replaces the agenda's own file" with scenarios {
+  on_machine(() => {
+    press(open("day.json --out ./day.json"), "w", "Not written")
+    press(open("new.json --out new.json"), "w", "Not written")
+    press(open("day.json --out nowhere/mail.txt"), "w", "Not written")
+    expect first_title("day.json") == "Welcome" and read_file("new.json") is none
+  })
+}

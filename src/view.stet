@@ -5,18 +5,64 @@ import ./app { App }
 import ./board
 import ./clock
 import ./form
+import ./handout
 
 const page_step = 10
 const minutes_step = 5
 
+const help = """
+  Each stretch between fixed items is shared among its topics. The lowest
+  priorities are squeezed first, and left out if their minimums don't fit.
+
+  ↑ ↓   k j   select an item (also Page Up, Page Down, Home and End)
+  K J         move it up or down (also Shift-↑ and Shift-↓)
+  → ←   l h   nest it in the session above, or take it out
+  a s f       add a topic, a session or a fixed item
+  Enter   e   edit it
+  Delete  d   delete it (a session's topics are kept)
+  m           change the meeting's title and hours
+
+  1 to 5      set the priority, where 1 is highest
+  + -         lengthen or shorten the ideal length by 5 minutes
+  ] [         the same for the shortest length
+  p           park it, or bring it back
+              On a session, these four apply to every topic in it.
+  P           park every topic that doesn't fit
+
+  u r         undo, redo
+  v w         view the agenda to send around, or write it to a text file
+  q           quit (changes are saved as you go)
+  """
+
 // This runs again after every key, so the state changes only inside `if ui.is_pressed(…)`.
-pub fn show(edit app: App) {
+// `write_handout` saves the text that it's given, and returns what to tell the organizer.
+pub fn show(edit app: App, write_handout: fn(Str) -> Text) {
   // A notice lasts until the next key.
   ui.intercept_keys(_ => {
     app.notice.clear()
     false
   })
 
+  match app.page {
+    :board => board_page(edit app)
+    :handout => text_page(edit app, handout.text(app.day), "w write to a file  Esc back  q quit")
+    :help => text_page(edit app, help, "Esc back  q quit")
+  }
+
+  if is_typed('v') {
+    app.page = if app.page is :handout { :board } else { :handout }
+  }
+
+  if is_typed('?') {
+    app.page = if app.page is :help { :board } else { :help }
+  }
+
+  if is_typed('w') { app.notice = write_handout(handout.text(app.day)) }
+  if is_typed('q') { ui.quit() }
+  form_dialog(edit app)
+}
+
+fn board_page(edit app: App) {
   meeting = app.day.agenda.meeting
   ui.row(gap: 2, padding: (1, 0), () => {
     ui.label(meeting.title, style: Style { bold: true }, width: :fill)
@@ -25,14 +71,14 @@ pub fn show(edit app: App) {
 
   ui.canvas((edit frame) => board.draw(edit frame, app.day, app.selected))
   ui.column(padding: (1, 0), () => {
-    if not app.warning.is_empty() { ui.text(app.warning, style: board.misfit) }
-    status_line(app)
+    messages(app)
+    if app.notice.is_empty() { outlook(app) }
     ui.label(
-      "a add topic  s session  f fixed item  m meeting  Enter edit  d delete",
+      "? help  a topic  s session  f fixed  m meeting  Enter edit  d delete  u undo",
       style: board.muted,
     )
     ui.label(
-      "↑↓ select  J K move  ←→ nest  1-5 priority  +- ideal  p park  u undo  q quit",
+      "J K move  ←→ nest  1-5 priority  + - ideal  p park  v view  w write  q quit",
       style: board.muted,
     )
   })
@@ -43,12 +89,29 @@ pub fn show(edit app: App) {
   entry_keys(edit app)
   if is_typed('u') { app.undo() }
   if is_typed('r') { app.redo() }
-  if is_typed('q') { ui.quit() }
-  form_dialog(edit app)
 }
 
-fn status_line(app: App) {
-  if not app.notice.is_empty() { return ui.text(app.notice, style: Style { bold: true }) }
+fn text_page(edit app: App, text: Str, keys: Str) {
+  lines = text.lines()
+  ui.column(padding: (1, 0), () => {
+    ui.scroll_list(app.page.name, lines.size, at => ui.text(lines[at]))
+    messages(app)
+    ui.label("↑↓ scroll  {keys}", style: board.muted)
+  })
+
+  if ui.is_pressed(:escape) { app.page = :board }
+}
+
+fn messages(app: App) {
+  if not app.warning.is_empty() { ui.text(app.warning, style: board.misfit) }
+  if not app.notice.is_empty() { ui.text(app.notice, style: Style { bold: true }) }
+}
+
+fn outlook(app: App) {
+  if app.day.agenda.items.is_empty() {
+    return ui.label("Press a to add a topic, f for a fixed item, or m to set the meeting's hours.")
+  }
+
   titles = app.day.proposals().map(at => app.day.agenda.items[at].title)
   if titles.is_empty() { return ui.label("Everything fits.", style: board.at_ideal) }
   count = titles.size.with_noun("topic that doesn't", "topics that don't")

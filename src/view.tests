@@ -16,7 +16,9 @@ fn Desk.new(take items: List<Item>, size: (Int, Int) = (80, 24)) -> Desk {
 fn Desk.press(edit self, keys: Str) -> tui.Frame {
   @terminal.send_keys(keys)
   edit state = @app
-  @terminal.render((edit provider) => with ui.View = edit provider { show(edit state) })
+  @terminal.render((edit provider) => with ui.View = edit provider {
+    show(edit state, _ => "Written.")
+  })
 }
 
 fn Desk.items(self) -> List<Item> { @app.day.agenda.items }
@@ -98,7 +100,10 @@ test "parking the proposals makes any agenda fit, and changes no time" (sketches
   var desk = Desk(sketched(sketches).items)
   before = copy desk.app.day.spans
   _ = desk.press("P")
-  expect desk.app.day.spans == before and desk.press("k").text().contains("Everything fits.")
+  expect desk.app.day.spans == before
+  expect desk.press("k")
+    .text()
+    .contains(if sketches.is_empty() { "Press a" } else { "Everything fits." })
 }
 
 test "p parks a topic or a whole session, and brings it back" {
@@ -177,4 +182,65 @@ test "the meeting's hours can change, but can't leave a fixed item out" {
   expect desk.press("m\t\t\x159\r").text().contains("It has to end after it starts.")
   expect desk.press("\x1510:29\r").text().contains("“Call” would be outside")
   expect desk.press("\x1524:00\r").text().contains("10:30–24:00  810   Free time")
+}
+
+test "the handout and the help can be read, and keys there don't change the agenda" {
+  var desk = Desk(crowded())
+  expect desk.press("vdJ").text().contains("10:30–11:30  Hiring (60 min)")
+  expect desk.press("w").text().contains("Written.")
+  expect desk.press("?d").text().contains("changes are saved as you go")
+  expect desk.press("\x1b").text().contains("doesn't fit") and desk.items() == crowded()
+}
+
+test "a blank agenda says how to begin" {
+  var desk = Desk([])
+  expect desk.press("").text().contains("Press a to add a topic")
+}
+
+// What can be pressed on the board, with whole forms among the single keys.
+const gestures: List<Text> = [
+  "j",
+  "j",
+  "k",
+  end,
+  "J",
+  "J",
+  "K",
+  "K",
+  "h",
+  "l",
+  "d",
+  "p",
+  "P",
+  "1",
+  "5",
+  "+",
+  "-",
+  "[",
+  "]",
+  "u",
+  "r",
+  "aNew\t50\r",
+  "sGroup\r",
+  "fEarly\t9:15\t20\r",
+  "fLate\t11:30\t30\r",
+  "e!\r",
+  "e\t\x1511\r",
+  "m\t\t\x1511:45\r",
+]
+
+test "no keys cause a panic, and undo always leads back to the start" (
+  sketches: List<Sketch>,
+  choices: List<u8>,
+) {
+  start = sketched(sketches)
+  var desk = Desk(start.items)
+  for choice in choices {
+    _ = desk.press(gestures[Int(choice) % gestures.size])
+    _ = desk.press("\x1b")  // This closes a form that was refused.
+    expect desk.app.selected < max(desk.items().size, 1)
+  }
+
+  _ = desk.press("u".repeat(choices.size))
+  expect desk.app.day.agenda == start
 }
