@@ -12,10 +12,11 @@ pub const appointment = Style { color: :cyan, bold: true }
 
 const title_column = 20
 const gauge_width = 7
-const note_width = 12
+const details_width = 15 + gauge_width
+const note_width = 11
 
-// Below this many columns, a topic's lengths are shown without their gauge.
-const roomy_width = 76
+// On a narrow screen, a topic's priority and lengths give way to its title.
+const min_width_for_details = 72
 
 // The text of one row, column by column.
 data Line {
@@ -30,7 +31,7 @@ data Line {
 
 pub fn draw(edit frame: Frame, day: Timetable, selected: Size) {
   frame.put(1, 0, "Time         Min   Item", muted)
-  frame.put(details_column(frame), 0, "Pri  Length", muted)
+  if has_details(frame) { frame.put(details_column(frame), 0, "Pri  Length", muted) }
 
   // The selection stays in the middle, so that what's around it can be seen.
   height = max(frame.rows - 1, 0)
@@ -48,9 +49,13 @@ pub fn draw(edit frame: Frame, day: Timetable, selected: Size) {
   }
 }
 
+fn has_details(frame: Frame) -> Bool { frame.columns >= min_width_for_details }
+
 fn details_column(frame: Frame) -> Int {
-  frame.columns - note_width - if frame.columns < roomy_width { 13 } else { 14 + gauge_width }
+  notes_column(frame) - if has_details(frame) { details_width } else { 0 }
 }
+
+fn notes_column(frame: Frame) -> Int { frame.columns - note_width }
 
 fn draw_stretch(edit frame: Frame, y: Int, summary: Summary) {
   room = summary.span.minutes()
@@ -64,7 +69,8 @@ fn draw_stretch(edit frame: Frame, y: Int, summary: Summary) {
 
   hours = clock.range_text(summary.span.start, summary.span.end)
   frame.put(0, y, "─".repeat(frame.columns), muted)
-  frame.put(title_column - 1, y, " {hours}: {room} min, {verdict} ", style)
+  column = if has_details(frame) { title_column - 1 } else { 0 }
+  frame.put(column, y, " {hours}: {room} min, {verdict} ", style)
 }
 
 fn line_of(day: Timetable, at: Size) -> Line {
@@ -110,13 +116,13 @@ fn draw_line(edit frame: Frame, y: Int, line: Line, is_selected: Bool) {
   indent = min(2 * line.depth, width / 2)
   frame.put(title_column + indent, y, tui.truncate(line.title, width - indent), style)
 
-  if line.topic is some(topic) {
-    link = if frame.columns < roomy_width { "–" } else { " {gauge(topic, line.span)} " }
+  if has_details(frame) and line.topic is some(topic) {
+    shortest = "{topic.shortest}".pad_start(5)
     frame.put(details, y, "P{topic.priority}", style)
-    frame.put(details + 2, y, "{"{topic.shortest}".pad_start(5)}{link}{topic.ideal}", accent)
+    frame.put(details + 2, y, "{shortest} {gauge(topic, line.span)} {topic.ideal}", accent)
   }
 
-  frame.put(frame.columns - note_width + 1, y, line.note, accent)
+  frame.put(notes_column(frame), y, line.note, accent)
 }
 
 // Shows where a topic's length is between its shortest and its ideal one.

@@ -10,6 +10,9 @@ import ./handout
 const page_step = 10
 const minutes_step = 5
 
+// On a wider board, it's hard to follow a row from its title to its lengths.
+const max_board_width = 110
+
 const help = """
   Each stretch between fixed items is shared among its topics. The lowest
   priorities are squeezed first, and left out if their minimums don't fit.
@@ -44,7 +47,9 @@ pub fn show(edit app: App, write_handout: fn(Str) -> Text) {
   })
 
   match app.page {
-    :board => board_page(edit app)
+    :board => ui.with_size((columns, _) => {
+      ui.column(width: :fixed(min(columns, max_board_width)), () => board_page(edit app))
+    })
     :handout => text_page(edit app, handout.text(app.day), "w write to a file  Esc back  q quit")
     :help => text_page(edit app, help, "Esc back  q quit")
   }

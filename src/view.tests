@@ -244,3 +244,10 @@ test "no keys cause a panic, and undo always leads back to the start" (
   _ = desk.press("u".repeat(choices.size))
   expect desk.app.day.agenda == start
 }
+
+test "titles stay readable on a narrow screen, and near their lengths on a wide one" {
+  var narrow = Desk(crowded(), (50, 20)), wide = Desk(crowded(), (200, 20))
+  expect narrow.press("").text().contains(" 09:10–09:55   45     Market           cut by 15\n")
+  expect narrow.press("").text().contains("60 min, but needs at least 70")
+  expect wide.press("").text().lines().all(line => line.char_count() <= max_board_width)
+}
