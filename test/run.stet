@@ -1,7 +1,6 @@
 // Types into the built program, PROGRAM, on a terminal of its own, and checks what it draws.
-//
-// Keep this to starting, a key or two and quitting. Test whole screens with a ui.Session.
 import exec
+import io
 import net
 import settings
 import tasks
@@ -15,7 +14,8 @@ fn wait_for(terminal: net.Conn, edit screen: tui.Pane, text: Str) {
   }
 }
 
-fn main() {
+// Runs the program on agenda.json. Each step is keys to type, and text that they should bring up.
+fn converse(steps: [(Str, Str)]) {
   program = settings.program("PROGRAM") else panic("PROGRAM isn't set")
   options = exec.Start {
     input: :terminal,
@@ -25,14 +25,61 @@ fn main() {
     input_permit: exec.any_input(),
   }
 
-  // To pass arguments, write "{program} ARG" in place of `program`.
   :started(child) = exec.start(program, options) else panic("it didn't start")
   terminal = Exec.stream(child, :input) else panic("it has no terminal")
   var screen = tui.Pane.new(80, 24, 0)
-  wait_for(terminal, edit screen, "09:00–17:00")
+  wait_for(terminal, edit screen, "q quit")
+  for (keys, expected) in steps {
+    terminal.add(keys.bytes)
+    wait_for(terminal, edit screen, expected)
+  }
+
   terminal.add("q".bytes)
 
   // Read to the end, since it can't end while the terminal's buffer is full.
   while tasks.limit_waits(10s, () => terminal.next()) is not none {}
   if not exec.wait_for_end(child) is :exited(0) { panic("it didn't end cleanly") }
+}
+
+fn plan_a_day_in_two_sittings() {
+  converse([
+    ("aGoals\t3h\t2h\t1\r", "09:00–12:00"),
+    ("aBudget\t2h\t100\r", "12:00–14:00"),
+    ("fLunch\t12:30\t1h\r", "P parks 1 topic that doesn't fit: Budget"),
+  ])
+
+  converse([("jJ", "Everything fits."), ("w", "Wrote the timed agenda")])
+  expected = """
+    Meeting
+    09:00–17:00
+
+    09:00–12:00  Goals (180 min)
+    12:00–12:30  Free time (30 min)
+    12:30–13:30  Lunch (60 min)
+    13:30–15:30  Budget (120 min)
+    15:30–17:00  Free time (90 min)
+
+    """
+
+  written = io.read_text("timed-agenda.txt")
+  if written != expected { panic("it wrote {written}") }
+}
+
+// There's no limit on topics, and this is far more than any meeting has. The 720 that fit share the
+// other half of the day a minute at a time, which is the slowest case.
+fn plan_a_huge_day() {
+  items = List.filled_by(20_000, number => {
+    shortest = if number < 720 { 1 } else { 1440 }
+    lengths = "\"shortest\":{shortest},\"ideal\":1440,\"priority\":3"
+    "\{\"title\":\"T{number}\",\"kind\":\{\"topic\":\{{lengths}}}}"
+  })
+
+  meeting = `{"title":"Huge","start":0,"end":1440}`
+  io.save("agenda.json", "\{\"meeting\":{meeting},\"items\":[{items.join(",")}]}")
+  converse([("J", "00:00–00:02    2   T1 "), ("P", "Parked 19,280 topics.")])
+}
+
+fn main() {
+  plan_a_day_in_two_sittings()
+  plan_a_huge_day()
 }
