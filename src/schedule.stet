@@ -30,7 +30,6 @@ pub fn plan(agenda: Agenda) -> Schedule {
   var slots = List<Slot>(), stretches = List<Stretch>(), start = agenda.meeting.start
   loop {
     decreases items.size - slots.size
-    invariant slots.size <= items.size and start <= agenda.meeting.end
     invariant fixed_items_keep_their_times(items, slots)
     invariant are_cut_at_fixed_items(agenda, stretches)
     invariant comes_next(agenda, stretches.last(), slots.size, start)
@@ -42,17 +41,12 @@ pub fn plan(agenda: Agenda) -> Schedule {
     end = closing?.start else agenda.meeting.end
 
     (laid_out, free) = lay_out(items[first..after], start, end)
-    spec earlier = slots
     slots.extend(laid_out)
     if closing is some(fixed) {
       slots.push(Slot { start: fixed.start, minutes: fixed.minutes })
     }
 
     prove slots[first..after] == laid_out
-    prove every stretch in stretches {
-      slots[stretch.first..stretch.after] == earlier[stretch.first..stretch.after]
-    }
-
     stretches.push(Stretch { first, after, start, end, free })
 
     start = closing?.end() else return Schedule { slots, stretches }

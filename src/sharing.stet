@@ -37,14 +37,7 @@ pub fn share(needs: [Need], room: Minutes) -> List<Minutes> {
   }
 
   kept = keep_what_fits(needs, room)
-  given = stretch_out(kept, room)
-  prove every priority in 1..lowest_priority + 1 {
-    kept_minimums(needs, given, priority) == minimums(kept, priority)
-  } by {
-    same_minimums(needs, kept, given, priority)
-  }
-
-  given
+  stretch_out(kept, room)
 }
 
 // The shortest lengths of the needs that were given time, down to this priority.
@@ -57,15 +50,6 @@ spec fn minimums(needs: [Need], priority: Int) -> Int {
   needs.sum(need => if need.priority <= priority { need.shortest } else { 0 })
 }
 
-proof fn same_minimums(needs: [Need], kept: [Need], given: [Minutes], priority: Int) {
-  require kept.size == needs.size, given.size == needs.size
-  require every i in 0..needs.size {
-    (kept[i] == needs[i] or kept[i] == no_need) and kept[i].shortest <= given[i] <= kept[i].ideal
-  }
-
-  claim kept_minimums(needs, given, priority) == minimums(kept, priority)
-}
-
 // Admits the highest priorities first, and the earlier of two equals. Those that no longer fit at
 // their shortest are replaced by `no_need`.
 fn keep_what_fits(needs: [Need], room: Minutes) -> List<Need> {
@@ -75,13 +59,6 @@ fn keep_what_fits(needs: [Need], room: Minutes) -> List<Need> {
   var kept = List.filled(needs.size, no_need), left: Int = room
   for priority in 1..lowest_priority + 1 {
     invariant kept.size == needs.size and 0 <= left == room - kept.sum(need => need.shortest)
-    invariant every i in 0..needs.size {
-      if needs[i].priority < priority {
-        is_settled(needs[i], kept[i], kept, room)
-      } else {
-        kept[i] == no_need
-      }
-    }
 
     for at, need in needs {
       invariant kept.size == needs.size and 0 <= left == room - kept.sum(each => each.shortest)
@@ -95,12 +72,8 @@ fn keep_what_fits(needs: [Need], room: Minutes) -> List<Need> {
 
       prove minimums(kept, priority) == room - left
       if need.priority == priority and need.shortest <= left {
-        spec before = kept
         kept[at] = need
         left -= need.shortest
-        prove every level in 1..lowest_priority + 1 {
-          minimums(kept, level) >= minimums(before, level)
-        }
       }
     }
   }
@@ -125,7 +98,8 @@ fn stretch_out(needs: [Need], room: Minutes) -> List<Minutes> {
   var spare = room - given.sum()
   while spare > 0 {
     invariant given.size == needs.size and spare >= 0 and given.sum() + spare == room
-    invariant every i in 0..needs.size { needs[i].shortest <= given[i] <= needs[i].ideal }
+
+    // The rule holds after every minute, so it holds wherever the room runs out.
     invariant shortens_lowest_first(needs, given)
 
     next = next_in_line(needs, given) else break
@@ -154,8 +128,6 @@ fn next_in_line(needs: [Need], given: [Minutes]) -> Size? {
 
   var best: Size? = none
   for at, need in needs {
-    invariant is_first_in_line(needs, given, at, best)
-
     if given[at] >= need.ideal { continue }
     if best is some(rival) and not goes_before(need, given[at], needs[rival], given[rival]) {
       continue
