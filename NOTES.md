@@ -12,3 +12,19 @@
 4. A topic is shortened only after the lower priorities in its stretch have reached their minimums.
 5. I'm never asked to park a topic that would fit, or to park one for the sake of a lower priority.
 6. Nothing that I entered goes missing: not when I reorder, not from the agenda that I send around, and not from my file.
+
+## Other rules
+- A meeting lies within one day, from 00:00 to 24:00, so a length is 1 to 1,440 minutes. There are no dates or time zones.
+- Equal priorities give up the same share of what they can spare, and an odd minute goes to the earlier topic.
+- When minimums don't fit, the highest priorities are kept first, and the earlier of two equals. A lower priority may stay in the room that a longer, higher one couldn't use.
+- A topic never moves to another stretch by itself, and is never split around a fixed item.
+- Free time comes at the end of its stretch.
+- Sessions nest to any depth, and may hold fixed items.
+- A topic or a fixed item that's moved steps through the sessions that it meets. A session hops over its neighbors, with all that it holds.
+- A move that would put fixed items out of time order is refused. A fixed item that's given a time out of order moves to just before or after the fixed item that it has to pass, and joins that one's session.
+- A new topic goes below the selection, in its session. A new session or fixed item goes after that whole session.
+- Deleting a session keeps what it held. On a session, the keys for priority, lengths and parking apply to every topic in it.
+- The agenda to send around lists the topics that are parked or don't fit at its end. It leaves out the heading of a session that has no time.
+- Undo goes back to the start of this run, and isn't saved.
+- A file that isn't a valid agenda is refused and left alone. Nor is a file overwritten if something else has changed it since it was opened.
+- A save that fails is shown and tried again. If it still fails on exit, the agenda goes to agenda-unsaved.json in the working folder, or is printed if that exists or can't be written, and the exit code is 1.
