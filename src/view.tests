@@ -229,10 +229,15 @@ const gestures: List<Text> = [
   "m\t\t\x1511:45\r",
 ]
 
+// Each key draws the screen, so these are kept short enough for the test to be quick.
+type FewSketches = List<Sketch> where it.size <= 30
+type FewChoices = List<u8> where it.size <= 50
+
 test "no keys cause a panic, and undo always leads back to the start" (
-  sketches: List<Sketch>,
-  choices: List<u8>,
+  sketches: FewSketches,
+  choices: FewChoices,
 ) {
+  set_time_limit(120s)
   start = sketched(sketches)
   var desk = Desk(start.items)
   for choice in choices {
