@@ -41,6 +41,8 @@ pub fn end_of(items: [Item], at: Size) -> Size {
   require at < items.size
 
   claim at < result <= items.size
+  claim every i in 0..items.size { holds(items, at, i) == (at < i < result) }
+  claim result == items.size or items[result].depth <= items[at].depth
 
   var end = at + 1
   while end < items.size and items[end].depth > items[at].depth { end += 1 }
@@ -51,13 +53,39 @@ pub fn end_of(items: [Item], at: Size) -> Size {
 pub fn parent_of(items: [Item], at: Size) -> Size? {
   require at < items.size
 
+  claim if result is some(parent) { is_directly_in(items, at, parent) }
+  claim if is_well_nested(items) { (result is none) == (items[at].depth == 0) }
+
   if items[at].depth == 0 { return none }
   items[..at].find_last_where(item => item.depth < items[at].depth)
+}
+
+// Whether the item at `inner` is in the one at `outer`, at any depth.
+pub spec fn holds(items: [Item], outer: Int, inner: Int) -> Bool {
+  0 <= outer < inner < items.size
+    and every i in outer + 1..inner + 1 { items[i].depth > items[outer].depth }
+}
+
+pub spec fn is_directly_in(items: [Item], inner: Int, outer: Int) -> Bool {
+  holds(items, outer, inner)
+    and every i in outer + 1..inner { items[i].depth >= items[inner].depth }
+}
+
+// Only a session holds other items, and no level is skipped.
+pub spec fn is_well_nested(items: [Item]) -> Bool {
+  every i in 0..items.size { items[i].depth <= deepest_at(items, i) }
+}
+
+// How deep an item could be if it were put at this position.
+pub spec fn deepest_at(items: [Item], position: Int) -> Int {
+  above = items.get(position - 1) else return 0
+  if above.kind is :session { above.depth + 1 } else { above.depth }
 }
 
 pub type Agenda { pub readonly meeting: Meeting, pub readonly items: List<Item> }
   // Every fixed item can keep its time: it's within the meeting, and after those listed before it.
   claim fixed_items_fit(@meeting, @items)
+  claim is_well_nested(@items)
 
 pub spec fn fixed_items_fit(meeting: Meeting, items: [Item]) -> Bool {
   every i in 0..items.size {
@@ -93,6 +121,7 @@ pub fn Agenda.blank() -> Agenda {
 
 // Every change goes through here, so nothing else has to know what makes an agenda valid.
 pub fn Agenda.new(take meeting: Meeting, take items: List<Item>) -> Agenda {
+  claim succeeds == (is_well_nested(old items) and fixed_items_fit(old meeting, old items))
   claim if succeeds { result.meeting == old meeting and result.items == old items }
 
   check_nesting(items)
@@ -101,8 +130,12 @@ pub fn Agenda.new(take meeting: Meeting, take items: List<Item>) -> Agenda {
 }
 
 fn check_nesting(items: [Item]) {
+  claim succeeds == is_well_nested(items)
+
   var deepest_allowed = 0
-  for item in items {
+  for at, item in items {
+    invariant deepest_allowed == deepest_at(items, at)
+
     if item.depth > deepest_allowed { fail Problem.no_session(item.title) }
     deepest_allowed = if item.kind is :session { item.depth + 1 } else { item.depth }
   }
