@@ -52,6 +52,35 @@ test "free time comes before a session that opens with a fixed item, and inside 
     """
 }
 
+test "a session's time takes in what its nested sessions hold" {
+  expect handout([
+    session("Day"),
+    session("Plans", 1),
+    topic("Skipped", depth: 2, is_parked: true),
+    topic("Goals", depth: 2),
+    session("Guests", 2),
+    fixed("Call", at(10), 30, depth: 3),
+    topic("Review", depth: 1),
+    topic("Close", 70, 70),
+  ]) == """
+    Morning
+    09:00–12:00
+
+    09:00–10:50  Day (110 min)
+    09:00–10:30    Plans (90 min)
+    09:00–09:20      Goals (20 min)
+    09:20–10:00      Free time (40 min)
+    10:00–10:30      Guests (30 min)
+    10:00–10:30        Call (30 min)
+    10:30–10:50    Review (20 min)
+    10:50–12:00  Close (70 min)
+
+    Parked:
+    - Skipped (Plans)
+
+    """
+}
+
 // One line of a handout, as its reader takes it.
 data Entry { start: Int, end: Int, title: Text }
 

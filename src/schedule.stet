@@ -26,6 +26,10 @@ pub fn plan(agenda: Agenda) -> Schedule {
 
   claim every stretch in result.stretches { follows_the_rules(agenda.items, result.slots, stretch) }
 
+  // These two are about the whole day, whatever its stretches are.
+  claim are_within_limits(agenda.items, result.slots)
+  claim never_overlap(result.slots, agenda.meeting.start, agenda.meeting.end)
+
   items = agenda.items
   var slots = List<Slot>(), stretches = List<Stretch>(), start = agenda.meeting.start
   loop {
@@ -34,6 +38,8 @@ pub fn plan(agenda: Agenda) -> Schedule {
     invariant are_cut_at_fixed_items(agenda, stretches)
     invariant comes_next(agenda, stretches.last(), slots.size, start)
     invariant every stretch in stretches { follows_the_rules(items, slots, stretch) }
+    invariant slots.size <= items.size and are_within_limits(items, slots)
+    invariant never_overlap(slots, agenda.meeting.start, start)
 
     first = slots.size
     after = next_fixed_item(items, first)
@@ -71,6 +77,7 @@ fn lay_out(items: [Item], start: Time, end: Time) -> (List<Slot>, Minutes) {
   proved require start <= end
 
   claim is_well_planned(items, result.0, start, end, result.1)
+  claim never_overlap(result.0, start, end)
 
   needs = items.map(item => need_of(item))
   given = sharing.share(needs, end - start)
@@ -78,7 +85,7 @@ fn lay_out(items: [Item], start: Time, end: Time) -> (List<Slot>, Minutes) {
   for at, minutes in given {
     invariant slots.size == at and now == start + given[..at].sum()
     invariant every i in 0..at { slots[i].minutes == given[i] }
-    invariant run_back_to_back(slots, start, now)
+    invariant run_back_to_back(slots, start, now) and never_overlap(slots, start, now)
 
     prove given[..at + 1].sum() <= given.sum()
     slots.push(Slot { start: now, minutes })
@@ -105,6 +112,28 @@ spec fn fixed_items_keep_their_times(items: [Item], slots: [Slot]) -> Bool {
     if items[i].kind is :fixed(fixed) {
       slots[i].start == fixed.start and slots[i].minutes == fixed.minutes
     }
+  }
+}
+
+pub spec fn are_within_limits(items: [Item], slots: [Slot]) -> Bool {
+  every i in 0..min(items.size, slots.size) {
+    match items[i].kind {
+      :session => slots[i].minutes == 0
+      :fixed(fixed) => slots[i].minutes == fixed.minutes
+      :topic(topic) => {
+        slots[i].minutes == 0
+          or (not topic.is_parked and topic.shortest <= slots[i].minutes <= topic.ideal)
+      }
+    }
+  }
+}
+
+// Each slot is between `start` and `end`, and is over before any later one starts.
+pub spec fn never_overlap(slots: [Slot], start: Int, end: Int) -> Bool {
+  every i in 0..slots.size {
+    start <= slots[i].start
+      and slots[i].start + slots[i].minutes <= end
+      and every j in 0..i { slots[j].start + slots[j].minutes <= slots[i].start }
   }
 }
 
