@@ -99,7 +99,7 @@ fn lay_out(items: [Item], start: Time, end: Time) -> (List<Slot>, Minutes) {
   (slots, end - now)
 }
 
-fn need_of(item: Item) -> Need {
+pub fn need_of(item: Item) -> Need {
   :topic(topic) = item.kind else return sharing.no_need
   if topic.is_parked { return sharing.no_need }
   Need { shortest: topic.shortest, ideal: topic.ideal, priority: topic.priority }
@@ -168,7 +168,7 @@ spec fn is_well_planned(items: [Item], slots: [Slot], start: Int, end: Int, free
     and only_misfits_are_left_out(items, slots, end - start)
 }
 
-spec fn run_back_to_back(slots: [Slot], start: Int, end: Int) -> Bool {
+pub spec fn run_back_to_back(slots: [Slot], start: Int, end: Int) -> Bool {
   last = slots.last() else return start == end
   slots[0].start == start
     and last.start + last.minutes == end

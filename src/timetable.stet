@@ -1,4 +1,6 @@
 // The schedule as the rows that a person reads, on the screen or in the agenda that's sent around.
+part proofs/timetable
+
 import ./agenda { Agenda, Item, end_of, holds, is_well_nested }
 import ./clock { Time }
 import ./schedule { Slot, Stretch }
@@ -23,17 +25,45 @@ pub type Timetable {
   claim every at, item in @agenda.items {
     if item.kind is :session { lasts_as_long_as_its_contents(@agenda.items, @spans, at) }
   }
+  // No item is left out, repeated or out of order.
+  claim listed_items(@rows) == range_list(0, @agenda.items.size)
+  // Read from the top, the rows fill the meeting without a gap or an overlap.
+  claim time_after(@agenda.items, @spans, @rows, @agenda.meeting.start) == @agenda.meeting.end
 
 pub fn Timetable.new(take agenda: Agenda) -> Timetable {
   claim result.agenda == old agenda
 
   // This carries the scheduler's rules about priorities over to the times that people read.
   claim are_the_planned_times(result.agenda.items, schedule.plan(old agenda).slots, result.spans)
+  claim every row in result.rows {
+    if row is :stretch(summary) {
+      any stretch in schedule.plan(old agenda).stretches {
+        sums_up(result.agenda.items, stretch, summary)
+      }
+    }
+  }
 
   planned = schedule.plan(agenda)
   items = agenda.items
   spans = spans_of(items, planned.slots)
-  rows = planned.stretches.flat_map(stretch => rows_of(items, spans, stretch))
+  var rows = List<Row>()
+  for done, stretch in planned.stretches {
+    invariant listed_items(rows)
+      == range_list(0, planned.stretches.get(done)?.first else items.size)
+    invariant time_after(items, spans, rows, agenda.meeting.start)
+      == (planned.stretches.get(done)?.start else agenda.meeting.end)
+    invariant every row in rows {
+      if row is :stretch(summary) {
+        any each in planned.stretches { sums_up(items, each, summary) }
+      }
+    }
+
+    proof lines_up(items, planned.slots, spans, stretch)
+    more = rows_of(items, spans, stretch, proof_only(planned.slots))
+    proof time_after_both(items, spans, rows, more, agenda.meeting.start)
+    rows.extend(more)
+  }
+
   Timetable { agenda, spans, rows }
 }
 
@@ -77,21 +107,45 @@ fn span_of(slots: [Slot]) -> Span? {
 }
 
 // Returns the rows of a stretch, and of the fixed item that closes it.
-fn rows_of(items: [Item], spans: [Span?], stretch: Stretch) -> List<Row> {
-  Stretch { first, after, start, end, free } = stretch
-  topics = items[first..after].filter_map(item => item.topic()).filter(topic => not topic.is_parked)
-  var rows = List<Row>()
-  if start < end or not topics.is_empty() {
-    shortest = topics.sum(topic => Int(topic.shortest))
-    ideal = topics.sum(topic => Int(topic.ideal))
-    rows.push(:stretch(Summary { span: Span { start, end }, shortest, ideal }))
+fn rows_of(
+  items: [Item],
+  spans: [Span?],
+  stretch: Stretch,
+  slots: ProofOnly<List<Slot>>,
+) -> List<Row> {
+  proved require is_lined_up(items, slots, spans, stretch)
+
+  claim listed_items(result) == range_list(stretch.first, min(stretch.after + 1, items.size))
+  claim every row in result {
+    if row is :stretch(summary) { sums_up(items, stretch, summary) }
   }
+
+  claim time_after(items, spans, result, stretch.start) == next_start(spans, stretch)
+
+  Stretch { first, after, start, end, free } = stretch
+  summary = summary_of(items, stretch)
+  var rows = List<Row>()
+  if start < end or summary.shortest > 0 { rows.push(:stretch(summary)) }
 
   // A session that opens with the closing fixed item starts after the free time.
   opening = spans[first..after].find_where(span => span is some(timed) and timed.start == end)
   free_at = if opening is some(offset) { first + offset } else { after }
 
-  for at in first..=after {
+  for at in first..after + 1 {
+    invariant listed_items(rows) == range_list(first, min(at, items.size))
+    invariant every row in rows {
+      if row is :stretch(heading) { heading == summary }
+    }
+
+    invariant time_after(items, spans, rows, start)
+      == if at > after {
+        next_start(spans, stretch)
+      } else if at > free_at {
+        end
+      } else {
+        start_of(slots, stretch, at)
+      }
+
     if at == free_at and free > 0 {
       depth = if at < items.size { items[at].depth } else { 0 }
       rows.push(:free(Span { start: end - free, end }, depth))
@@ -101,6 +155,19 @@ fn rows_of(items: [Item], spans: [Span?], stretch: Stretch) -> List<Row> {
   }
 
   rows
+}
+
+fn summary_of(items: [Item], stretch: Stretch) -> Summary {
+  require stretch.first <= stretch.after <= items.size
+
+  claim sums_up(items, stretch, result)
+
+  needs = items[stretch.first..stretch.after].map(item => schedule.need_of(item))
+  Summary {
+    span: Span { start: stretch.start, end: stretch.end },
+    shortest: needs.sum(need => Int(need.shortest)),
+    ideal: needs.sum(need => Int(need.ideal)),
+  }
 }
 
 // The rest of this file states the rules that every timetable is proved to follow.
@@ -152,4 +219,37 @@ spec fn time_within(items: [Item], spans: [Span?], session: Int, at: Int) -> Spa
   } else {
     none
   }
+}
+
+pub spec fn listed_items(rows: [Row]) -> [Int] {
+  last = rows.last() else return []
+  listed_items(rows[..rows.size - 1]) + if last is :item(at) { [at] } else { [] }
+}
+
+// The time that these rows lead up to, or none if one doesn't start when those above it are over.
+// The heading of a stretch or a session takes no time itself.
+spec fn time_after(items: [Item], spans: [Span?], rows: [Row], start: Int) -> Int? {
+  last = rows.last() else return start
+  now = try time_after(items, spans, rows[..rows.size - 1], start)
+  match last {
+    :stretch(summary) => if summary.span.start == now { now } else { none }
+    :free(span, _) => if now == span.start < span.end { span.end } else { none }
+    :item(at) => {
+      span = (try spans.get(at)) else return now
+      if span.start != now { return none }
+      if (try items.get(at)).kind is :session { now } else { span.end }
+    }
+  }
+}
+
+spec fn sums_up(items: [Item], stretch: Stretch, summary: Summary) -> Bool {
+  stretch.first <= stretch.after <= items.size
+    and summary.span.start == stretch.start
+    and summary.span.end == stretch.end
+    and summary.shortest == items[stretch.first..stretch.after].sum(item => {
+      if item.kind is :topic(topic) and not topic.is_parked { topic.shortest } else { 0 }
+    })
+    and summary.ideal == items[stretch.first..stretch.after].sum(item => {
+      if item.kind is :topic(topic) and not topic.is_parked { topic.ideal } else { 0 }
+    })
 }

@@ -1,0 +1,102 @@
+// Why the rows of a timetable fill the day.
+part of timetable
+
+// When the items of a stretch that come before this position are over.
+spec fn start_of(slots: [Slot], stretch: Stretch, at: Int) -> Int {
+  if at < stretch.after and slots.get(at) is some(slot) {
+    slot.start
+  } else {
+    stretch.end - stretch.free
+  }
+}
+
+// When a stretch is over, along with the fixed item that closes it.
+spec fn next_start(spans: [Span?], stretch: Stretch) -> Int {
+  if spans.get(stretch.after) is some(some(closing)) { closing.end } else { stretch.end }
+}
+
+// What `rows_of` needs to know. An item starts when those before it are over, unless it's a session
+// that opens with the closing fixed item.
+spec fn is_lined_up(items: [Item], slots: [Slot], spans: [Span?], stretch: Stretch) -> Bool {
+  Stretch { first, after, start, end, free } = stretch
+  first <= after <= items.size
+    and items.size == slots.size == spans.size
+    and start_of(slots, stretch, first) == start <= end - free
+    and (after == items.size or (items[after].kind is :fixed(_) and spans[after]?.start == end))
+    and every i in first..after {
+      slots[i].start + slots[i].minutes == start_of(slots, stretch, i + 1) <= end - free
+        and if items[i].kind is :session {
+          slots[i].minutes == 0
+        } else {
+          is_time_of(slots[i], spans[i])
+        }
+        and if spans[i] is some(span) {
+          span.start == if slots[i].start < end - free { slots[i].start } else { end }
+        }
+    }
+}
+
+proof fn lines_up(items: [Item], slots: [Slot], spans: [Span?], stretch: Stretch) {
+  require are_the_planned_times(items, slots, spans)
+  require schedule.are_within_limits(items, slots)
+  require schedule.never_overlap(slots, 0, clock.minutes_per_day)
+  require stretch.first <= stretch.after <= items.size
+  require schedule.run_back_to_back(
+    slots[stretch.first..stretch.after],
+    stretch.start,
+    stretch.end - stretch.free,
+  )
+  require stretch.after == items.size
+    or (items[stretch.after].kind is :fixed(_) and slots[stretch.after].start == stretch.end)
+  require every at, item in items {
+    if item.kind is :session { lasts_as_long_as_its_contents(items, spans, at) }
+  }
+
+  claim is_lined_up(items, slots, spans, stretch)
+
+  Stretch { first, after, start, end, free } = stretch
+  prove every i in first..after {
+    slots[i].start + slots[i].minutes == start_of(slots, stretch, i + 1) <= end - free
+  }
+
+  prove every i in first..after {
+    if items[i].kind is :session and spans[i] is some(span) {
+      span.start == if slots[i].start < end - free { slots[i].start } else { end }
+    }
+  } by {
+    next = next_with_time(slots, stretch, i)
+    prove if next < after { start_of(slots, stretch, next) == slots[i].start }
+    prove holds(items, i, next)
+    prove time_within(items, spans, i, next) is not none
+  }
+}
+
+// The first item from this position on that has minutes, or else the end of the stretch.
+spec fn next_with_time(slots: [Slot], stretch: Stretch, at: Int) -> Int {
+  decreases stretch.after - at
+
+  claim if 0 <= at <= stretch.after <= slots.size {
+    at <= result <= stretch.after
+      and (result == stretch.after or slots[result].minutes > 0)
+      and every i in at..result { slots[i].minutes == 0 }
+  }
+
+  claim if 0 <= at <= stretch.after <= slots.size and every i in at..stretch.after {
+    slots[i].start + slots[i].minutes == start_of(slots, stretch, i + 1)
+  } {
+    start_of(slots, stretch, result) == start_of(slots, stretch, at)
+  }
+
+  if at < stretch.after and slots.get(at)?.minutes == 0 {
+    next_with_time(slots, stretch, at + 1)
+  } else {
+    at
+  }
+}
+
+proof fn time_after_both(items: [Item], spans: [Span?], above: [Row], below: [Row], start: Int) {
+  claim listed_items(above + below) == listed_items(above) + listed_items(below)
+  claim if time_after(items, spans, above, start) is some(now) {
+    time_after(items, spans, above + below, start) == time_after(items, spans, below, now)
+  }
+}
