@@ -59,12 +59,10 @@ fn notes_column(frame: Frame) -> Int { frame.columns - note_width }
 
 fn draw_stretch(edit frame: Frame, y: Int, summary: Summary) {
   room = summary.span.minutes()
-  (verdict, style) = if summary.shortest > room {
-    ("but needs at least {summary.shortest}", misfit)
-  } else if summary.ideal > room {
-    ("squeezed by {summary.ideal - room}", shortened)
-  } else {
-    ("{room - summary.ideal} to spare", muted)
+  (verdict, style) = match summary.fit() {
+    :too_full(needed) => ("but needs at least {needed}", misfit)
+    :squeezed(lost) => ("squeezed by {lost}", shortened)
+    :spare(free) => ("{free} to spare", muted)
   }
 
   hours = clock.range_text(summary.span.start, summary.span.end)

@@ -160,7 +160,7 @@ spec fn follows_the_rules(items: [Item], slots: [Slot], stretch: Stretch) -> Boo
     and is_well_planned(items[first..after], slots[first..after], start, end, free)
 }
 
-spec fn is_well_planned(items: [Item], slots: [Slot], start: Int, end: Int, free: Int) -> Bool {
+pub spec fn is_well_planned(items: [Item], slots: [Slot], start: Int, end: Int, free: Int) -> Bool {
   slots.size == items.size
     and run_back_to_back(slots, start, end - free)
     and lengths_are_in_range(items, slots, free)
@@ -208,7 +208,7 @@ spec fn only_misfits_are_left_out(items: [Item], slots: [Slot], room: Int) -> Bo
   }
 }
 
-spec fn kept_minimums(items: [Item], slots: [Slot], priority: Int) -> Int {
+pub spec fn kept_minimums(items: [Item], slots: [Slot], priority: Int) -> Int {
   range_list(0, min(items.size, slots.size)).sum(i => {
     if items[i].kind is :topic(topic) and slots[i].minutes > 0 and topic.priority <= priority {
       topic.shortest

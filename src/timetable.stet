@@ -10,7 +10,18 @@ pub data Span { start: Time, end: Time }
 pub fn Span.minutes(self) -> Int { @end - @start }
 
 // `shortest` and `ideal` are totals for the topics that aren't parked.
-pub data Summary { span: Span, shortest: Int, ideal: Int }
+pub data Summary { span: Span, shortest: Size, ideal: Size }
+
+// How a stretch's topics compare with its time, in minutes.
+pub type Fit = too_full(needed: Int) | squeezed(lost: Int) | spare(free: Int)
+
+pub fn Summary.fit(self) -> Fit {
+  claim never panics
+
+  room = @span.minutes()
+  if @shortest > room { return :too_full(@shortest) }
+  if @ideal > room { :squeezed(@ideal - room) } else { :spare(room - @ideal) }
+}
 
 pub type Row = stretch(Summary) | item(index: Size) | free(span: Span, depth: Size)
 
@@ -172,6 +183,40 @@ fn summary_of(items: [Item], stretch: Stretch) -> Summary {
 
 // The rest of this file states the rules that every timetable is proved to follow.
 
+// What a stretch's heading says agrees with what its topics really get.
+pub proof fn headings_are_true(agenda: Agenda, stretch: Stretch, summary: Summary) {
+  require schedule.plan(agenda).stretches.has(stretch), sums_up(agenda.items, stretch, summary)
+
+  spec items = agenda.items[stretch.first..stretch.after]
+  spec slots = schedule.plan(agenda).slots[stretch.first..stretch.after]
+  claim (summary.fit() is :too_full(_))
+    == any i in 0..items.size { is_left_out(items[i], slots[i]) }
+  claim match summary.fit() {
+    :too_full(needed) => needed == summary.shortest
+    :squeezed(lost) => 0 < lost == minutes_lost(items, slots) and stretch.free == 0
+    :spare(free) => free == stretch.free and minutes_lost(items, slots) == 0
+  }
+
+  totals_bound_the_minutes(items, slots, stretch.start, stretch.end, stretch.free)
+}
+
+spec fn is_left_out(item: Item, slot: Slot) -> Bool {
+  item.kind is :topic(topic) and not topic.is_parked and slot.minutes == 0
+}
+
+// How far these topics fall short of their ideal lengths, in all.
+spec fn minutes_lost(items: [Item], slots: [Slot]) -> Int {
+  items.sum(item => ideal_of(item)) - slots.sum(slot => slot.minutes)
+}
+
+spec fn shortest_of(item: Item) -> Int {
+  if item.kind is :topic(topic) and not topic.is_parked { topic.shortest } else { 0 }
+}
+
+spec fn ideal_of(item: Item) -> Int {
+  if item.kind is :topic(topic) and not topic.is_parked { topic.ideal } else { 0 }
+}
+
 spec fn is_as_asked(item: Item, span: Span?) -> Bool {
   match item.kind {
     :fixed(fixed) => {
@@ -246,10 +291,6 @@ spec fn sums_up(items: [Item], stretch: Stretch, summary: Summary) -> Bool {
   stretch.first <= stretch.after <= items.size
     and summary.span.start == stretch.start
     and summary.span.end == stretch.end
-    and summary.shortest == items[stretch.first..stretch.after].sum(item => {
-      if item.kind is :topic(topic) and not topic.is_parked { topic.shortest } else { 0 }
-    })
-    and summary.ideal == items[stretch.first..stretch.after].sum(item => {
-      if item.kind is :topic(topic) and not topic.is_parked { topic.ideal } else { 0 }
-    })
+    and summary.shortest == items[stretch.first..stretch.after].sum(item => shortest_of(item))
+    and summary.ideal == items[stretch.first..stretch.after].sum(item => ideal_of(item))
 }

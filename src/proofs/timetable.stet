@@ -1,4 +1,4 @@
-// Why the rows of a timetable fill the day.
+// Why the rows of a timetable fill the day, and its headings are true.
 part of timetable
 
 // When the items of a stretch that come before this position are over.
@@ -99,4 +99,41 @@ proof fn time_after_both(items: [Item], spans: [Span?], above: [Row], below: [Ro
   claim if time_after(items, spans, above, start) is some(now) {
     time_after(items, spans, above + below, start) == time_after(items, spans, below, now)
   }
+}
+
+proof fn totals_bound_the_minutes(items: [Item], slots: [Slot], start: Int, end: Int, free: Int) {
+  require free >= 0, schedule.is_well_planned(items, slots, start, end, free)
+
+  spec given = slots.sum(slot => slot.minutes)
+  spec shortest = items.sum(item => shortest_of(item))
+  spec ideal = items.sum(item => ideal_of(item))
+  claim given + free == end - start
+  claim if any i in 0..items.size { is_left_out(items[i], slots[i]) } {
+    shortest > end - start
+  } else {
+    shortest <= given <= ideal and (free == 0 or given == ideal)
+  }
+
+  minutes_add_up(slots, start, end - free)
+  prove every i in 0..items.size {
+    if is_left_out(items[i], slots[i]) { shortest > end - start }
+  } by {
+    if items[i].kind is :topic(topic) { kept_are_fewer(items, slots, i, topic.priority) }
+  }
+}
+
+proof fn minutes_add_up(slots: [Slot], start: Int, end: Int) {
+  require schedule.run_back_to_back(slots, start, end)
+
+  claim slots.sum(slot => slot.minutes) == end - start
+
+  if slots.last() is some(last) { minutes_add_up(slots[..slots.size - 1], start, last.start) }
+}
+
+proof fn kept_are_fewer(items: [Item], slots: [Slot], left_out: Int, priority: Int) {
+  require 0 <= left_out < items.size == slots.size, slots[left_out].minutes == 0
+  require every i in 0..items.size { slots[i].minutes == 0 or shortest_of(items[i]) > 0 }
+
+  claim schedule.kept_minimums(items, slots, priority) + shortest_of(items[left_out])
+    <= items.sum(item => shortest_of(item))
 }
