@@ -97,6 +97,8 @@ fn App.apply(edit self, typed: Form) {
 
 // A form doesn't ask where an item is nested, or whether it's parked.
 fn revised(item: Item, take title: agenda.Title, kind: Kind) -> Item {
+  require (kind is :session) == (item.kind is :session)
+
   if item.kind is :topic(before) and kind is :topic(after) {
     return Item { ..item, title, kind: :topic(Topic { ..after, is_parked: before.is_parked }) }
   }

@@ -1,7 +1,9 @@
 // Rearranges the running order. A session always takes what it holds along with it.
 //
 // These only propose a new order. `Agenda.new` decides whether the fixed items allow it.
-import ./agenda { Item, end_of, parent_of }
+part proofs/outline
+
+import ./agenda { Item, deepest_at, end_of, holds, is_well_nested, parent_of }
 
 // A new running order, and the position in it of the item that was acted on.
 pub data Arranged { items: List<Item>, at: Size }
@@ -11,6 +13,35 @@ pub type Direction = up | down | inward | outward
 // Returns none if the item has nowhere to go in that direction.
 pub fn move(items: [Item], at: Size, direction: Direction) -> Arranged? {
   require at < items.size
+  proved require is_well_nested(items)
+
+  claim if result is some(moved) {
+    is_only_moved(items, at, moved) and is_well_nested(moved.items)
+  }
+
+  // It goes the way that it was sent, and is stuck only at the edge of the outline.
+  claim match direction {
+    :up => if result is some(moved) {
+      moved.at < at or (moved.at == at and moved.items[at].depth > items[at].depth)
+    } else {
+      at == 0
+    }
+    :down => if result is some(moved) {
+      moved.at > at or (moved.at == at and moved.items[at].depth < items[at].depth)
+    } else {
+      items[at].depth == 0 and end_of(items, at) == items.size
+    }
+    :inward => if result is some(moved) {
+      moved.at == at and moved.items[at].depth == items[at].depth + 1
+    } else {
+      items[at].depth == deepest_at(items, at)
+    }
+    :outward => if result is some(moved) {
+      moved.at >= at and moved.items[moved.at].depth == items[at].depth - 1
+    } else {
+      items[at].depth == 0
+    }
+  }
 
   (position, depth) = try match direction {
     :up => place_above(items, at)
@@ -25,6 +56,20 @@ pub fn move(items: [Item], at: Size, direction: Direction) -> Arranged? {
 // Adds an item below the selected one. A topic joins the session that's there, and anything else
 // goes after that whole session.
 pub fn add(items: [Item], selected: Size, take item: Item) -> Arranged {
+  require selected < max(items.size, 1)
+  proved require is_well_nested(items)
+
+  claim is_only_added(items, old item, result) and is_well_nested(result.items)
+  claim if items.is_empty() {
+    result.at == 0
+  } else if (old item).kind is :topic(_) {
+    result.at == selected + 1 and result.items[result.at].depth == deepest_at(items, selected + 1)
+  } else {
+    selected < result.at
+      and result.items[result.at].depth == 0
+      and every i in selected + 1..result.at { items[i].depth > 0 }
+  }
+
   if items.is_empty() { return insert(items, (0, 0), item) }
   above = items[selected]
   if item.kind is :topic(_) {
@@ -40,6 +85,17 @@ pub fn add(items: [Item], selected: Size, take item: Item) -> Arranged {
 // A fixed item that has just been given its time moves as little as it can, to be in order with the
 // other fixed items.
 pub fn into_time_order(take arranged: Arranged) -> Arranged {
+  require arranged.at < arranged.items.size
+  proved require is_well_nested(arranged.items)
+
+  spec given = old arranged
+  claim is_only_moved(given.items, given.at, result) and is_well_nested(result.items)
+  claim if is_in_time_order(given.items, given.at) {
+    result == given
+  } else {
+    is_beside_the_last_one_passed(given, result)
+  }
+
   (items, at) = (arranged.items, arranged.at)
   start = items[at].fixed()?.start else return arranged
   if items[..at].find_where(item => item.kind is :fixed(other) and other.start > start)
@@ -55,6 +111,9 @@ pub fn into_time_order(take arranged: Arranged) -> Arranged {
 // Removing a session keeps what it held.
 pub fn remove(items: [Item], at: Size) -> Arranged {
   require at < items.size
+  proved require is_well_nested(items)
+
+  claim is_only_removed(items, at, result.items) and is_well_nested(result.items)
 
   end = end_of(items, at)
   held = items[at + 1..end].map(item => Item { ..item, depth: item.depth - 1 })
@@ -72,6 +131,10 @@ type Place = (Size, Size)
 // A topic or a fixed item steps into and out of the sessions that it meets, so that it can reach
 // every place. A session hops over its neighbors.
 fn place_above(items: [Item], at: Size) -> Place? {
+  proved require at < items.size and is_well_nested(items)
+
+  claim if result is some(place) { can_go(items, at, place.0, place.1) }
+
   item = items[at]
   neighbor = try items[..at].find_last_where(other => other.depth <= item.depth)
   if items[neighbor].depth < item.depth { return (neighbor, item.depth - 1) }
@@ -80,6 +143,10 @@ fn place_above(items: [Item], at: Size) -> Place? {
 }
 
 fn place_below(items: [Item], at: Size) -> Place? {
+  proved require at < items.size and is_well_nested(items)
+
+  claim if result is some(place) { can_go(items, at, place.0, place.1) }
+
   item = items[at]
   next = end_of(items, at)
   if next == items.size or items[next].depth < item.depth { return place_outside(items, at) }
@@ -91,20 +158,132 @@ fn place_below(items: [Item], at: Size) -> Place? {
 }
 
 fn place_inside(items: [Item], at: Size) -> Place? {
+  proved require at < items.size and is_well_nested(items)
+
+  claim if result is some(place) { can_go(items, at, place.0, place.1) }
+
   depth = items[at].depth
   neighbor = try items[..at].last_where(other => other.depth <= depth)
   if neighbor.depth == depth and neighbor.kind is :session { (at, depth + 1) } else { none }
 }
 
 fn place_outside(items: [Item], at: Size) -> Place? {
+  proved require at < items.size and is_well_nested(items)
+
+  claim if result is some(place) { can_go(items, at, place.0, place.1) }
+
   parent = try parent_of(items, at)
   (end_of(items, parent), items[parent].depth)
 }
 
 fn relocate(items: [Item], at: Size, position: Size, depth: Size) -> Arranged {
+  proved require is_well_nested(items) and can_go(items, at, position, depth)
+
+  claim is_only_moved(items, at, result) and is_well_nested(result.items)
+  claim result.at == if position <= at { position } else { position - (end_of(items, at) - at) }
+  claim result.items[result.at].depth == depth
+
   end = end_of(items, at)
   moved = items[at..end].map(item => Item { ..item, depth: item.depth - items[at].depth + depth })
   others = items[..at] + items[end..]
   landing = if position <= at { position } else { position - moved.size }
+  prove is_well_nested(others)
+  prove depth <= deepest_at(others, landing) and (others.get(landing)?.depth else 0) <= depth
+  prove every i in 1..moved.size { depth < moved[i].depth <= deepest_at(moved, i) }
+  proof splice_is_well_nested(others, landing, moved)
+  spec spliced = others[..landing] + moved + others[landing..]
+  prove spliced[..landing] + spliced[landing + moved.size..] == others
+  prove every i in 0..moved.size { spliced[landing + i] == moved[i] }
   Arranged { items: others[..landing] + moved + others[landing..], at: landing }
+}
+
+// The rest of this file states the rules that these changes are proved to follow.
+
+// What the organizer entered for each item, wherever it's nested.
+pub spec fn contents(items: [Item]) -> [Item] { items.map(item => Item { ..item, depth: 0 }) }
+
+// Nothing is lost, repeated or altered.
+pub spec fn keeps_contents(before: [Item], after: [Item]) -> Bool {
+  is_permutation(contents(before), contents(after))
+}
+
+// One item has moved, with all that it held and nothing more. The rest keep their order and depth,
+// and so their sessions.
+pub spec fn is_only_moved(items: [Item], from: Int, moved: Arranged) -> Bool {
+  if not (0 <= from < items.size == moved.items.size) { return false }
+  (to, count) = (moved.at, end_of(items, from) - from)
+  to + count <= items.size
+    and moved.items[..to] + moved.items[to + count..] == items[..from] + items[from + count..]
+    and not holds(moved.items, to, to + count)
+    and every i in 0..count {
+      (before, after) = (items[from + i], moved.items[to + i])
+      after.title == before.title
+        and after.kind == before.kind
+        and after.depth - moved.items[to].depth == before.depth - items[from].depth
+    }
+}
+
+// The other items are as they were, and the new one takes none of them in.
+pub spec fn is_only_added(items: [Item], item: Item, added: Arranged) -> Bool {
+  new = added.items.get(added.at) else return false
+  new.title == item.title
+    and new.kind == item.kind
+    and added.items.without(added.at) == items
+    and not holds(added.items, added.at, added.at + 1)
+}
+
+// The other items are as they were, except that those which it held come out by one level.
+pub spec fn is_only_removed(items: [Item], at: Int, left: [Item]) -> Bool {
+  0 <= at < items.size and left.size == items.size - 1 and every i in 0..left.size {
+    was_at = if i < at { i } else { i + 1 }
+    left[i].title == items[was_at].title
+      and left[i].kind == items[was_at].kind
+      and left[i].depth == items[was_at].depth - if holds(items, at, was_at) { 1 } else { 0 }
+  }
+}
+
+// Whether this item is in order with every fixed item, as one that isn't fixed always is.
+pub spec fn is_in_time_order(items: [Item], at: Int) -> Bool {
+  item = items.get(at) else return true
+  :fixed(fixed) = item.kind else return true
+  every i in 0..items.size {
+    if items[i].kind is :fixed(other) {
+      if i < at { other.start <= fixed.start } else { fixed.start <= other.start }
+    }
+  }
+}
+
+// A fixed item ends up next to one that it had to pass, in the same session, and passes them all.
+spec fn is_beside_the_last_one_passed(given: Arranged, moved: Arranged) -> Bool {
+  item = moved.items.get(moved.at) else return false
+  went_up = moved.at < given.at
+  passed = moved.items.get(if went_up { moved.at + 1 } else { moved.at - 1 }) else return false
+  :fixed(fixed) = item.kind else return false
+  :fixed(neighbor) = passed.kind else return false
+  item.depth == passed.depth
+    and if went_up { fixed.start < neighbor.start } else { neighbor.start < fixed.start }
+    and every i in 0..moved.items.size {
+      if moved.items[i].kind is :fixed(other) {
+        if i < moved.at and went_up {
+          other.start <= fixed.start
+        } else if i > moved.at and not went_up {
+          fixed.start <= other.start
+        } else {
+          true
+        }
+      }
+    }
+}
+
+pub proof fn a_move_loses_nothing(items: [Item], from: Int, moved: Arranged) {
+  require is_only_moved(items, from, moved)
+
+  claim keeps_contents(items, moved.items)
+
+  (to, count) = (moved.at, end_of(items, from) - from)
+  (before, after) = (contents(items), contents(moved.items))
+  prove after[to..to + count] == before[from..from + count]
+  prove contents(moved.items[..to] + moved.items[to + count..]) == after[..to] + after[to + count..]
+  prove contents(items[..from] + items[from + count..]) == before[..from] + before[from + count..]
+  block_moves(before, from, after, to, count)
 }

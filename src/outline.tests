@@ -1,10 +1,12 @@
-import ./samples { Sketch, session, sketched, topic }
+import ./samples { Sketch, fixed, session, sketched, topic }
 
-// In "a S .b", a capital is a session, and each dot is one level of nesting.
+// In "a S .b", a capital is a session, and each dot is one level of nesting. A number is
+// a fixed item at that hour.
 fn parse(outline: Str) -> List<Item> {
   outline.words().map(word => {
     depth = word.count(".")
     title = word.trim_chars(".")
+    if title.to_int() is some(hour) { return fixed(title, samples.at(hour), 30, depth) }
     if title == title.upper_ascii() { session(title, depth) } else { topic(title, depth: depth) }
   })
 }
@@ -75,6 +77,24 @@ test "a new topic joins the selected session, and a new session comes after it" 
   expect written(add(parse("S .a b"), 0, topic("x")).items) == "S .x .a b"
   expect written(add(parse("S .a b"), 1, topic("x")).items) == "S .a .x b"
   expect written(add(parse("S .a .b c"), each(0..3), session("X")).items) == "S .a .b X c"
+}
+
+test "a new session or fixed item comes after the outermost session" {
+  expect written(add(parse("S .T ..a .b c"), each(0..4), parse("9")[0]).items) == "S .T ..a .b 9 c"
+}
+
+fn in_time_order(outline: Str, at: Size) -> Text {
+  ordered = into_time_order(Arranged { items: parse(outline), at })
+  expect ordered.items[ordered.at].title == parse(outline)[at].title
+  written(ordered.items)
+}
+
+test "a fixed item that's out of order joins the session of the last one that it passes" {
+  expect in_time_order("8 S .a .T ..10 .11 b 9", 7) == "8 S .a .T ..9 ..10 .11 b"
+  expect in_time_order("11 S .9 .T ..10 ..a 12", 0) == "S .9 .T ..10 ..11 ..a 12"
+  expect in_time_order("10 S .9 .a", 2) == "9 10 S .a"
+  expect in_time_order("S .10 .a 9", 1) == "S .a 9 10"
+  expect in_time_order("9 a S .10 .b 11", each(1, 2, 3)) == "9 a S .10 .b 11"
 }
 
 test "removing a session keeps what it held" {
