@@ -185,7 +185,9 @@ fn App.rearrange(edit self, take arranged: Arranged) {
 // Makes a change that can be undone, or fails with its `agenda.Problem` and changes nothing.
 fn App.change(edit self, take meeting: Meeting, take arranged: Arranged) {
   changed = Agenda(meeting, arranged.items)
-  if changed == @day.agenda { return }
+
+  // Two items that are alike can swap places and change nothing, but the selection still moves.
+  if changed == @day.agenda { return @select(arranged.at) }
   @past.push(@version())
   @undone.clear()
   @show(changed, arranged.at)

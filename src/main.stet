@@ -53,7 +53,8 @@ fn print_handout(path: Path) {
 // Returns what to tell the organizer.
 fn write_handout(path: Path, out: Path, text: Str) -> Text {
   {
-    if out.display() == path.display() or io.is_same_file(out, path) {
+    // The agenda's file may not exist yet, which only `is_within` allows for.
+    if io.is_within(out, path) or io.is_same_file(out, path) {
       return "Not written: --out names the agenda's own file."
     }
 

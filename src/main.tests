@@ -182,6 +182,7 @@ test "w says when it can't write, and never replaces the agenda's own file" with
   on_machine(() => {
     press(open("day.json --out ./day.json"), "w", "Not written")
     press(open("new.json --out new.json"), "w", "Not written")
+    press(open("new.json --out ./new.json"), "w", "Not written")
     press(open("day.json --out nowhere/mail.txt"), "w", "Not written")
     expect first_title("day.json") == "Welcome" and read_file("new.json") is none
   })

@@ -72,6 +72,13 @@ test "a topic that's moved past a fixed item is timed in its new stretch" {
   expect ui.highlighted_text(desk.press("JJ\x1b[1;2B")).contains("10:30–11:10   40   Pricing")
 }
 
+test "a topic can be moved past its twin" {
+  var desk = Desk([topic("Break"), topic("Break"), topic("Demos")])
+  _ = desk.press("JJ")
+  expect desk.items() == [topic("Break"), topic("Demos"), topic("Break")]
+  expect desk.press("uu").text().contains("nothing to undo")
+}
+
 test "fixed items can't pass each other, and the reason is shown until the next key" {
   items: List<Item> = [fixed("Call", at(10), 30), fixed("Lunch", at(11), 60)]
   var desk = Desk(items)
