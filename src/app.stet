@@ -19,12 +19,25 @@ pub type App {
   past: List<Version> = [],
   undone: List<Version> = [],
 }
+  claim @selected < max(@day.agenda.items.size, 1)
+  // Whatever changes the agenda can be undone. `show` is only the last step of a change.
+  claim every method except [undo, redo, show] {
+    if @day.agenda == old @day.agenda {
+      @past == old @past and @undone == old @undone
+    } else {
+      remembers(@past, old @past, old @day.agenda) and @undone.is_empty()
+    }
+  }
 
 pub type Page = board | handout | help
 
 data Version { agenda: Frozen<Agenda>, selected: Size }
 
-pub fn App.new(take plan: Agenda) -> App { App { day: Frozen.of(Timetable(plan)) } }
+pub fn App.new(take plan: Agenda) -> App {
+  claim result.day.agenda == old plan
+
+  App { day: Frozen.of(Timetable(plan)) }
+}
 
 // Selects the nearest item to this position.
 pub fn App.select(edit self, at: Int) {
@@ -32,6 +45,19 @@ pub fn App.select(edit self, at: Int) {
 }
 
 pub fn App.move(edit self, direction: Direction) {
+  spec before = old @day.agenda
+  claim @day.agenda.meeting == before.meeting
+    and outline.keeps_contents(before.items, @day.agenda.items)
+
+  // Only the order of the fixed items can stop a move.
+  claim if not before.items.is_empty()
+      and outline.move(before.items, old @selected, direction) is some(moved)
+      and agenda.fixed_items_fit(before.meeting, moved.items) {
+    @day.agenda.items == moved.items and @selected == moved.at
+  } else {
+    @day.agenda == before and @selected == old @selected
+  }
+
   items = @day.agenda.items
   if items.is_empty() { return }
   moved = outline.move(items, @selected, direction) else {
@@ -42,10 +68,19 @@ pub fn App.move(edit self, direction: Direction) {
     return
   }
 
+  proof outline.a_move_loses_nothing(items, @selected, moved)
   @rearrange(moved)
 }
 
 pub fn App.remove(edit self) {
+  spec before = old @day.agenda
+  claim @day.agenda.meeting == before.meeting
+  claim if before.items.is_empty() {
+    @day.agenda == before
+  } else {
+    outline.is_only_removed(before.items, old @selected, @day.agenda.items)
+  }
+
   title = @day.agenda.items.get(@selected)?.title else return
   @notice = "Deleted “{title}”. Press u to undo."
   @rearrange(outline.remove(@day.agenda.items, @selected))
@@ -167,12 +202,28 @@ fn App.change_topics(edit self, positions: [Size], change: fn(Topic) -> Topic) {
 }
 
 pub fn App.undo(edit self) {
+  claim if (old @past).last() is some(earlier) {
+    @day.agenda == earlier.agenda.value
+      and @past == (old @past)[..(old @past).size - 1]
+      and remembers(@undone, old @undone, old @day.agenda)
+  } else {
+    @day.agenda == old @day.agenda and @past == old @past and @undone == old @undone
+  }
+
   earlier = @past.pop() else return @notice.add("There's nothing to undo.")
   @undone.push(@version())
   @show(earlier.agenda.value, earlier.selected)
 }
 
 pub fn App.redo(edit self) {
+  claim if (old @undone).last() is some(later) {
+    @day.agenda == later.agenda.value
+      and @undone == (old @undone)[..(old @undone).size - 1]
+      and remembers(@past, old @past, old @day.agenda)
+  } else {
+    @day.agenda == old @day.agenda and @past == old @past and @undone == old @undone
+  }
+
   later = @undone.pop() else return @notice.add("There's nothing to redo.")
   @past.push(@version())
   @show(later.agenda.value, later.selected)
@@ -184,6 +235,16 @@ fn App.rearrange(edit self, take arranged: Arranged) {
 
 // Makes a change that can be undone, or fails with its `agenda.Problem` and changes nothing.
 fn App.change(edit self, take meeting: Meeting, take arranged: Arranged) {
+  spec items = (old arranged).items
+  claim succeeds == (agenda.is_well_nested(items) and agenda.fixed_items_fit(old meeting, items))
+  claim if succeeds {
+    @day.agenda.meeting == old meeting
+      and @day.agenda.items == items
+      and @selected == min((old arranged).at, max(items.size - 1, 0))
+  } else {
+    identical(self, old self)
+  }
+
   changed = Agenda(meeting, arranged.items)
 
   // Two items that are alike can swap places and change nothing, but the selection still moves.
@@ -198,6 +259,15 @@ fn App.version(self) -> Version {
 }
 
 fn App.show(edit self, take plan: Agenda, selected: Size) {
+  @selected = 0  // The old position may be past the end of the new agenda.
   @day = Frozen.of(Timetable(plan))
   @select(selected)
+}
+
+// The rest of this file states the rules that these actions are proved to follow.
+
+// Whether `versions` is `earlier`, followed by one of this agenda.
+spec fn remembers(versions: [Version], earlier: [Version], plan: Agenda) -> Bool {
+  last = versions.last() else return false
+  versions[..versions.size - 1] == earlier and last.agenda.value == plan
 }
