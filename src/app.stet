@@ -142,17 +142,27 @@ fn revised(item: Item, take title: agenda.Title, kind: Kind) -> Item {
 }
 
 pub fn App.set_priority(edit self, priority: Priority) {
+  claim changes_selection(old self, self, topic => Topic { ..topic, priority })
+
   @change_topics(@selected_topics(), topic => Topic { ..topic, priority })
 }
 
 // A length stops when it reaches the topic's other one.
 pub fn App.adjust_ideal(edit self, step: Int) {
+  claim changes_selection(old self, self, topic => {
+    Topic { ..topic, ideal: min(max(topic.ideal + step, topic.shortest), minutes_per_day) }
+  })
+
   @change_topics(@selected_topics(), topic => {
     Topic { ..topic, ideal: (topic.ideal + step).clamp(topic.shortest, minutes_per_day) }
   })
 }
 
 pub fn App.adjust_shortest(edit self, step: Int) {
+  claim changes_selection(old self, self, topic => {
+    Topic { ..topic, shortest: min(max(topic.shortest + step, 1), topic.ideal) }
+  })
+
   @change_topics(@selected_topics(), topic => {
     Topic { ..topic, shortest: (topic.shortest + step).clamp(1, topic.ideal) }
   })
@@ -160,12 +170,29 @@ pub fn App.adjust_shortest(edit self, step: Int) {
 
 // A session is brought back only when all of it is parked.
 pub fn App.toggle_parked(edit self) {
+  spec before = old self
+  spec is_any_active = any at in 0..before.day.agenda.items.size {
+    is_selected(before, at)
+      and before.day.agenda.items[at].kind is :topic(topic)
+      and not topic.is_parked
+  }
+
+  claim changes_selection(before, self, topic => Topic { ..topic, is_parked: is_any_active })
+
   chosen = @selected_topics()
   is_parked = chosen.any(at => @day.agenda.items[at].topic()?.is_parked == false)
   @change_topics(chosen, topic => Topic { ..topic, is_parked })
 }
 
 pub fn App.park_proposals(edit self) {
+  // Only the topics that had no time are parked.
+  claim changes_topics(
+    old self,
+    self,
+    at => (old @day.spans).get(at) == some(none),
+    topic => Topic { ..topic, is_parked: true },
+  )
+
   proposed = @day.proposals()
   if proposed.is_empty() {
     return @notice.add("Everything fits, so there's nothing to park.")
@@ -177,6 +204,9 @@ pub fn App.park_proposals(edit self) {
 
 // Returns the position of the selected topic, or of each one in the selected session.
 fn App.selected_topics(self) -> List<Size> {
+  claim result == range_list(0, @day.agenda.items.size)
+    .filter(at => is_selected(self, at) and @day.agenda.items[at].kind is :topic(_))
+
   items = @day.agenda.items
   var found = List<Size>()
   if items.is_empty() { return found }
@@ -188,12 +218,20 @@ fn App.selected_topics(self) -> List<Size> {
 }
 
 fn App.change_topics(edit self, positions: [Size], change: fn(Topic) -> Topic) {
+  proved require every i in 0..positions.size {
+    every j in 0..i { positions[j] < positions[i] }
+  }
+
+  claim changes_topics(old self, self, at => positions.has(at), change)
+
   if positions.is_empty() {
     return @notice.add("That key is for a topic, or a session's topics.")
   }
 
   var items = @day.agenda.items
-  for at in positions {
+  for done, at in positions {
+    invariant are_changed(@day.agenda.items, items, i => positions[..done].has(i), change)
+
     topic = items[at].topic() else panic("only topics are chosen")
     items[at].kind = :topic(change(topic))
   }
@@ -270,4 +308,41 @@ fn App.show(edit self, take plan: Agenda, selected: Size) {
 spec fn remembers(versions: [Version], earlier: [Version], plan: Agenda) -> Bool {
   last = versions.last() else return false
   versions[..versions.size - 1] == earlier and last.agenda.value == plan
+}
+
+// Whether this is the selected item, or is in it at any depth.
+spec fn is_selected(app: App, at: Int) -> Bool {
+  at == app.selected or agenda.holds(app.day.agenda.items, app.selected, at)
+}
+
+spec fn changes_selection(before: App, after: App, change: fn(Topic) -> Topic) -> Bool {
+  changes_topics(before, after, at => is_selected(before, at), change)
+}
+
+// Every chosen topic is changed, and nothing else is.
+spec fn changes_topics(
+  before: App,
+  after: App,
+  is_chosen: fn(Int) -> Bool,
+  change: fn(Topic) -> Topic,
+) -> Bool {
+  after.selected == before.selected
+    and after.day.agenda.meeting == before.day.agenda.meeting
+    and are_changed(before.day.agenda.items, after.day.agenda.items, is_chosen, change)
+}
+
+spec fn are_changed(
+  before: [Item],
+  after: [Item],
+  is_chosen: fn(Int) -> Bool,
+  change: fn(Topic) -> Topic,
+) -> Bool {
+  after.size == before.size and every at, item in before {
+    after[at]
+      == if item.kind is :topic(topic) and is_chosen(at) {
+        Item { ..item, kind: :topic(change(topic)) }
+      } else {
+        item
+      }
+  }
 }

@@ -122,6 +122,36 @@ test "p parks a topic or a whole session, and brings it back" {
   expect desk.press("jjjjp").text().contains("That key is for a topic")
 }
 
+test "on a session, the keys for topics reach into its nested sessions, and no further" {
+  var desk = Desk(nested(topic("Inside")))
+  for (keys, changed) in [
+    ("j1", topic("Inside", priority: 1)),
+    ("5==-", topic("Inside", 10, 25, 5)),
+    ("2]][", topic("Inside", 15, 25, 2)),
+    ("4p", topic("Inside", 15, 25, 4, is_parked: true)),
+    ("3p", topic("Inside", 15, 25, 3)),
+  ] {
+    _ = desk.press(keys)
+    expect desk.items() == nested(changed)
+  }
+}
+
+// Returns an outline whose second item is a session that holds this topic at three depths.
+fn nested(inside: Item) -> List<Item> {
+  [
+    topic("Before"),
+    session("Outer"),
+    session("Middle", 1),
+    session("Inner", 2),
+    Item { ..inside, depth: 3 },
+    fixed("Call", at(10), 30, depth: 3),
+    Item { ..inside, depth: 2 },
+    Item { ..inside, depth: 1 },
+    session("Next"),
+    topic("After", depth: 1),
+  ]
+}
+
 test "the lengths change by five minutes, and stop at each other" {
   var desk = Desk([topic("A", 7, 20)])
   _ = desk.press("++]")
