@@ -93,6 +93,15 @@ pub fn App.edit_selected(edit self) {
 
 // Closes the form, or else leaves it open with its error, and returns the field to correct.
 pub fn App.submit(edit self) -> form.Field? {
+  // What was typed is either in the agenda, or still in the form.
+  claim if old @form is some(typed) {
+    if @form is some(open) {
+      open.answers == typed.answers and @day.agenda == old @day.agenda
+    } else {
+      is_entered(typed, old self, self)
+    }
+  }
+
   typed = @form else return none
   @apply(typed) catch e {
     message = match e {
@@ -109,6 +118,8 @@ pub fn App.submit(edit self) -> form.Field? {
 }
 
 fn App.apply(edit self, typed: Form) {
+  claim if succeeds { is_entered(typed, old self, self) } else { identical(self, old self) }
+
   title = typed.title()
   kind: Kind = match typed.subject {
     :topic => :topic(typed.topic())
@@ -124,6 +135,7 @@ fn App.apply(edit self, typed: Form) {
   } else {
     var changed = copy items
     changed[@selected] = revised(items[@selected], title, kind)
+    prove changed.without(@selected) == items.without(@selected)
     Arranged { items: changed, at: @selected }
   }
 
@@ -133,6 +145,7 @@ fn App.apply(edit self, typed: Form) {
 // A form doesn't ask where an item is nested, or whether it's parked.
 fn revised(item: Item, take title: agenda.Title, kind: Kind) -> Item {
   require (kind is :session) == (item.kind is :session)
+  require (kind is :topic(_)) == (item.kind is :topic(_))
 
   if item.kind is :topic(before) and kind is :topic(after) {
     return Item { ..item, title, kind: :topic(Topic { ..after, is_parked: before.is_parked }) }
@@ -345,4 +358,40 @@ spec fn are_changed(
         item
       }
   }
+}
+
+// The agenda has what the form says, and every other item is as it was.
+spec fn is_entered(typed: Form, before: App, after: App) -> Bool {
+  (was, now) = (before.day.agenda, after.day.agenda)
+  if typed.subject is :meeting {
+    return typed.meeting() returns meeting and now.meeting == meeting and now.items == was.items
+  }
+
+  item = now.items.get(after.selected) else return false
+  if now.meeting != was.meeting or not says(typed, item) { return false }
+  others = now.items.without(after.selected)
+  if typed.is_new {
+    return others == was.items and item.topic()?.is_parked != true
+  }
+
+  // An edit never parks a topic or brings it back, and only a new time can move or unnest an item.
+  edited = was.items.get(before.selected) else return false
+  others == was.items.without(before.selected)
+    and (item.topic()?.is_parked else false) == (edited.topic()?.is_parked else false)
+    and (needs_a_new_place(was.items, before.selected, item)
+      or (after.selected == before.selected and item.depth == edited.depth))
+}
+
+spec fn says(typed: Form, item: Item) -> Bool {
+  typed.title() returns title and item.title == title and match item.kind {
+    :topic(topic) => typed.subject is :topic
+      and typed.topic() returns asked
+      and Topic { ..topic, is_parked: false } == asked
+    :fixed(fixed) => typed.subject is :fixed and typed.fixed() returns asked and fixed == asked
+    :session => typed.subject is :session
+  }
+}
+
+spec fn needs_a_new_place(items: [Item], at: Int, item: Item) -> Bool {
+  0 <= at < items.size and not outline.is_in_time_order(items.with_item_at(at, item), at)
 }

@@ -90,6 +90,7 @@ pub fn into_time_order(take arranged: Arranged) -> Arranged {
 
   spec given = old arranged
   claim is_only_moved(given.items, given.at, result) and is_well_nested(result.items)
+  claim result.items.without(result.at) == given.items.without(given.at)
   claim if is_in_time_order(given.items, given.at) {
     result == given
   } else {
@@ -98,6 +99,7 @@ pub fn into_time_order(take arranged: Arranged) -> Arranged {
 
   (items, at) = (arranged.items, arranged.at)
   start = items[at].fixed()?.start else return arranged
+  prove not holds(items, at, at + 1) and end_of(items, at) == at + 1
   if items[..at].find_where(item => item.kind is :fixed(other) and other.start > start)
       is some(later) {
     return relocate(items, at, later, items[later].depth)
@@ -182,6 +184,7 @@ fn relocate(items: [Item], at: Size, position: Size, depth: Size) -> Arranged {
   claim is_only_moved(items, at, result) and is_well_nested(result.items)
   claim result.at == if position <= at { position } else { position - (end_of(items, at) - at) }
   claim result.items[result.at].depth == depth
+  claim if end_of(items, at) == at + 1 { result.items.without(result.at) == items.without(at) }
 
   end = end_of(items, at)
   moved = items[at..end].map(item => Item { ..item, depth: item.depth - items[at].depth + depth })

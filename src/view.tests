@@ -4,7 +4,10 @@ import ./samples { Sketch, at, fixed, morning, session, sketched, topic }
 
 const up = "\x1b[A"
 const down = "\x1b[B"
+const home = "\x1b[H"
 const end = "\x1b[F"
+const page_up = "\x1b[5~"
+const page_down = "\x1b[6~"
 
 // An organizer at her terminal.
 type Desk { app: App, terminal: ui.Session }
@@ -59,6 +62,8 @@ test "the selection stays in the list, and on the screen" {
   expect ui.highlighted_text(desk.press(up)).contains("Topic 0.")
   expect ui.highlighted_text(desk.press("jj{down}k")).contains("Topic 2.")
   expect ui.highlighted_text(desk.press("{end}{down}")).contains("Topic 39.")
+  expect ui.highlighted_text(desk.press(page_up)).contains("Topic 29.")
+  expect ui.highlighted_text(desk.press("{home}{page_down}")).contains("Topic 10.")
 }
 
 test "any agenda can be drawn at any size" (sketches: List<Sketch>, columns: u8, rows: u8) {
@@ -186,6 +191,33 @@ test "editing a topic leaves it nested and parked" {
   var desk = Desk([session("S"), topic("A", depth: 1, is_parked: true)])
   _ = desk.press("j\rB\t0\r")
   expect desk.items() == [session("S"), topic("AB", 10, 200, depth: 1, is_parked: true)]
+}
+
+test "retitling an item changes nothing else about it" {
+  items = nested(topic("Inside", 7, 95, 1))
+  position = each(0..items.size)
+  var desk = Desk(items), expected = copy items
+  expected[position].title = "{items[position].title}!"
+  _ = desk.press("{"j".repeat(position)}e!\r")
+  expect desk.items() == expected and desk.app.form is none
+}
+
+test "a nested fixed item keeps its session, unless its new time takes it past another" {
+  items: List<Item> = [session("S"), fixed("Call", at(10), 30, depth: 1), topic("A", depth: 1)]
+  var desk = Desk(items + [fixed("Lunch", at(11), 30)])
+  _ = desk.press("je\t\x159:45\r")
+  expect desk.items()[1] == fixed("Call", at(9, 45), 30, depth: 1)
+  _ = desk.press("{end}e\t\x159\r")
+  expect desk.items()[1] == fixed("Lunch", at(9), 30, depth: 1) and desk.app.selected == 1
+  _ = desk.press("e\t\x1511\r")
+  expect desk.items()[2] == fixed("Lunch", at(11), 30, depth: 1) and desk.app.selected == 2
+}
+
+test "keys in a form don't reach the board behind it" {
+  var desk = Desk([topic("A"), session("S"), topic("B")])
+  _ = desk.press("je")
+  _ = desk.press(each(up, down, end, home, page_up, page_down, "\x1b[3~", "\x1b[1;2B", "\x1b[C"))
+  expect desk.app.selected == 1 and desk.items() == [topic("A"), session("S"), topic("B")]
 }
 
 test "a deletion can be undone" {

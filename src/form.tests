@@ -1,0 +1,46 @@
+import ./samples { topic }
+
+test "a topic's form reads back as that topic" (first: Length, second: Length, priority: Priority) {
+  (shortest, ideal) = (min(first, second), max(first, second))
+  form = of_item(topic("Q&A: what's next?", shortest, ideal, priority))
+  expect form.subject is :topic and not form.is_new and form.title() == "Q&A: what's next?"
+  expect form.topic() == Topic { shortest, ideal, priority }
+}
+
+test "a fixed item's form reads back as that item" (fixed: Fixed) {
+  form = of_item(Item { title: "Lunch", kind: :fixed(fixed) })
+  expect form.subject is :fixed and form.title() == "Lunch" and form.fixed() == fixed
+}
+
+test "the meeting's form reads back as that meeting" (first: Time, second: Time) {
+  if first == second { return }
+  meeting = Meeting { title: "Offsite", start: min(first, second), end: max(first, second) }
+  expect of_meeting(meeting).meeting() == meeting
+}
+
+test "a topic may have no slack, and half of an odd ideal length is rounded up" {
+  expect filled(:topic, ["A", "20", "20", "5"]).topic()
+    == Topic { shortest: 20, ideal: 20, priority: 5 }
+  expect filled(:topic, ["A", "1", " ", " "]).topic()
+    == Topic { shortest: 1, ideal: 1, priority: 3 }
+}
+
+test "an answer that can't be read is refused at its own field, and never replaced by a default" {
+  wrong = each("0", "1441", "soon", "-1")
+  expect filled(:topic, ["A", wrong, "", ""]).topic() fails Mistake { field: :ideal, .. }
+  expect filled(:topic, ["A", "", wrong, ""]).topic() fails Mistake { field: :shortest, .. }
+  expect filled(:topic, ["A", "", "", wrong]).topic() fails Mistake { field: :priority, .. }
+  expect filled(:fixed, ["A", "9", wrong]).fixed() fails Mistake { field: :length, .. }
+}
+
+test "a time is required, and a meeting can't be empty" {
+  wrong = each("", "25", "noonish")
+  expect filled(:fixed, ["A", wrong, "30"]).fixed() fails Mistake { field: :start, .. }
+  expect filled(:meeting, ["A", wrong, "17"]).meeting() fails Mistake { field: :start, .. }
+  expect filled(:meeting, ["A", "9", wrong]).meeting() fails Mistake { field: :end, .. }
+  expect filled(:meeting, ["A", "9", "9:00"]).meeting() fails Mistake { field: :end, .. }
+}
+
+test "a title that's blank or could drive the terminal is refused" {
+  expect filled(:session, [each("", " ", "\x1b[2J")]).title() fails Mistake { field: :title, .. }
+}
