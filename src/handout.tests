@@ -126,3 +126,55 @@ test "any handout fills the day, keeps every limit and names every topic once" (
     }
   }
 }
+
+fn indent(line: Str) -> Int {
+  rest = line.cut(' ').1 else ""
+  (rest.size - rest.trim_start().size - 1) / 2
+}
+
+test "in any handout, a session lasts as long as the lines that are indented under it" (
+  sketches: List<Sketch>,
+) {
+  meeting = sketched(sketches)
+  lines = text(Timetable(meeting)).lines().filter(line => read_entry(line) is not none)
+  entries = lines.filter_map(line => read_entry(line))
+  for number, entry in entries {
+    expect lines[number].ends_with(" ({entry.end - entry.start} min)")
+    if meeting.items.first_where(item => item.title == entry.title) is some(item) {
+      expect indent(lines[number]) == item.depth
+    }
+
+    below = lines[number + 1..]
+    held = below.find_where(line => indent(line) <= indent(lines[number])) else below.size
+    expect (held > 0) == entry.title.starts_with("Session")
+    expect entries[number + held].end == entry.end
+  }
+}
+
+test "in any handout, a topic without a time is listed under the right heading, with its session" (
+  sketches: List<Sketch>,
+) {
+  meeting = sketched(sketches)
+  page = text(Timetable(meeting))
+  (above, parked) = page.cut_text("\nParked:\n")
+  (timed, misfits) = above.cut_text("\nNo time for:\n")
+
+  // The sessions that are open at each item, outermost first.
+  var open = List<Text>(), expected_parked = "", expected_misfits = ""
+  for item in meeting.items {
+    open.truncate(item.depth)
+    if item.topic() is some(asked) and not timed.contains(" {item.title} ") {
+      line = if open.last() is some(name) {
+        "- {item.title} ({name})\n"
+      } else {
+        "- {item.title}\n"
+      }
+
+      if asked.is_parked { expected_parked.add(line) } else { expected_misfits.add(line) }
+    }
+
+    open.push(item.title)
+  }
+
+  expect (parked else "") == expected_parked and (misfits else "") == expected_misfits
+}
