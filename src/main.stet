@@ -23,6 +23,9 @@ data Options {
 
 Options is cli.Cli { file as "FILE", out as "-o --out", print as "-p --print" }
 
+// Only these can write a file, and each has its own claim about when it does.
+claim never uses files except [files.read, storage.Record.save, write_handout, save_at_exit]
+
 // How long the program has to finish after a signal such as SIGTERM.
 const time_to_stop = 5s
 
@@ -52,6 +55,12 @@ fn print_handout(path: Path) {
 
 // Returns what to tell the organizer.
 fn write_handout(path: Path, out: Path, text: Str) -> Text {
+  claim before io.save(target, _, _) {
+    io.is_within(target, path) returned false and io.is_same_file(target, path) returned false
+  }
+
+  claim never uses files except [files.read, io.save]
+
   {
     // The agenda's file may not exist yet, which only `is_within` allows for.
     if io.is_within(out, path) or io.is_same_file(out, path) {
@@ -77,6 +86,10 @@ fn autosave(path: Path, edit state: State) {
 
 // Work that can't go in its own file goes in a new one, or failing that, to standard output.
 fn save_at_exit(path: Path, edit state: State) {
+  claim succeeds == state.file.is_current(state.app.day.agenda)
+  claim if fails { io.save_new returned _ or Console.print called }
+  claim never uses files except [storage.Record.save, io.save_new]
+
   state.file.save(path, state.app.day.agenda) catch e {
     unsaved = storage.encode(state.app.day.agenda)
     io.save_new("agenda-unsaved.json", unsaved) catch _ {
@@ -89,6 +102,10 @@ fn save_at_exit(path: Path, edit state: State) {
 }
 
 fn edit_on_screen(path: Path, out: Path) -> ui.Ending {
+  // However the screen ends, there's a last try at saving.
+  claim after terminal.full_screen returned _ { save_at_exit called }
+  claim after terminal.full_screen failed _ { save_at_exit called }
+
   file = load(path)
   var state = State { app: App(file.agenda else Agenda.blank()), file }
   options = ui.Options { uses_mouse: false, uses_alt: false }

@@ -145,6 +145,48 @@ test "of two copies that change one file, neither loses its work" with scenarios
   })
 }
 
+test "someone else's edit is never overwritten, and nor is an earlier rescue" with scenarios {
+  on_machine(() => {
+    file = each("day.json", "new.json")
+    process = open(file)
+    write_file(file, "theirs")
+    write_file("agenda-unsaved.json", "earlier")
+    press(process, "aMine\r", "Not saved")
+    wait(2s)  // The save is tried again several times.
+    expect quit(process) == 1 and process.terminal_output().contains(`"title": "Mine"`)
+    expect read_file(file) == "theirs" and read_file("agenda-unsaved.json") == "earlier"
+  })
+}
+
+test "an undo is saved like any other change, even back to a blank agenda" with scenarios {
+  on_machine(() => {
+    process = open("new.json")
+    process.type_text("aFirst\r")
+    wait(1s)
+    expect first_title("new.json") == "First"
+    process.type_text("u")
+    expect quit(process) == 0
+    expect storage.decode(read_file("new.json") else "") == Agenda.blank()
+  })
+}
+
+test "a file that can't be read isn't taken for a blank agenda" with scenarios {
+  on_machine(() => {
+    write_file("plans/day.json", offsite)
+    process = start_command("plans", has_terminal: true)
+    expect process.wait_for_exit(10s) == 1 and not process.terminal_output().contains("q quit")
+  })
+}
+
+test "w works even where the agenda can't be saved" with scenarios {
+  on_machine(() => {
+    process = open("nowhere/day.json")
+    press(process, "aFirst\r", "Not saved")
+    press(process, "w", "Wrote the timed agenda")
+    expect quit(process) == 1 and first_title("agenda-unsaved.json") == "First"
+  })
+}
+
 test "a save that fails at any point is shown, and tried again" with scenarios {
   on_machine(() => {
     process = open("day.json")

@@ -10,13 +10,24 @@ Saved is Json { is_saved = true }
 pub data Unreadable { reason: Text }
 
 pub fn encode(plan: Agenda) -> Text {
+  claim stands_for(result, plan)
+
   json.pretty(json.encode(Saved { meeting: plan.meeting, items: plan.items })) + "\n"
 }
 
 // The file may have been edited by hand, so it's checked like any other change.
 pub fn decode(bytes: [u8]) -> Agenda {
+  claim every plan: Agenda {
+    if stands_for(bytes, plan) { succeeds and result == plan }
+  }
+
   saved = json.decode_saved<Saved>(bytes) catch e { fail Unreadable { reason: "{e}" } }
   Agenda(saved.meeting, saved.items) catch e { fail Unreadable { reason: e.message() } }
+}
+
+// Whether these bytes are JSON for exactly this agenda.
+spec fn stands_for(bytes: [u8], plan: Agenda) -> Bool {
+  is_utf8(bytes) and json.means_as_saved(bytes, Saved { meeting: plan.meeting, items: plan.items })
 }
 
 // What this run knows of the file.
@@ -28,7 +39,22 @@ pub type Record {
   attempted: List<u8>? = none,
 }
 
+spec fn Record.knows(self, bytes: List<u8>?) -> Bool {
+  bytes is none or bytes == @contents or bytes == @attempted
+}
+
 pub fn load(path: Path) -> Record {
+  claim if succeeds {
+    result.attempted is none and any file_changes.snapshot(_, _) returned seen {
+      result.contents == seen.bytes
+        and if seen.bytes is some(bytes) {
+          decode(bytes) returns plan and result.agenda == plan
+        } else {
+          result.agenda is none
+        }
+    }
+  }
+
   contents = file_changes.snapshot(path).bytes else return Record { agenda: none, contents: none }
   Record { agenda: decode(contents), contents }
 }
@@ -40,6 +66,23 @@ pub fn Record.is_current(self, plan: Agenda) -> Bool {
 
 // Fails with `changed`, rather than overwrite what someone else has put in the file.
 pub fn Record.save(edit self, path: Path, plan: Agenda) {
+  // It writes the whole agenda, and only over bytes that this run has read or written itself.
+  claim before file_changes.Snapshot.replace_if_unchanged(seen, _, written, _) {
+    stands_for(written, plan) and (old self).knows(seen.bytes)
+  }
+
+  claim every bytes in [@contents, @attempted] {
+    (old self).knows(bytes) or (bytes is some(written) and stands_for(written, plan))
+  }
+
+  claim never uses files except [file_changes.snapshot, file_changes.Snapshot.replace_if_unchanged]
+
+  // An agenda counts as saved only once it has been, so a save that fails is tried again.
+  claim @is_current(plan) == succeeds
+  claim if succeeds and not (old self).is_current(plan) {
+    file_changes.Snapshot.replace_if_unchanged returned _
+  }
+
   if @is_current(plan) { return }
   found = file_changes.snapshot(path)
   if found.bytes is not none and found.bytes != @contents and found.bytes != @attempted {
