@@ -57,3 +57,35 @@ test "one more minute of room shortens nothing, unless it lets another topic in"
     for at, minutes in before { expect after[at] >= minutes }
   }
 }
+
+// A plain version of `share`, written from the rules in NOTES.md. It sorts the topics, and then all
+// the minutes that they could gain, where `share` scans for one at a time.
+fn plainly_shared(needs: [Need], room: Int) -> List<Int> {
+  var given = List.filled(needs.size, 0), wishes = List<(Int, F64, Int)>()
+  for at in List.filled_by(needs.size, i => i).sorted_by(i => needs[i].priority) {
+    Need { shortest, ideal, priority } = needs[at]
+    if given.sum() + shortest > room { continue }
+    given[at] = shortest
+    slack = ideal - shortest
+    for minute in 0..slack {
+      wishes.push((priority, (F64(minute) + 0.5) / F64(slack), at))
+    }
+  }
+
+  for (_, _, at) in wishes.sorted_by(wish => wish).first_items(room - given.sum()) {
+    given[at] += 1
+  }
+
+  given
+}
+
+test "a stretch is shared as the plain version shares it, ties included" (
+  asked: List<(u8, u8, Priority)>,
+  room: u8,
+) {
+  needs = asked.map(((shortest, slack, priority)) => {
+    need(1 + Int(shortest) % 20, 1 + Int(shortest) % 20 + Int(slack) % 40, priority)
+  })
+
+  expect share(needs, Int(room)).map(minutes => Int(minutes)) == plainly_shared(needs, Int(room))
+}

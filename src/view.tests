@@ -77,6 +77,34 @@ test "a topic that's moved past a fixed item is timed in its new stretch" {
   expect ui.highlighted_text(desk.press("JJ\x1b[1;2B")).contains("10:30–11:10   40   Pricing")
 }
 
+test "each arrow and editing key does what its letter does" {
+  (letter, other) = each(
+    ("k", up),
+    ("j", down),
+    ("K", "\x1b[1;2A"),
+    ("J", "\x1b[1;2B"),
+    ("l", "\x1b[C"),
+    ("h", "\x1b[D"),
+    ("d", "\x1b[3~"),
+    ("e", "\r"),
+    ("+", "="),
+  )
+
+  items: List<Item> = [session("S"), session("T", 1), topic("A", depth: 1), topic("B", depth: 1)]
+  var first = Desk(items), second = Desk(items)
+  before = first.press("jj").runs()
+  after = first.press(letter).runs()
+  expect after != before and second.press("jj{other}").runs() == after
+}
+
+test "→ nests an item, and ← takes it out" {
+  var desk = Desk([session("S"), topic("A"), topic("B")])
+  _ = desk.press("jljl")
+  expect desk.items() == [session("S"), topic("A", depth: 1), topic("B", depth: 1)]
+  _ = desk.press("kh")
+  expect desk.items() == [session("S"), topic("B", depth: 1), topic("A")]
+}
+
 test "a topic can be moved past its twin" {
   var desk = Desk([topic("Break"), topic("Break"), topic("Demos")])
   _ = desk.press("JJ")
@@ -98,7 +126,7 @@ test "changes are undone and redone in order, until a new one is made" {
   expect desk.items() == [topic("B"), topic("A"), topic("C")] and desk.app.selected == 1
   expect desk.press("uu").text().contains("nothing to undo")
   _ = desk.press("rr")
-  expect desk.items() == [topic("B"), topic("C"), topic("A")]
+  expect desk.items() == [topic("B"), topic("C"), topic("A")] and desk.app.selected == 2
   expect desk.press("uKr").text().contains("nothing to redo")
 }
 
@@ -106,6 +134,14 @@ test "a higher priority changes which topic is proposed" {
   var desk = Desk(crowded())
   expect desk.press("").text().contains("P parks 1 topic that doesn't fit: Pricing")
   expect desk.press("jjj1").text().contains("P parks 1 topic that doesn't fit: Market")
+}
+
+test "every proposal is named, and P parks just those" {
+  var desk = Desk([topic("A", 170, 170), topic("B", 20), topic("C"), topic("D", 5)])
+  expect desk.press("").text().contains("P parks 2 topics that don't fit: B, D\n")
+  expect desk.press("P").text().contains("Parked 2 topics.")
+  expect desk.items().map(item => item.topic()?.is_parked == true) == [false, true, false, true]
+  expect desk.press("P").text().contains("there's nothing to park")
 }
 
 test "parking the proposals makes any agenda fit, and changes no time" (sketches: List<Sketch>) {
@@ -259,6 +295,13 @@ test "the handout and the help can be read, and keys there don't change the agen
   expect desk.press("w").text().contains("Written.")
   expect desk.press("?d").text().contains("changes are saved as you go")
   expect desk.press("\x1b").text().contains("doesn't fit") and desk.items() == crowded()
+}
+
+test "the key that opens a page closes it again" {
+  var desk = Desk(crowded())
+  key = each("v", "?")
+  before = desk.press("").runs()
+  expect desk.press(key).runs() != before and desk.press(key).runs() == before
 }
 
 test "a blank agenda says how to begin" {
