@@ -133,9 +133,7 @@ fn check_nesting(items: [Item]) {
   claim succeeds == is_well_nested(items)
 
   var deepest_allowed = 0
-  for at, item in items {
-    invariant deepest_allowed == deepest_at(items, at)
-
+  for item in items {
     if item.depth > deepest_allowed { fail Problem.no_session(item.title) }
     deepest_allowed = if item.kind is :session { item.depth + 1 } else { item.depth }
   }

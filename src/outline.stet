@@ -193,10 +193,6 @@ fn relocate(items: [Item], at: Size, position: Size, depth: Size) -> Arranged {
   prove is_well_nested(others)
   prove depth <= deepest_at(others, landing) and (others.get(landing)?.depth else 0) <= depth
   prove every i in 1..moved.size { depth < moved[i].depth <= deepest_at(moved, i) }
-  proof splice_is_well_nested(others, landing, moved)
-  spec spliced = others[..landing] + moved + others[landing..]
-  prove spliced[..landing] + spliced[landing + moved.size..] == others
-  prove every i in 0..moved.size { spliced[landing + i] == moved[i] }
   Arranged { items: others[..landing] + moved + others[landing..], at: landing }
 }
 
@@ -285,8 +281,5 @@ pub proof fn a_move_loses_nothing(items: [Item], from: Int, moved: Arranged) {
 
   (to, count) = (moved.at, end_of(items, from) - from)
   (before, after) = (contents(items), contents(moved.items))
-  prove after[to..to + count] == before[from..from + count]
-  prove contents(moved.items[..to] + moved.items[to + count..]) == after[..to] + after[to + count..]
-  prove contents(items[..from] + items[from + count..]) == before[..from] + before[from + count..]
   block_moves(before, from, after, to, count)
 }

@@ -63,11 +63,6 @@ pub fn Timetable.new(take agenda: Agenda) -> Timetable {
       == range_list(0, planned.stretches.get(done)?.first else items.size)
     invariant time_after(items, spans, rows, agenda.meeting.start)
       == (planned.stretches.get(done)?.start else agenda.meeting.end)
-    invariant every row in rows {
-      if row is :stretch(summary) {
-        any each in planned.stretches { sums_up(items, each, summary) }
-      }
-    }
 
     proof lines_up(items, planned.slots, spans, stretch)
     more = rows_of(items, spans, stretch, proof_only(planned.slots))
@@ -144,10 +139,6 @@ fn rows_of(
 
   for at in first..after + 1 {
     invariant listed_items(rows) == range_list(first, min(at, items.size))
-    invariant every row in rows {
-      if row is :stretch(heading) { heading == summary }
-    }
-
     invariant time_after(items, spans, rows, start)
       == if at > after {
         next_start(spans, stretch)

@@ -11,14 +11,6 @@ spec fn can_go(items: [Item], at: Int, position: Int, depth: Int) -> Bool {
     and (items.get(if position == at { end } else { position })?.depth else 0) <= depth
 }
 
-proof fn splice_is_well_nested(others: [Item], at: Int, block: [Item]) {
-  require is_well_nested(others), 0 <= at <= others.size, block.size > 0
-  require (others.get(at)?.depth else 0) <= block[0].depth <= deepest_at(others, at)
-  require every i in 1..block.size { block[0].depth <= block[i].depth <= deepest_at(block, i) }
-
-  claim is_well_nested(others[..at] + block + others[at..])
-}
-
 proof fn block_moves<T: Exact>(before: [T], from: Int, after: [T], to: Int, count: Int) {
   require 0 <= from <= from + count <= before.size, 0 <= to <= to + count <= after.size
   require after[to..to + count] == before[from..from + count]
@@ -26,6 +18,7 @@ proof fn block_moves<T: Exact>(before: [T], from: Int, after: [T], to: Int, coun
 
   claim is_permutation(before, after)
 
+  // Each list is the same block, and the same items around it.
   prove every x in before + after { before.count_of(x) == after.count_of(x) } by {
     count_around(before, from, from + count, x)
     count_around(after, to, to + count, x)
@@ -36,10 +29,4 @@ proof fn count_around<T: Exact>(xs: [T], from: Int, to: Int, x: T) {
   require 0 <= from <= to <= xs.size
 
   claim xs.count_of(x) == xs[from..to].count_of(x) + (xs[..from] + xs[to..]).count_of(x)
-
-  prove xs == xs[..from] + xs[from..to] + xs[to..]
-
-  count_of_concat(xs[..from], xs[from..to], x)
-  count_of_concat(xs[..from] + xs[from..to], xs[to..], x)
-  count_of_concat(xs[..from], xs[to..], x)
 }
