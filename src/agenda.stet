@@ -43,6 +43,7 @@ pub fn end_of(items: [Item], at: Size) -> Size {
   claim at < result <= items.size
   claim every i in 0..items.size { holds(items, at, i) == (at < i < result) }
   claim result == items.size or items[result].depth <= items[at].depth
+  claim if is_well_nested(items) and items[at].kind is not :session { result == at + 1 }
 
   var end = at + 1
   while end < items.size and items[end].depth > items[at].depth { end += 1 }

@@ -1,4 +1,5 @@
 import ./agenda { Item }
+import ./handout
 import ./samples { Sketch, at, fixed, morning, sketched, topic }
 
 // Returns the lines below the column headings, on a screen that's tall enough for all of them.
@@ -109,4 +110,25 @@ test "on any board, each heading agrees with the rows below it" (sketches: List<
 
     expect section.heading.ends_with(": {section.given + section.free} min, {verdict}")
   }
+}
+
+// Writes a row that has a time as the handout would.
+fn as_in_handout(line: Str) -> Text? {
+  [hours, minutes, ..] = line.words().list() else return none
+  if is_heading(line) or not hours.contains("–") { return none }
+  rest = line.cut_text(" {minutes}   ").1 else panic("{line} has no title")
+  title = rest.replace("▾ ", "").replace("◆ ", "")
+  indent = title.size - title.trim_start().size
+  "{hours}  {title[..indent]}{title.trim_start().cut_text("  ").0} ({minutes} min)"
+}
+
+// With more items, the nesting could be deeper than a board has room to indent.
+type FewSketches = List<Sketch> where it.size <= 14
+
+test "any board has the same times and nesting as the agenda to send around" (
+  sketches: FewSketches,
+) {
+  day = Timetable(sketched(sketches))
+  expect drawn(day).filter_map(line => as_in_handout(line))
+    == handout.text(day).lines().filter(line => line.ends_with(" min)")).map(line => copy line)
 }

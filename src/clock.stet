@@ -51,6 +51,10 @@ test "a length is minutes, or hours and minutes" {
   expect parse_length(each("", "0", "-5", "1.5", "h", "1441", "24h1", "9".repeat(30))) is none
 }
 
+test "every length can be typed in hours and minutes" {
+  for length in 1..=minutes_per_day { expect parse_length("{length / 60}h{length % 60}") == length }
+}
+
 test "a time is on the 24-hour clock, unless it says am or pm" {
   expect parse_time(each("14:00", "14", "2pm", " 2:00 PM ")) == 14 * 60
   expect parse_time("12:30pm") == 12 * 60 + 30 and parse_time("12:30am") == 30

@@ -220,6 +220,17 @@ test "w writes what --print prints" with scenarios {
   })
 }
 
+test "w writes the latest changes, and the topics that have no time" with scenarios {
+  on_machine(() => {
+    process = open("day.json")
+    press(process, "pw", "Wrote the timed agenda")
+    expect quit(process) == 0
+    written = read_file("timed-agenda.txt") else ""
+    expect written == run_command("day.json --print").stdout
+    expect written.ends_with("No time for:\n- Support backlog (Product)\n\nParked:\n- Welcome\n")
+  })
+}
+
 test "w says when it can't write, and never replaces the agenda's own file" with scenarios {
   on_machine(() => {
     press(open("day.json --out ./day.json"), "w", "Not written")

@@ -43,6 +43,11 @@ pub fn move(items: [Item], at: Size, direction: Direction) -> Arranged? {
     }
   }
 
+  // A topic or a fixed item goes up or down a step at a time.
+  claim if result is some(moved) and direction is :up | :down and items[at].kind is not :session {
+    at - 1 <= moved.at <= at + 1
+  }
+
   (position, depth) = try match direction {
     :up => place_above(items, at)
     :down => place_below(items, at)
@@ -99,7 +104,6 @@ pub fn into_time_order(take arranged: Arranged) -> Arranged {
 
   (items, at) = (arranged.items, arranged.at)
   start = items[at].fixed()?.start else return arranged
-  prove not holds(items, at, at + 1) and end_of(items, at) == at + 1
   if items[..at].find_where(item => item.kind is :fixed(other) and other.start > start)
       is some(later) {
     return relocate(items, at, later, items[later].depth)

@@ -214,6 +214,13 @@ test "sessions and topics are typed in, with defaults for what's left blank" {
   ]
 }
 
+test "items are added and deleted at the selection" {
+  var desk = Desk([topic("A"), topic("B"), topic("C"), topic("D")])
+  _ = desk.press("jaNew\r")
+  expect desk.items().map(item => item.title) == ["A", "B", "New", "C", "D"]
+  expect ui.highlighted_text(desk.press("\x1b[3~")).contains("  C  ")
+}
+
 test "a mistake keeps the form open at its field, and Esc drops the form" {
   var desk = Desk([])
   expect desk.press("a\r").text().contains("It needs a title.")
