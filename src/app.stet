@@ -378,8 +378,14 @@ spec fn is_entered(typed: Form, before: App, after: App) -> Bool {
   edited = was.items.get(before.selected) else return false
   others == was.items.without(before.selected)
     and (item.topic()?.is_parked else false) == (edited.topic()?.is_parked else false)
-    and (needs_a_new_place(was.items, before.selected, item)
-      or (after.selected == before.selected and item.depth == edited.depth))
+    and if needs_a_new_place(was.items, before.selected, item) {
+      outline.is_beside_the_last_one_passed(before.selected, Arranged {
+        items: now.items,
+        at: after.selected,
+      })
+    } else {
+      after.selected == before.selected and item.depth == edited.depth
+    }
 }
 
 spec fn says(typed: Form, item: Item) -> Bool {

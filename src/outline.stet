@@ -99,7 +99,7 @@ pub fn into_time_order(take arranged: Arranged) -> Arranged {
   claim if is_in_time_order(given.items, given.at) {
     result == given
   } else {
-    is_beside_the_last_one_passed(given, result)
+    is_beside_the_last_one_passed(given.at, result)
   }
 
   (items, at) = (arranged.items, arranged.at)
@@ -195,7 +195,6 @@ fn relocate(items: [Item], at: Size, position: Size, depth: Size) -> Arranged {
   others = items[..at] + items[end..]
   landing = if position <= at { position } else { position - moved.size }
   prove is_well_nested(others)
-  prove depth <= deepest_at(others, landing) and (others.get(landing)?.depth else 0) <= depth
   prove every i in 1..moved.size { depth < moved[i].depth <= deepest_at(moved, i) }
   Arranged { items: others[..landing] + moved + others[landing..], at: landing }
 }
@@ -257,9 +256,9 @@ pub spec fn is_in_time_order(items: [Item], at: Int) -> Bool {
 }
 
 // A fixed item ends up next to one that it had to pass, in the same session, and passes them all.
-spec fn is_beside_the_last_one_passed(given: Arranged, moved: Arranged) -> Bool {
+pub spec fn is_beside_the_last_one_passed(from: Int, moved: Arranged) -> Bool {
   item = moved.items.get(moved.at) else return false
-  went_up = moved.at < given.at
+  went_up = moved.at < from
   passed = moved.items.get(if went_up { moved.at + 1 } else { moved.at - 1 }) else return false
   :fixed(fixed) = item.kind else return false
   :fixed(neighbor) = passed.kind else return false

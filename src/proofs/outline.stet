@@ -21,7 +21,7 @@ proof fn block_moves<T: Exact>(before: [T], from: Int, after: [T], to: Int, coun
   // Each list is the same block, and the same items around it.
   prove every x in before + after { before.count_of(x) == after.count_of(x) } by {
     count_around(before, from, from + count, x)
-    count_around(after, to, to + count, x)
+    count_around(after, to, to + count, x)  // The same, after the move.
   }
 }
 
