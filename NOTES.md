@@ -22,9 +22,11 @@
 - Sessions nest to any depth, and may hold fixed items.
 - A topic or a fixed item that's moved steps through the sessions that it meets. A session hops over its neighbors, with all that it holds.
 - A move that would put fixed items out of time order is refused. A fixed item that's given a time out of order moves to just before or after the fixed item that it has to pass, and joins that one's session.
-- A new topic goes below the selection, in its session. A new session or fixed item goes after that whole session.
-- Deleting a session keeps what it held. On a session, the keys for priority, lengths and parking apply to every topic in it.
+- A new topic goes below the selection, in its session. A new session or fixed item goes after the outermost session that the selection is in.
+- Editing an item doesn't change where it's nested, or whether it's parked, unless it's a fixed item that has to move.
+- Deleting a session keeps what it held. On a session, the keys for priority, lengths and parking apply to every topic in it, at any depth.
 - The agenda to send around lists the topics that are parked or don't fit at its end. It leaves out the heading of a session that has no time.
+- The `w` key refuses to write to the agenda's own file, even one that doesn't exist yet.
 - Undo goes back to the start of this run, and isn't saved.
 - A file that isn't a valid agenda is refused and left alone. Nor is a file overwritten if something else has changed it since it was opened.
 - A save that fails is shown and tried again. If it still fails on exit, the agenda goes to agenda-unsaved.json in the working folder, or is printed if that exists or can't be written, and the exit code is 1.

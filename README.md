@@ -40,7 +40,7 @@ Changes are saved to the file as you go. With no file, it uses agenda.json. The 
 | `?` `q` | help, quit |
 
 ## What's proved
-For every agenda, the scheduler (src/schedule.stet) finishes with a schedule in which:
+**The schedule.** For every agenda, the scheduler (src/schedule.stet) finishes with a schedule in which:
 
 - Fixed items have the start and the length that they were given.
 - A topic gets from its shortest length to its ideal one, or else no time at all. A parked topic gets none.
@@ -48,8 +48,37 @@ For every agenda, the scheduler (src/schedule.stet) finishes with a schedule in 
 - A topic is shortened only when every lower priority in its stretch is at its minimum or left out.
 - A topic is left out only if it wouldn't fit even with every lower priority gone, and the other remaining topics at their shortest.
 
+Only the scheduler is proved to finish without a panic. The proofs below are about the calls that return.
+
+**The times that you read** (src/timetable.stet), from which both the screen and the text are made:
+
+- Each topic and fixed item has its scheduled time. A session runs from the start of the first thing in it to the end of the last, however deeply they're nested.
+- The rows list every item once, in order. With the free time they fill the day, and each starts when those above it are over.
+- The topics proposed for parking are exactly those that have no time and aren't parked.
+- A stretch's heading counts it as too full exactly when one of its topics is left out. Otherwise its number is the minutes that its topics lost, or the minutes that are free.
+- The text to send around has a line for each item that has a time, and the title of every other topic. The proof stops there: it doesn't tell two like titles apart, or cover the order of the lines and how a time is written.
+
+**Editing** (src/outline.stet and src/app.stet):
+
+- A move loses and alters nothing. The item takes along just what it holds, and the rest keep their order and nesting. It goes the way that it was sent, unless it's at the edge or the fixed items would be out of order.
+- Deleting removes one item. What a session held comes out by one level.
+- A form's answers either go in the agenda or stay in the form, and no other item changes. An edited item keeps its place, its nesting and its parking, except that a fixed item whose time is out of order goes beside the last one that it passes, in that one's session. The proof starts from the values that were read from the form.
+- The actions for priority, lengths and parking change the selected topic, or every topic in the selected session at any depth, and nothing else. Parking the proposals parks only the topics that have no time.
+- Every change can be undone, and every undo can be redone until the next change.
+
+**Saving** (src/storage.stet and src/main.stet):
+
+- What's written for an agenda reads back as exactly that agenda.
+- A save goes ahead only if it finds the file missing, or as this run last read or wrote it. A change counts as saved only after its write has succeeded.
+- When the screen closes there's a last try at saving. If that fails, the program writes a new file or prints.
+- `w` writes only after checking that its file isn't the agenda's. Nothing else writes a file.
+
 ## What's checked at run time
-Each change and each file is checked before it's accepted: fixed items are in order, inside the meeting and clear of each other, and only sessions hold other items. The check on fixed items is proved to refuse exactly the agendas that break it.
+Each change and each file is checked before it's accepted: fixed items are in order, inside the meeting and clear of each other, and only sessions hold other items. That check is proved to refuse exactly the agendas that break those rules. The limits on titles, lengths, priorities and times are checked as they're typed or read.
 
 ## What's only tested
-Turning the schedule into the screen and the text to send around, including the times of sessions. How equal priorities share their minutes. Reading what's typed, reordering and undo. Saving, including power cuts, failing disks and two copies of the program on one file.
+- Drawing the screen, that each stretch has its heading, and the layout of the text to send around.
+- Which key calls which action, where the selection goes, and how far a session hops or an item moves as it's unnested.
+- Filling in a form, reading what's typed, accepting a valid form, and putting a new item at the selection.
+- How equal priorities share their minutes, and which of two equals is left out. These are compared with a plain version.
+- That changes are saved as you go, and what the rescue file holds. Power cuts, failing disks and two copies of the program on one file.
