@@ -1,4 +1,5 @@
 // These tests run the real main on a simulated machine, where waiting takes no time.
+import io
 import sim
 import extra/tui
 import server/scenarios {
@@ -197,6 +198,23 @@ test "a save that fails at any point is shown, and tried again" with scenarios {
     set_disk_fault(:ok)
     wait(1s)
     expect not screen(process).contains("Not saved") and first_title("day.json") == "Strategy"
+  })
+}
+
+fn rename(from: Path, to: Path) {
+  scenarios.main_host().run_function(() => io.rename(from, to))
+}
+
+test "a file that's out of reach for a while is saved when it's back" with scenarios {
+  on_machine(() => {
+    write_file("drive/day.json", offsite)
+    process = open("drive/day.json")
+    rename("drive", "unplugged")
+    press(process, "J", "Not saved")
+    rename("unplugged", "drive")
+    wait(1s)
+    expect first_title("drive/day.json") == "Strategy"
+    expect not screen(process).contains("Not saved") and quit(process) == 0
   })
 }
 
