@@ -75,6 +75,17 @@ pub fn Record.save(edit self, path: Path, plan: Agenda) {
     (old self).knows(bytes) or (bytes is some(written) and stands_for(written, plan))
   }
 
+  // This run's own file is never taken for someone else's, however many saves have failed.
+  claim if fails {
+    every bytes: List<u8>? {
+      if (old self).knows(bytes) { @knows(bytes) }
+    }
+  }
+
+  claim after file_changes.snapshot(_, _) returned seen {
+    if (old self).knows(seen.bytes) { file_changes.Snapshot.replace_if_unchanged called }
+  }
+
   claim never uses files except [file_changes.snapshot, file_changes.Snapshot.replace_if_unchanged]
 
   // An agenda counts as saved only once it has been, so a save that fails is tried again.
