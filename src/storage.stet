@@ -35,17 +35,17 @@ pub type Record {
   // The agenda that was last read or saved, or none if there was no file.
   pub readonly agenda: Agenda?,
   contents: List<u8>?,
-  // A save that failed may still have replaced the file with this.
-  attempted: List<u8>? = none,
+  // The saves that have failed since. Any of them may still have replaced the file.
+  attempts: List<Frozen<List<u8>>> = [],
 }
 
 spec fn Record.knows(self, bytes: List<u8>?) -> Bool {
-  bytes is none or bytes == @contents or bytes == @attempted
+  bytes is none or bytes == @contents or any attempt in @attempts { bytes == attempt.value }
 }
 
 pub fn load(path: Path) -> Record {
   claim if succeeds {
-    result.attempted is none and any file_changes.snapshot(_, _) returned seen {
+    result.attempts.is_empty() and any file_changes.snapshot(_, _) returned seen {
       result.contents == seen.bytes
         and if seen.bytes is some(bytes) {
           decode(bytes) returns plan and result.agenda == plan
@@ -61,7 +61,8 @@ pub fn load(path: Path) -> Record {
 
 // A blank agenda isn't worth making a file for.
 pub fn Record.is_current(self, plan: Agenda) -> Bool {
-  @attempted is none and if @agenda is some(saved) { plan == saved } else { plan == Agenda.blank() }
+  @attempts.is_empty()
+    and if @agenda is some(saved) { plan == saved } else { plan == Agenda.blank() }
 }
 
 // Fails with `changed`, rather than overwrite what someone else has put in the file.
@@ -71,8 +72,10 @@ pub fn Record.save(edit self, path: Path, plan: Agenda) {
     stands_for(written, plan) and (old self).knows(seen.bytes)
   }
 
-  claim every bytes in [@contents, @attempted] {
-    (old self).knows(bytes) or (bytes is some(written) and stands_for(written, plan))
+  claim every bytes: List<u8>? {
+    if @knows(bytes) {
+      (old self).knows(bytes) or (bytes is some(written) and stands_for(written, plan))
+    }
   }
 
   // This run's own file is never taken for someone else's, however many saves have failed.
@@ -96,13 +99,16 @@ pub fn Record.save(edit self, path: Path, plan: Agenda) {
 
   if @is_current(plan) { return }
   found = file_changes.snapshot(path)
-  if found.bytes is not none and found.bytes != @contents and found.bytes != @attempted {
+  if found.bytes is some(bytes) and bytes != @contents and not @has_attempted(bytes) {
     fail io.error(path, :changed)
   }
 
   contents = encode(plan).into_bytes()
-  @contents = found.bytes
-  @attempted = contents
+  if not @has_attempted(contents) { @attempts.push(Frozen.of(contents)) }
   found.replace_if_unchanged(path, contents)
   self = Record { agenda: plan, contents }
+}
+
+fn Record.has_attempted(self, bytes: [u8]) -> Bool {
+  @attempts.any(attempt => attempt.value == bytes)
 }

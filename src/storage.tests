@@ -1,3 +1,4 @@
+import system { FakeDisk }
 import ./samples { Sketch, at, fixed, morning, sketched, topic }
 
 test "any agenda reads back as it was written" (sketches: List<Sketch>) {
@@ -23,4 +24,20 @@ test "a file that breaks a rule is refused, with the reason" {
 
 test "an unknown field is refused, because the next save would drop it" {
   expect refusal(`"ideal": 20`, `"ideal": 20, "owner": "Ann"`).contains("isn't known")
+}
+
+test "a save that failed at any point is still known after the file has been out of reach"
+    with Fs, Disk, FileInfo, FileControl = FakeDisk.new() {
+  Fs.write_file("drive/day.json", encode(morning([topic("First")])))
+  var record = load("drive/day.json")
+  Fs.failing_changes = [each(0..8)]
+  record.save("drive/day.json", morning([topic("Second")])) catch _ {}
+  Fs.failing_changes = []
+
+  last = morning([topic("Third")])
+  io.rename("drive", "unplugged")
+  expect record.save("drive/day.json", last) fails io.Error { reason: :missing, .. }
+  io.rename("unplugged", "drive")
+  record.save("drive/day.json", last)
+  expect load("drive/day.json").agenda == last
 }
