@@ -1,4 +1,5 @@
 // These tests run the real main on a simulated machine, where waiting takes no time.
+import file_details
 import io
 import sim
 import extra/tui
@@ -256,5 +257,32 @@ test "w says when it can't write, and never replaces the agenda's own file" with
     press(open("new.json --out ./new.json"), "w", "Not written")
     press(open("day.json --out nowhere/mail.txt"), "w", "Not written")
     expect first_title("day.json") == "Welcome" and read_file("new.json") is none
+  })
+}
+
+fn link(at: Path, to: Path) {
+  scenarios.main_host().run_function(() => file_details.make_symlink(to, at))
+}
+
+test "w knows the agenda's file by any of its names, whether or not it exists yet" with scenarios {
+  on_machine(() => {
+    link("link", to: "plan.json")
+    link("link-to-link", to: "link")
+    link("folder", to: ".")
+    before: Text? = if each(false, true) { storage.encode(Agenda.blank()) } else { none }
+    if before is some(contents) { write_file("plan.json", contents) }
+
+    names = ["plan.json", "link", "link-to-link", "folder/plan.json", "folder/link"]
+    process = open("{each(names)} --out {each(names)}")
+    press(process, "w", "Not written: --out names the agenda's own file.")
+    expect quit(process) == 0 and read_file("plan.json") == before
+  })
+}
+
+test "w writes through a link to any other file, even a new one" with scenarios {
+  on_machine(() => {
+    link("link", to: "mail.txt")
+    press(open("day.json --out link"), "w", "Wrote the timed agenda to link.")
+    expect read_file("mail.txt") == run_command("day.json --print").stdout
   })
 }
