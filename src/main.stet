@@ -2,6 +2,7 @@
 //
 // Plans the running order of a meeting on the terminal, or prints it with its times.
 import cli
+import file_details
 import io
 import screen_io { ScreenIo }
 import system
@@ -53,19 +54,31 @@ fn print_handout(path: Path) {
   io.write_stdout(handout.text(Timetable(loaded))) catch e { fail Failure { message: "{e}" } }
 }
 
-// Returns what to tell the organizer.
-fn write_handout(path: Path, out: Path, text: Str) -> Text {
-  claim before io.save(target, _, _) {
-    io.is_within(target, path) returned false and io.is_same_file(target, path) returned false
+// Whether saving to either path would replace the same file. That file may not exist yet, which
+// only `is_within` allows for, and only once a link to it has been resolved.
+fn lead_to_one_file(first: Path, second: Path) -> Bool {
+  claim if succeeds and not result {
+    io.is_same_file(first, second) returned false
+      and any io.is_within(left, right) returned is_within {
+        not is_within and destination(first) returned left and destination(second) returned right
+      }
   }
 
+  io.is_same_file(first, second) or io.is_within(destination(first), destination(second))
+}
+
+// Returns the file that a save would replace. A link that's denied is one that it wouldn't follow.
+fn destination(path: Path) -> Path {
+  file_details.resolve_link(path) catch io.Error { reason: :denied, .. } { path }
+}
+
+// Returns what to tell the organizer.
+fn write_handout(path: Path, out: Path, text: Str) -> Text {
+  claim before io.save(target, _, _) { lead_to_one_file(target, path) returned false }
   claim never uses files except [files.read, io.save]
 
   {
-    // The agenda's file may not exist yet, which only `is_within` allows for.
-    if io.is_within(out, path) or io.is_same_file(out, path) {
-      return "Not written: --out names the agenda's own file."
-    }
+    if lead_to_one_file(out, path) { return "Not written: --out names the agenda's own file." }
 
     io.save(out, text)
   } catch e {

@@ -286,3 +286,10 @@ test "w writes through a link to any other file, even a new one" with scenarios 
     expect read_file("mail.txt") == run_command("day.json --print").stdout
   })
 }
+
+test "w works while the agenda's link leads to a folder that's out of reach" with scenarios {
+  on_machine(() => {
+    link("link", to: "unplugged/day.json")
+    press(open("link"), "w", "Wrote the timed agenda")
+  })
+}
