@@ -160,6 +160,20 @@ test "someone else's edit is never overwritten, and nor is an earlier rescue" wi
   })
 }
 
+test "unsaved work outlasts the terminal, however many rescues came before" with scenarios {
+  on_machine(() => {
+    rescues = ["agenda-unsaved.json", "agenda-unsaved-2.json", "agenda-unsaved-3.json"]
+    for number, _ in rescues {
+      process = open("nowhere/day.json")
+      press(process, "aSitting {number}\r", "Not saved")
+      process.signal(:hup)
+      expect process.wait_for_exit(10s) == 129
+    }
+
+    for number, rescue in rescues { expect first_title(rescue) == "Sitting {number}" }
+  })
+}
+
 test "an undo is saved like any other change, even back to a blank agenda" with scenarios {
   on_machine(() => {
     process = open("new.json")
