@@ -103,6 +103,11 @@ fn save_at_exit(path: Path, edit state: State) {
   claim if fails { io.save_new returned _ or Console.print called }
   claim never uses files except [storage.Record.save, io.save_new]
 
+  // The terminal may be gone, so printing is only for when the disk has refused a new file.
+  claim before Console.print(_) {
+    any io.save_new(_, _, _) failed refusal { refusal.reason is not :exists }
+  }
+
   state.file.save(path, state.app.day.agenda) catch e {
     unsaved = storage.encode(state.app.day.agenda)
     io.save_new("agenda-unsaved.json", unsaved) catch _ {
