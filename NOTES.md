@@ -29,4 +29,4 @@
 - The `w` key refuses to write to the agenda's own file, even one that doesn't exist yet.
 - Undo goes back to the start of this run, and isn't saved.
 - A file that isn't a valid agenda is refused and left alone. Nor is a file overwritten if something else has changed it since it was opened.
-- A save that fails is shown and tried again. If it still fails on exit, the agenda goes to agenda-unsaved.json in the working folder, or is printed if that exists or can't be written, and the exit code is 1.
+- A save that fails is shown and tried again. If it still fails on exit, the agenda goes to agenda-unsaved.json in the working folder, or to agenda-unsaved-2.json and so on if that exists. It's printed only if no such file can be written. The exit code is 1, unless a signal ended the program.

@@ -97,6 +97,20 @@ fn autosave(path: Path, edit state: State) {
   }
 }
 
+// Returns the name that it used. The files of earlier rescues are left alone.
+fn save_under_new_name(unsaved: Str) -> Path {
+  var name: Path = "agenda-unsaved.json", number = 1
+  loop {
+    io.save_new(name, unsaved) catch io.Error { reason: :exists, .. } {
+      number += 1
+      name = "agenda-unsaved-{number}.json"
+      continue
+    }
+
+    return name
+  }
+}
+
 // Work that can't go in its own file goes in a new one, or failing that, to standard output.
 fn save_at_exit(path: Path, edit state: State) {
   claim succeeds == state.file.is_current(state.app.day.agenda)
@@ -110,12 +124,12 @@ fn save_at_exit(path: Path, edit state: State) {
 
   state.file.save(path, state.app.day.agenda) catch e {
     unsaved = storage.encode(state.app.day.agenda)
-    io.save_new("agenda-unsaved.json", unsaved) catch _ {
+    rescue = save_under_new_name(unsaved) catch _ {
       Console.print(unsaved)
       fail Failure { message: "can't save the agenda, so it's printed above: {e}" }
     }
 
-    fail Failure { message: "can't save the agenda, so it's in agenda-unsaved.json: {e}" }
+    fail Failure { message: "can't save the agenda, so it's in {rescue.display()}: {e}" }
   }
 }
 

@@ -155,7 +155,8 @@ test "someone else's edit is never overwritten, and nor is an earlier rescue" wi
     write_file("agenda-unsaved.json", "earlier")
     press(process, "aMine\r", "Not saved")
     wait(2s)  // The save is tried again several times.
-    expect quit(process) == 1 and process.terminal_output().contains(`"title": "Mine"`)
+    expect quit(process) == 1 and process.stderr().contains("it's in ./agenda-unsaved-2.json")
+    expect (read_file("agenda-unsaved-2.json") else "").contains(`"title": "Mine"`)
     expect read_file(file) == "theirs" and read_file("agenda-unsaved.json") == "earlier"
   })
 }
