@@ -35,6 +35,8 @@ pub fn text(day: Timetable) -> Text {
 }
 
 fn timed_line(span: Span, depth: Size, title: Str) -> Text {
+  claim result.starts_with(clock.range_text(span.start, span.end)) and result.contains(title)
+
   "{clock.range_text(span.start, span.end)}  {"  ".repeat(depth)}{title} ({span.minutes()} min)\n"
 }
 

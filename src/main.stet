@@ -117,6 +117,13 @@ fn save_at_exit(path: Path, edit state: State) {
   claim if fails { io.save_new returned _ or Console.print called }
   claim never uses files except [storage.Record.save, io.save_new]
 
+  // What's rescued is the agenda with all its changes.
+  claim before io.save_new(_, written, _) {
+    storage.stands_for(written, (old state).app.day.agenda)
+  }
+
+  claim before Console.print(printed) { storage.stands_for(printed, (old state).app.day.agenda) }
+
   // The terminal may be gone, so printing is only for when the disk has refused a new file.
   claim before Console.print(_) {
     any io.save_new(_, _, _) failed refusal { refusal.reason is not :exists }

@@ -26,7 +26,7 @@ pub fn decode(bytes: [u8]) -> Agenda {
 }
 
 // Whether these bytes are JSON for exactly this agenda.
-spec fn stands_for(bytes: [u8], plan: Agenda) -> Bool {
+pub spec fn stands_for(bytes: [u8], plan: Agenda) -> Bool {
   is_utf8(bytes) and json.means_as_saved(bytes, Saved { meeting: plan.meeting, items: plan.items })
 }
 
