@@ -56,7 +56,7 @@ Only the scheduler is proved to finish without a panic. The proofs below are abo
 - The rows list every item once, in order. With the free time they fill the day, and each starts when those above it are over.
 - The topics proposed for parking are exactly those that have no time and aren't parked.
 - A stretch's heading counts it as too full exactly when one of its topics is left out. Otherwise its number is the minutes that its topics lost, or the minutes that are free.
-- The text to send around has a line for each item that has a time, and the title of every other topic. The proof stops there: it doesn't tell two like titles apart, or cover the order of the lines and how a time is written.
+- The text to send around has a line with the time and the title of each item that has a time, and the title of every other topic. The proof stops there: it doesn't tell two like titles apart, rule out extra lines, or cover the order of the lines, their headings and how a time is written.
 
 **Editing** (src/outline.stet and src/app.stet):
 
@@ -69,9 +69,9 @@ Only the scheduler is proved to finish without a panic. The proofs below are abo
 **Saving** (src/storage.stet and src/main.stet):
 
 - What's written for an agenda reads back as exactly that agenda.
-- A save goes ahead only if it finds the file missing, or as this run last read or wrote it. A change counts as saved only after its write has succeeded.
-- When the screen closes there's a last try at saving. If that fails, the program writes a new file or prints.
-- `w` writes only after checking that its file isn't the agenda's. Nothing else writes a file.
+- A save goes ahead exactly when it finds the file missing, or as this run last read or saved it, or has tried to since. A change counts as saved only after its write has succeeded.
+- When the screen closes there's a last try at saving any change that isn't saved yet. If that fails, the whole agenda goes in a new file, and is printed only if the disk refuses that too.
+- `w` writes only after checking that its file isn't the agenda's. That the check sees through links and other spellings is only tested. Nothing else writes a file.
 
 ## What's checked at run time
 Each change and each file is checked before it's accepted: fixed items are in order, inside the meeting and clear of each other, and only sessions hold other items. That check is proved to refuse exactly the agendas that break those rules. The limits on titles, lengths, priorities and times are checked as they're typed or read.
@@ -81,4 +81,4 @@ Each change and each file is checked before it's accepted: fixed items are in or
 - Which key calls which action, where the selection goes, and how far a session hops or an item moves as it's unnested.
 - Filling in a form, reading what's typed, accepting a valid form, and putting a new item at the selection.
 - How equal priorities share their minutes, and which of two equals is left out. These are compared with a plain version.
-- That changes are saved as you go, and what the rescue file holds. Power cuts, failing disks and two copies of the program on one file.
+- That changes are saved as you go, and that a failed save is shown. Power cuts, failing disks and two copies of the program on one file.
