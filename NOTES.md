@@ -1,13 +1,5 @@
 # Notes
 
-## Open questions about the spec
-- **May a topic stretch past its ideal length?** Here it may not. It stretches from its shortest length up to its ideal one, and what's left over is free time.
-- **Has a session a length or a priority of its own?** Here it hasn't. It's a heading that lasts as long as what's in it, and its topics compete with all the others in their stretch.
-- **What becomes of a topic that doesn't fit, until the organizer parks it?** Here it gets no time at all, rather than less than its minimum, and it comes back by itself if room appears.
-- **What if something else deletes or replaces the file after the last change was saved?** Here that's noticed only at the next change. If she quits first there's no warning, and her version is gone. The program could look again on exit and keep a copy, but would then leave one after every deliberate edit or rename.
-- **Should `w` ask before it replaces a file?** Here it doesn't. So it replaces a timed agenda that she has touched up by hand, or another meeting's agenda if `--out` names one by mistake.
-- **Where should unsaved work go if the working folder can't be written either?** Here it's printed, so it's lost if the terminal has closed. The program could try her home folder, which its limits don't allow today.
-
 ## Rules that must always hold
 1. Lunch and my other fixed items start when I said, and last as long as I said.
 2. A topic that's on the agenda never gets less than its shortest length, or more than its ideal one.
@@ -18,6 +10,9 @@
 
 ## Other rules
 - A meeting lies within one day, from 00:00 to 24:00, so a length is 1 to 1,440 minutes. There are no dates or time zones.
+- No topic grows past its ideal length. What's left over is free time.
+- A session has no length or priority of its own. It lasts as long as what's in it, and its topics compete with all the others in their stretch.
+- A topic that doesn't fit gets no time, and comes back when there's room.
 - Equal priorities give up the same share of what they can spare, and an odd minute goes to the earlier topic.
 - When minimums don't fit, the highest priorities are kept first, and the earlier of two equals. A lower priority may stay in the room that a longer, higher one couldn't use.
 - A topic never moves to another stretch by itself, and is never split around a fixed item.
@@ -31,6 +26,9 @@
 - Deleting a session keeps what it held. On a session, the keys for priority, lengths and parking apply to every topic in it, at any depth.
 - The agenda to send around lists the topics that are parked or don't fit at its end. It leaves out the heading of a session that has no time.
 - The `w` key refuses to write to the agenda's own file, even through a link, or one that doesn't exist yet. But on a disk that ignores case, it can't tell that new.json is NEW.json until that file exists.
+- `w` asks nothing before it replaces a file that isn't an agenda, even one that was touched up by hand.
 - Undo goes back to the start of this run, and isn't saved.
 - A file that isn't a valid agenda is refused and left alone. Nor is a file overwritten if something else has changed it since it was opened.
+- If something else deletes or replaces the file after the last save, quitting doesn't look again.
 - A save that fails is shown and tried again. If it still fails on exit, the agenda goes to agenda-unsaved.json in the working folder, or to agenda-unsaved-2.json and so on if that exists. It's printed only if no such file can be written. The exit code is 1, unless a signal ended the program.
+- Unsaved work never goes to the home folder.
