@@ -308,3 +308,35 @@ test "w works while the agenda's link leads to a folder that's out of reach" wit
     press(open("link"), "w", "Wrote the timed agenda")
   })
 }
+
+test "w leaves another meeting's agenda alone, even through a link" with scenarios {
+  on_machine(() => {
+    write_file("may.json", offsite)
+    link("link.txt", to: "may.json")
+    out = each("may.json", "./may.json", "link.txt")
+    process = open("day.json --out {out}")
+    press(process, "w", "Not written: {out} holds an agenda.")
+    expect quit(process) == 0
+    expect scenarios.read_file_bytes(each("may.json", "day.json")) == copy offsite
+  })
+}
+
+test "w goes by what the file holds when it's pressed" with scenarios {
+  on_machine(() => {
+    process = open("day.json")
+    press(process, "w", "Wrote the timed agenda to timed-agenda.txt.")
+    expect read_file("timed-agenda.txt") == run_command("day.json --print").stdout
+    write_file("timed-agenda.txt", offsite)
+    press(process, "w", "Not written: timed-agenda.txt holds an agenda.")
+    expect scenarios.read_file_bytes("timed-agenda.txt") == copy offsite
+  })
+}
+
+test "w replaces a file that isn't an agenda, without asking" with scenarios {
+  on_machine(() => {
+    printed = run_command("day.json --print").stdout
+    write_file("notes.json", each("", "\{}", "{printed}Bring a pen.\n"))
+    press(open("day.json --out notes.json"), "w", "Wrote the timed agenda to notes.json.")
+    expect read_file("notes.json") == printed
+  })
+}
