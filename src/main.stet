@@ -2,6 +2,7 @@
 //
 // Plans the running order of a meeting on the terminal, or prints it with its times.
 import cli
+import file_changes
 import file_details
 import io
 import screen_io { ScreenIo }
@@ -76,6 +77,16 @@ fn destination(path: Path) -> Path {
 fn write_handout(path: Path, out: Path, text: Str) -> Text {
   claim before io.save(target, _, _) { lead_to_one_file(target, path) returned false }
   claim never uses files except [files.read, io.save]
+
+  // No file is replaced unless it was just read, and wouldn't open as an agenda.
+  claim before io.save(target, _, _) {
+    (any io.stat(asked) returned found {
+      asked == target and found is some(stat) and stat.kind is not :file
+    })
+      or any file_changes.snapshot(asked, _) returned seen {
+        asked == target and not (seen.bytes is some(bytes) and storage.decode(bytes) returns _)
+      }
+  }
 
   {
     if lead_to_one_file(out, path) { return "Not written: --out names the agenda's own file." }

@@ -2,11 +2,13 @@
 import file_details
 import io
 import sim
+import system
 import extra/tui
 import server/scenarios {
   CommandResult, HostProcess, becomes_true, read_file, run_command, set_disk_fault, start_command,
   wait, write_file,
 }
+import ./samples { Sketch, sketched }
 
 const offsite: [u8] = embed "../examples/offsite.json"
 
@@ -338,5 +340,48 @@ test "w replaces a file that isn't an agenda, without asking" with scenarios {
     write_file("notes.json", each("", "\{}", "{printed}Bring a pen.\n"))
     press(open("day.json --out notes.json"), "w", "Wrote the timed agenda to notes.json.")
     expect read_file("notes.json") == printed
+  })
+}
+
+// What may have become of an agenda's file. Some of these still open, and some don't.
+type Wear = as_saved | one_line | padded | byte_order_mark | cut_short | unknown_field
+
+fn worn(saved: Str, wear: Wear) -> Text {
+  match wear {
+    :as_saved => saved
+    :one_line => saved.replace("\n", "")
+    :padded => "\r\n {saved}\n\n"
+    :byte_order_mark => "\u{feff}{saved}"
+    :cut_short => saved.first_bytes(saved.size / 2)
+    :unknown_field => saved.replace(`"items"`, `"room": 4, "items"`)
+  }
+}
+
+test "w replaces exactly the files that don't open as an agenda" (
+  sketches: List<Sketch>,
+  wear: Wear,
+  name_choice: u8,
+  is_linked: Bool,
+) with scenarios {
+  names = ["may.json", "timed-agenda.txt", "agenda-unsaved.json", "agenda.json", "old/May"]
+  name = names[Int(name_choice) % names.size]
+  contents = worn(storage.encode(sketched(sketches)), wear)
+  on_machine(() => {
+    write_file(name, contents)
+    link("link", to: system.any_path(name))
+    out = if is_linked { "link" } else { name }
+    opens = run_command("{out} --print").exit_code == 0
+    process = open("day.json --out {out}")
+    press(process, "w", if opens { "Not written: {out} holds an agenda." } else { "Wrote the" })
+    expect read_file(name) == if opens { contents } else { run_command("day.json --print").stdout }
+  })
+}
+
+test "w leaves a file that it can't read, and says why" with scenarios {
+  on_machine(() => {
+    write_file("may.json", offsite)
+    scenarios.main_host().run_function(() => file_details.chmod("may.json", 0o200))
+    press(open("day.json --out may.json"), "w", `Not written: "may.json": access is denied`)
+    expect scenarios.read_file_bytes("may.json") == copy offsite
   })
 }
