@@ -7,6 +7,7 @@
 4. A topic is shortened only after the lower priorities in its stretch have reached their minimums.
 5. I'm never asked to park a topic that would fit, or to park one for the sake of a lower priority.
 6. Nothing that I entered goes missing: not when I reorder, not from the agenda that I send around, and not from my file.
+7. `w` never replaces an agenda, mine or another meeting's.
 
 ## Other rules
 - A meeting lies within one day, from 00:00 to 24:00, so a length is 1 to 1,440 minutes. There are no dates or time zones.
@@ -26,6 +27,7 @@
 - Deleting a session keeps what it held. On a session, the keys for priority, lengths and parking apply to every topic in it, at any depth.
 - The agenda to send around lists the topics that are parked or don't fit at its end. It leaves out the heading of a session that has no time.
 - The `w` key refuses to write to the agenda's own file, even through a link, or one that doesn't exist yet. But on a disk that ignores case, it can't tell that new.json is NEW.json until that file exists.
+- `w` leaves a file that would open as an agenda when it's pressed, whatever its name, and says “Not written: may.json holds an agenda.” It also leaves a file that it can't read, or that changes while it's writing, and says why.
 - `w` asks nothing before it replaces a file that isn't an agenda, even one that was touched up by hand.
 - Undo goes back to the start of this run, and isn't saved.
 - A file that isn't a valid agenda is refused and left alone. Nor is a file overwritten if something else has changed it since it was opened.

@@ -75,28 +75,46 @@ fn destination(path: Path) -> Path {
 
 // Returns what to tell the organizer.
 fn write_handout(path: Path, out: Path, text: Str) -> Text {
-  claim before io.save(target, _, _) { lead_to_one_file(target, path) returned false }
-  claim never uses files except [files.read, io.save]
-
-  // No file is replaced unless it was just read, and wouldn't open as an agenda.
-  claim before io.save(target, _, _) {
-    (any io.stat(asked) returned found {
-      asked == target and found is some(stat) and stat.kind is not :file
-    })
-      or any file_changes.snapshot(asked, _) returned seen {
-        asked == target and not (seen.bytes is some(bytes) and storage.decode(bytes) returns _)
-      }
-  }
+  claim before save_unless_agenda(target, _) { lead_to_one_file(target, path) returned false }
+  claim never uses files except [files.read, save_unless_agenda]
 
   {
     if lead_to_one_file(out, path) { return "Not written: --out names the agenda's own file." }
-
-    io.save(out, text)
+    if not save_unless_agenda(out, text) { return "Not written: {out.display()} holds an agenda." }
   } catch e {
     return "Not written: {e}"
   }
 
   "Wrote the timed agenda to {out.display()}."
+}
+
+// Returns false if the file holds an agenda. Fails with `changed` if it changes after that look.
+fn save_unless_agenda(out: Path, text: Str) -> Bool {
+  // No file is replaced unless it was just read, and wouldn't open as an agenda.
+  claim before file_changes.Snapshot.replace_if_unchanged(seen, target, _, _) {
+    target == out
+      and last file_changes.snapshot(target, _) returned seen
+      and not (seen.bytes is some(bytes) and storage.decode(bytes) returns _)
+  }
+
+  claim before io.save(target, _, _) {
+    target == out and any io.stat(asked) returned found {
+      asked == target and found is some(stat) and stat.kind is not :file
+    }
+  }
+
+  claim never uses files except [files.read, file_changes.Snapshot.replace_if_unchanged, io.save]
+
+  // A device such as /dev/tty has no contents to lose, and reading it could wait forever.
+  if io.stat(out) is some(stat) and stat.kind is not :file {
+    io.save(out, text)
+    return true
+  }
+
+  found = file_changes.snapshot(out)
+  if found.bytes is some(bytes) and storage.is_agenda(bytes) { return false }
+  found.replace_if_unchanged(out, text)
+  true
 }
 
 // A failure doesn't stop the work. It's shown, and the save is tried again.

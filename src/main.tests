@@ -385,3 +385,48 @@ test "w leaves a file that it can't read, and says why" with scenarios {
     expect scenarios.read_file_bytes("may.json") == copy offsite
   })
 }
+
+test "w still writes to a device" with scenarios {
+  on_machine(() => {
+    press(open("day.json --out /dev/null"), "w", "Wrote the timed agenda to /dev/null.")
+  })
+}
+
+test "w doesn't replace an agenda that another copy saves at the same time" with scenarios {
+  on_machine(() => {
+    writer = open("day.json --out may.json")
+    other = open("may.json")
+    other.type_text("aMay\r")
+    wait(Duration.from_ms(each(190..=210)))
+    writer.type_text("w")
+    wait(1s)
+    expect first_title(if quit(other) == 0 { "may.json" } else { "agenda-unsaved.json" }) == "May"
+  })
+}
+
+// A program that takes no turns can still slip in between that last look and the rename.
+test "w looks again before it replaces a file, in case an agenda was copied there" with scenarios {
+  on_machine(() => {
+    process = open("day.json")
+    var late_refusals = 0
+    for operation in 1..=30 {
+      write_file("timed-agenda.txt", "notes")
+      _ = sim.pause_at_file_operation(
+        operation,
+        1m,
+        () => {
+          process.type_text("w")
+          wait(1s)
+        },
+        _ => write_file("timed-agenda.txt", offsite),
+      )
+
+      if screen(process).contains(`Not written: "timed-agenda.txt": `) {
+        expect scenarios.read_file_bytes("timed-agenda.txt") == copy offsite
+        late_refusals += 1
+      }
+    }
+
+    expect late_refusals > 0
+  })
+}

@@ -25,6 +25,12 @@ pub fn decode(bytes: [u8]) -> Agenda {
   Agenda(saved.meeting, saved.items) catch e { fail Unreadable { reason: e.message() } }
 }
 
+// Whether a file with these bytes would open.
+pub fn is_agenda(bytes: [u8]) -> Bool {
+  _ = decode(bytes) catch _ { return false }
+  true
+}
+
 // Whether these bytes are JSON for exactly this agenda.
 pub spec fn stands_for(bytes: [u8], plan: Agenda) -> Bool {
   is_utf8(bytes) and json.means_as_saved(bytes, Saved { meeting: plan.meeting, items: plan.items })
