@@ -430,3 +430,18 @@ test "w looks again before it replaces a file, in case an agenda was copied ther
     expect late_refusals > 0
   })
 }
+
+fn ignore_case(is_ignored: Bool) {
+  scenarios.main_host().edit_disk(disk => disk.ignores_case = is_ignored)
+}
+
+test "w takes NEW.json for new.json on every disk, but not NEW.txt" with scenarios {
+  on_machine(() => {
+    ignore_case(each(true, false))
+    process = open("new.json --out NEW.json")
+    press(process, "w", "Not written: --out names the agenda's own file.")
+    expect quit(process) == 0 and read_file("new.json") is none and read_file("NEW.json") is none
+    press(open("new.json --out NEW.txt"), "w", "Wrote the timed agenda to NEW.txt.")
+    expect read_file("NEW.txt") == "Meeting\n09:00–17:00\n\n09:00–17:00  Free time (480 min)\n"
+  })
+}
