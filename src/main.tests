@@ -445,3 +445,42 @@ test "w takes NEW.json for new.json on every disk, but not NEW.txt" with scenari
     expect read_file("NEW.txt") == "Meeting\n09:00–17:00\n\n09:00–17:00  Free time (480 min)\n"
   })
 }
+
+// Ways to name a file, each with where it leads, in small letters. There's no folder named gone.
+const spellings: List<(Text, Text)> = [
+  ("plans/new.json", "plans/new.json"),
+  ("/here/plans/NEW.json", "plans/new.json"),
+  ("./PLANS//New.json", "plans/new.json"),
+  ("folder/new.JSON", "plans/new.json"),
+  ("plans/../link", "plans/new.json"),
+  ("plans/NEW.txt", "plans/new.txt"),
+  ("NEW.json", "new.json"),
+  ("folder/gone/new.json", "plans/gone/new.json"),
+  ("/here/plans/GONE/./new.json", "plans/gone/new.json"),
+]
+
+test "w refuses exactly when the two paths lead to one place, apart from case" with scenarios {
+  set_time_limit(120s)
+  on_machine(() => {
+    ignore_case(each(true, false))
+    write_file("plans/day.json", offsite)
+    link("folder", to: "plans")
+    link("link", to: "folder/nEw.json")
+    if each(false, true) { write_file("plans/new.json", offsite) }
+
+    (file, file_place) = each(spellings)
+    (out, out_place) = each(spellings)
+    process = open("{file} --out {out}")
+    process.type_text("w")
+    wait(1s)
+    is_refused = screen(process).contains("Not written: --out names the agenda's own file.")
+    expect is_refused == (file_place == out_place)
+  })
+}
+
+test "only the letters A to Z are compared without their case" with scenarios {
+  on_machine(() => {
+    press(open("été.json --out Été.json"), "w", "Wrote the timed agenda to Été.json.")
+    press(open("été.json --out éTé.json"), "w", "Not written: --out names the agenda's own file.")
+  })
+}
