@@ -26,7 +26,7 @@
 - Editing an item doesn't change where it's nested, or whether it's parked, unless it's a fixed item that has to move.
 - Deleting a session keeps what it held. On a session, the keys for priority, lengths and parking apply to every topic in it, at any depth.
 - The agenda to send around lists the topics that are parked or don't fit at its end. It leaves out the heading of a session that has no time.
-- The `w` key refuses to write to the agenda's own file, even through a link, or one that doesn't exist yet. But on a disk that ignores case, it can't tell that new.json is NEW.json until that file exists.
+- The `w` key refuses to write to the agenda's own file, even through a link, or one that doesn't exist yet. On every disk, it takes two paths for one file if, once links are followed, they differ only in whether the letters A to Z are capitals. A link into a folder that doesn't exist isn't followed.
 - `w` leaves a file that would open as an agenda when it's pressed, whatever its name, and says “Not written: may.json holds an agenda.” It also leaves a file that it can't read, or that changes while it's writing, and says why.
 - `w` asks nothing before it replaces a file that isn't an agenda, even one that was touched up by hand.
 - Undo goes back to the start of this run, and isn't saved.

@@ -1,5 +1,6 @@
 // Types into the built program, PROGRAM, on a terminal of its own, and checks what it draws.
 import exec
+import file_details
 import io
 import net
 import settings
@@ -41,6 +42,14 @@ fn converse(steps: [(Str, Str)]) {
   if not exec.wait_for_end(child) is :exited(0) { panic("it didn't end cleanly") }
 }
 
+// The paths are resolved on a real disk here, where the limits don't let it read their folder.
+fn refuse_the_agenda_in_capitals() {
+  file_details.make_symlink("AGENDA.json", "timed-agenda.txt")
+  converse([("w", "Not written: --out names the agenda's own file.")])
+  io.remove("timed-agenda.txt")
+  if io.exists("AGENDA.json") or io.exists("agenda.json") { panic("it wrote a file") }
+}
+
 fn plan_a_day_in_two_sittings() {
   converse([
     ("aGoals\t3h\t2h\t1\r", "09:00–12:00"),
@@ -80,6 +89,7 @@ fn plan_a_huge_day() {
 }
 
 fn main() {
+  refuse_the_agenda_in_capitals()
   plan_a_day_in_two_sittings()
   plan_a_huge_day()
 }
