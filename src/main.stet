@@ -121,15 +121,13 @@ fn write_handout(path: Path, out: Path, text: Str) -> Text {
 fn save_unless_agenda(out: Path, text: Str) -> Bool {
   // No file is replaced unless it was just read, and wouldn't open as an agenda.
   claim before file_changes.Snapshot.replace_if_unchanged(seen, target, _, _) {
-    target == out
-      and last file_changes.snapshot(target, _) returned seen
-      and not (seen.bytes is some(bytes) and storage.decode(bytes) returns _)
+    target == out and last file_changes.snapshot(target, _) returned seen and not would_open(seen)
   }
 
   claim before io.save(target, _, _) {
-    target == out and any io.stat(asked) returned found {
-      asked == target and found is some(stat) and stat.kind is not :file
-    }
+    target == out
+      and ((last file_changes.snapshot(target, _) returned seen and not would_open(seen))
+        or (last io.stat(target) returned some(stat) and stat.kind is not :file))
   }
 
   claim never uses files except [files.read, file_changes.Snapshot.replace_if_unchanged, io.save]
@@ -142,8 +140,18 @@ fn save_unless_agenda(out: Path, text: Str) -> Bool {
 
   found = file_changes.snapshot(out)
   if found.bytes is some(bytes) and storage.is_agenda(bytes) { return false }
-  found.replace_if_unchanged(out, text)
+
+  // A file that's reached through /dev, as by a redirected /dev/stderr, can only be written
+  // directly.
+  found.replace_if_unchanged(out, text) catch io.Error { reason: :invalid, .. } {
+    io.save(out, text)
+  }
+
   true
+}
+
+spec fn would_open(file: file_changes.Snapshot) -> Bool {
+  file.bytes is some(bytes) and storage.decode(bytes) returns _
 }
 
 // A failure doesn't stop the work. It's shown, and the save is tried again.

@@ -16,17 +16,21 @@ fn wait_for(terminal: net.Conn, edit screen: tui.Pane, text: Str) {
 }
 
 // Runs the program on agenda.json. Each step is keys to type, and text that they should bring up.
-fn converse(steps: [(Str, Str)]) {
-  program = settings.program("PROGRAM") else panic("PROGRAM isn't set")
+fn converse(steps: [(Str, Str)]) { converse_with("{program()}", :default, steps) }
+
+fn program() -> Path { settings.path("PROGRAM") else panic("PROGRAM isn't set") }
+
+fn converse_with(command: exec.Command, error: exec.Stdio, steps: [(Str, Str)]) {
   options = exec.Start {
     input: :terminal,
     output: :terminal,
+    error,
     rows: 24,
     columns: 80,
     input_permit: exec.any_input(),
   }
 
-  :started(child) = exec.start(program, options) else panic("it didn't start")
+  :started(child) = exec.start(command, options) else panic("it didn't start")
   terminal = Exec.stream(child, :input) else panic("it has no terminal")
   var screen = tui.Pane.new(80, 24, 0)
   wait_for(terminal, edit screen, "q quit")
@@ -48,6 +52,13 @@ fn refuse_the_agenda_in_capitals() {
   converse([("w", "Not written: --out names the agenda's own file.")])
   io.remove("timed-agenda.txt")
   if io.exists("AGENDA.json") or io.exists("agenda.json") { panic("it wrote a file") }
+}
+
+fn write_to_a_redirected_stream() {
+  converse_with("{program()} --out /dev/stderr", :file("mail.txt", :truncate), [
+    ("w", "Wrote the timed agenda"),
+  ])
+  if not io.read_text("mail.txt").contains("Free time (480 min)") { panic("it wrote nothing") }
 }
 
 fn plan_a_day_in_two_sittings() {
@@ -90,6 +101,7 @@ fn plan_a_huge_day() {
 
 fn main() {
   refuse_the_agenda_in_capitals()
+  write_to_a_redirected_stream()
   plan_a_day_in_two_sittings()
   plan_a_huge_day()
 }
