@@ -8,7 +8,7 @@ import server/scenarios {
   CommandResult, HostProcess, becomes_true, read_file, run_command, set_disk_fault, start_command,
   wait, write_file,
 }
-import ./samples { Sketch, sketched }
+import ./samples { Sketch, sketched, topic }
 
 const offsite: [u8] = embed "../examples/offsite.json"
 
@@ -482,5 +482,46 @@ test "only the letters A to Z are compared without their case" with scenarios {
   on_machine(() => {
     press(open("été.json --out Été.json"), "w", "Wrote the timed agenda to Été.json.")
     press(open("été.json --out éTé.json"), "w", "Not written: --out names the agenda's own file.")
+  })
+}
+
+fn pasted(text: Str) -> Text { "\x1b[200~{text}\x1b[201~" }
+
+test "a pasted title is taken as it looks" with scenarios {
+  on_machine(() => {
+    process = open("new.json")
+    press(process, "a{pasted("\u{202a}Q3 \u{200e} budget\u{202c}")}\r", "Everything fits.")
+    expect quit(process) == 0 and first_title("new.json") == "Q3 budget"
+    expect run_command("new.json --print").stdout.contains("\n09:00–09:30  Q3 budget (30 min)\n")
+  })
+}
+
+test "a time and a length are taken as they look" with scenarios {
+  on_machine(() => {
+    process = open("new.json")
+    (start, length) = ("\u{200e}12:30\u{200e}", "6\u{200f}0")
+    answers = each("{start}\t{length}", "{pasted(start)}\t{pasted(length)}")
+    press(process, "fLunch\t{answers}\r", "Everything fits.")
+    expect quit(process) == 0
+    expect run_command("new.json --print").stdout.contains("\n12:30–13:30  Lunch (60 min)\n")
+  })
+}
+
+test "a field with only a direction mark is blank" with scenarios {
+  on_machine(() => {
+    process = open("new.json")
+    press(process, "a{pasted("\u{200e}")}\r", "It needs a title.")
+    press(process, "Demos\t{pasted("\u{200e}")}\r", "Everything fits.")
+    expect quit(process) == 0
+    expect storage.decode(read_file("new.json") else "").items == [topic("Demos", 15, 30)]
+  })
+}
+
+test "a file whose title has a direction mark is refused and left alone" with scenarios {
+  on_machine(() => {
+    marked = offsite.replace("Welcome", "\u{200e}Welcome")
+    write_file("day.json", marked)
+    expect start_command("day.json", has_terminal: true).wait_for_exit(10s) == 1
+    expect scenarios.read_file_bytes("day.json") == marked
   })
 }
