@@ -500,8 +500,8 @@ test "a time and a length are taken as they look" with scenarios {
   on_machine(() => {
     process = open("new.json")
     (start, length) = ("\u{200e}12:30\u{200e}", "6\u{200f}0")
-    answers = each("{start}\t{length}", "{pasted(start)}\t{pasted(length)}")
-    press(process, "fLunch\t{answers}\r", "Everything fits.")
+    entered = each("{start}\t{length}", "{pasted(start)}\t{pasted(length)}")
+    press(process, "fLunch\t{entered}\r", "Everything fits.")
     expect quit(process) == 0
     expect run_command("new.json --print").stdout.contains("\n12:30–13:30  Lunch (60 min)\n")
   })
@@ -523,5 +523,50 @@ test "a file whose title has a direction mark is refused and left alone" with sc
     write_file("day.json", marked)
     expect start_command("day.json", has_terminal: true).wait_for_exit(10s) == 1
     expect scenarios.read_file_bytes("day.json") == marked
+  })
+}
+
+const direction_marks =
+  "\u{61c}\u{200e}\u{200f}\u{202a}\u{202b}\u{202c}\u{202d}\u{202e}\u{2066}\u{2067}\u{2068}\u{2069}"
+
+// Some of these share their first bytes with a direction mark.
+const answers: List<Text> = ["", " ", "2", "45", "11:30", "A  B", "ب–日\u{200d}", "Z\n"]
+
+// Tab, Enter, Backspace, Delete, Left, Home, and the keys that cut a word and undo an edit.
+const editing_keys: List<Text> = ["\t", "\r", "\x7f", "\x1b[3~", "\x1b[D", "\x1b[H", "\x17", "\x1f"]
+
+// An answer that's typed or pasted, and the key after it. Its numbers are folded into range.
+data Stroke { answer: u8, is_pasted: Bool, marks: List<(u8, u8)>, key: u8 }
+type FewStrokes = List<Stroke> where it.size <= 12
+
+fn Stroke.keys(self, has_marks: Bool) -> Text {
+  var chars = answers[Int(@answer) % answers.size].char_list()
+  marks = direction_marks.char_list()
+  if has_marks {
+    for (at, mark) in @marks {
+      chars.insert(Int(at) % (chars.size + 1), marks[Int(mark) % marks.size])
+    }
+  }
+
+  text = Text.from_chars(chars)
+  (if @is_pasted { pasted(text) } else { text }) + editing_keys[Int(@key) % editing_keys.size]
+}
+
+test "any form gives the same result with direction marks as without them" (
+  form_choice: u8,
+  strokes: FewStrokes,
+) with scenarios {
+  set_time_limit(120s)
+  opening = ["a", "s", "f", "m", "e"][Int(form_choice) % 5]
+  on_machine(() => {
+    write_file("marked.json", offsite)
+    (plain, marked) = (open("day.json"), open("marked.json"))
+    plain.type_text(opening + strokes.map(stroke => stroke.keys(false)).join(""))
+    marked.type_text(opening + strokes.map(stroke => stroke.keys(true)).join(""))
+    for keys in ["", "\r"] {
+      for process in [plain, marked] { process.type_text(keys) }
+      wait(1s)
+      expect screen(marked) == screen(plain) and read_file("marked.json") == read_file("day.json")
+    }
   })
 }
