@@ -8,6 +8,7 @@
 5. I'm never asked to park a topic that would fit, or to park one for the sake of a lower priority.
 6. Nothing that I entered goes missing: not when I reorder, not from the agenda that I send around, and not from my file.
 7. `w` never replaces an agenda, mine or another meeting's.
+8. What I enter in a form gives the same result with direction marks as without them.
 
 ## Other rules
 - A meeting lies within one day, from 00:00 to 24:00, so a length is 1 to 1,440 minutes. There are no dates or time zones.
@@ -18,7 +19,7 @@
 - When minimums don't fit, the highest priorities are kept first, and the earlier of two equals. A lower priority may stay in the room that a longer, higher one couldn't use.
 - A topic never moves to another stretch by itself, and is never split around a fixed item.
 - Free time comes at the end of its stretch.
-- A title can't hold control characters, or the invisible marks that change the direction of text.
+- A title can't hold control characters, or the invisible marks that change the direction of text: U+061C, U+200E, U+200F, U+202A to U+202E, and U+2066 to U+2069. Whatever is typed or pasted is read as if those marks weren't there, but a file whose titles hold them is refused.
 - Sessions nest to any depth, and may hold fixed items.
 - A topic or a fixed item that's moved steps through the sessions that it meets. A session hops over its neighbors, with all that it holds.
 - A move that would put fixed items out of time order is refused. A fixed item that's given a time out of order moves to just before or after the fixed item that it has to pass, and joins that one's session.

@@ -82,5 +82,6 @@ Each change and each file is checked before it's accepted: fixed items are in or
 - Drawing the screen, that each stretch has its heading, and the layout of the text to send around.
 - Which key calls which action, where the selection goes, and how far a session hops or an item moves as it's unnested.
 - Filling in a form, reading what's typed, accepting a valid form, and putting a new item at the selection.
+- That the invisible marks that change the direction of text are dropped from what's typed or pasted, and that nothing else is.
 - How equal priorities share their minutes, and which of two equals is left out. These are compared with a plain version.
 - That changes are saved as you go, and that a failed save is shown. Power cuts, failing disks and two copies of the program on one file.

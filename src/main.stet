@@ -13,6 +13,7 @@ import extra/term_ui as ui
 import ./agenda { Agenda }
 import ./app { App }
 import ./handout
+import ./keyboard
 import ./storage
 import ./timetable { Timetable }
 import ./view
@@ -215,10 +216,12 @@ fn edit_on_screen(path: Path, out: Path) -> ui.Ending {
   var state = State { app: App(file.agenda else Agenda.blank()), file }
   options = ui.Options { uses_mouse: false, uses_alt: false }
   outcome = terminal.full_screen(time_to_stop, screen => with ScreenIo = screen.io() {
-    ui.run(edit state, options, (edit draft, edit provider) => with ui.View = edit provider {
-      view.show(edit draft.app, text => write_handout(path, out, text))
-      autosave(path, edit draft)
-    })
+    with ScreenIo = keyboard.WithoutMarks {} {
+      ui.run(edit state, options, (edit draft, edit provider) => with ui.View = edit provider {
+        view.show(edit draft.app, text => write_handout(path, out, text))
+        autosave(path, edit draft)
+      })
+    }
   }) catch e {
     save_at_exit(path, edit state)
     fail Failure { message: "can't use the terminal: {e}" }

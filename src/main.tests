@@ -570,3 +570,15 @@ test "any form gives the same result with direction marks as without them" (
     }
   })
 }
+
+test "a mark that arrives a byte at a time is still left out" with scenarios {
+  on_machine(() => {
+    process = open("new.json")
+    for byte in "aQ\u{200e}3–\r".bytes {
+      process.type_bytes([byte])
+      wait(300ms)
+    }
+
+    expect quit(process) == 0 and first_title("new.json") == "Q3–"
+  })
+}
