@@ -22,7 +22,7 @@ A running order for an all-day meeting, in the terminal. Give each topic a short
     tmp/main tmp/offsite.json --print              # print its timed agenda
     tmp/main tmp/new.json --out tmp/to-send.txt    # start a blank one
 
-Changes are saved to the file as you go. With no file, it uses agenda.json. The `w` key writes the timed agenda to the `--out` file, or else to timed-agenda.txt. It replaces what's there, unless that's an agenda or can't be read. It never writes to the agenda's own file, and on every disk it takes NEW.json for new.json. Only the letters A to Z are compared that way. So on a disk that ignores case, it can't tell that Été.json is été.json until that file exists.
+Changes are saved to the file as you go. With no file, it uses agenda.json. The `w` key writes the timed agenda to the `--out` file, or else to timed-agenda.txt. It replaces what's there, unless that's an agenda or can't be read. It also refuses the agenda's own file, and on every disk it takes NEW.json for new.json. Only the letters A to Z are compared that way. So on a disk that ignores case, it can't tell that Été.json is été.json until that file exists.
 
 | Keys | |
 |-|-|
@@ -72,7 +72,7 @@ Only the scheduler is proved to finish without a panic. The proofs below are abo
 - A save goes ahead exactly when it finds the file missing, or as this run last read or saved it, or has tried to since. A change counts as saved only after its write has succeeded.
 - When the screen closes there's a last try at saving any change that isn't saved yet. If that fails, the whole agenda goes in a new file, and is printed only if the disk refuses that too.
 - `w` writes only after checking that its file isn't the agenda's. That the check sees through links, capitals and other spellings is only tested.
-- `w` replaces a file only if it has just read it, and what it read wouldn't open as an agenda. That it does replace the others is only tested. It looks again as it writes, but can miss what another program puts there in the last instant.
+- `w` replaces a file only if it has just read it, and what it read wouldn't open as an agenda. A device such as /dev/tty isn't read first. That it does replace the others is only tested. It looks again as it writes, but can miss what another program puts there in the last instant.
 - Nothing else writes a file.
 
 ## What's checked at run time
