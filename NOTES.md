@@ -9,6 +9,9 @@
 6. Nothing that I entered goes missing: not when I reorder, not from the agenda that I send around, and not from my file.
 7. `w` never replaces an agenda, mine or another meeting's.
 8. What I enter in a form gives the same result with direction marks as without them.
+9. `T` never costs a topic its place. Whatever had time still has time in the same stretch, and whatever it moves gets time.
+10. Straight after `T`, I'm never asked to park a topic that has room in another stretch.
+11. What the list of `t` says of a stretch is what I get when I choose it.
 
 ## Other rules
 - A meeting lies within one day, from 00:00 to 24:00, so a length is 1 to 1,440 minutes. There are no dates or time zones.
@@ -18,6 +21,14 @@
 - Equal priorities give up the same share of what they can spare, and an odd minute goes to the earlier topic.
 - When minimums don't fit, the highest priorities are kept first, and the earlier of two equals. A lower priority may stay in the room that a longer, higher one couldn't use.
 - A topic never moves to another stretch by itself, and is never split around a fixed item.
+- A stretch *has room* for a topic if the topic would get time there, and every topic that has time there would keep some.
+- The *best* stretch is the one with room that leaves the day's priority 1 topics the most minutes in all, then priority 2, and so on, counting the moved topic. Of equals, it's the one that's the fewest fixed items away, and then the later.
+- `t` lists the other stretches that last a minute or more, in time order, and opens on the best, or on the first if none has room. A line says what the topic would get, and either the minutes that the others would lose or the topics that would lose all of theirs. Otherwise it says “doesn't fit”.
+- Any line of that list can be chosen, even one that says “doesn't fit”. A parked topic is weighed as if it weren't parked, and choosing a line brings it back. While the list is open, the board's keys do nothing.
+- In its new stretch, a topic takes a place that puts it in the fewest sessions that it wasn't in before. Of those it takes the nearest, and there it stays in as many of its own sessions as it can. Every other item keeps its order and its session, and a session that's left empty stays.
+- `T` takes the topics proposed for parking one at a time, highest priority first and the earlier of equals first, each to its best stretch as things then stand. One with no room anywhere stays, and so do parked topics. Topics that land in the same stretch and session keep their order, and the selection stays on its item.
+- `T` then names the moved topics in running order, with their new starts, and counts the rest. Whenever it would move something, the line that proposes parking begins with how many. `P` still parks those too, since a proposal only means that a topic doesn't fit in its own stretch.
+- One `u` undoes a whole `t` or `T`. If nothing moved, there's nothing to undo.
 - Free time comes at the end of its stretch.
 - A title can't hold control characters, or the invisible marks that change the direction of text: U+061C, U+200E, U+200F, U+202A to U+202E, and U+2066 to U+2069. Whatever is typed or pasted is read as if those marks weren't there, but a file whose titles hold them is refused.
 - Sessions nest to any depth, and may hold fixed items.

@@ -58,6 +58,42 @@ pub fn move(items: [Item], at: Size, direction: Direction) -> Arranged? {
   relocate(items, at, position, depth)
 }
 
+// Takes a topic to its `landing`.
+pub fn land(items: [Item], at: Size, first: Size, last: Size) -> Arranged {
+  proved require is_well_nested(items) and is_another_stretch(items, at, first, last)
+
+  (position, depth) = landing(items, at, first, last)
+  relocate(items, at, position, depth)
+}
+
+// Returns the place for a topic in another stretch, whose positions are `first..=last`. It joins
+// the fewest sessions that it can, then goes the least far, and then leaves the fewest of its own.
+pub fn landing(items: [Item], at: Size, first: Size, last: Size) -> Place {
+  proved require is_well_nested(items) and is_another_stretch(items, at, first, last)
+
+  // Its own sessions that reach the stretch are those that hold all that it passes on the way.
+  is_later = at < first
+  own = if is_later { least_depth(items, at, first - 1) } else { least_depth(items, last, at) }
+
+  // It has to join a session only if that holds the whole stretch.
+  depth = max(own, least_depth(items, first, last))
+  var position = if is_later { first } else { last }
+  while depth_at(items, position) > depth {
+    position += if is_later { 1 } else { -1 }
+  }
+
+  (position, depth)
+}
+
+fn least_depth(items: [Item], first: Size, last: Size) -> Size {
+  var least = depth_at(items, first)
+  for position in first..last + 1 { least = min(least, depth_at(items, position)) }
+  least
+}
+
+// The end of the outline is in no session.
+fn depth_at(items: [Item], position: Int) -> Size { items.get(position)?.depth else 0 }
+
 // Adds an item below the selected one. A topic joins the session that's there, and anything else
 // goes after that whole session.
 pub fn add(items: [Item], selected: Size, take item: Item) -> Arranged {
@@ -132,7 +168,7 @@ fn insert(items: [Item], place: Place, take item: Item) -> Arranged {
 }
 
 // A place is the position of the item to go in front of, and the depth to have there.
-type Place = (Size, Size)
+pub type Place = (Size, Size)
 
 // A topic or a fixed item steps into and out of the sessions that it meets, so that it can reach
 // every place. A session hops over its neighbors.
@@ -200,6 +236,18 @@ fn relocate(items: [Item], at: Size, position: Size, depth: Size) -> Arranged {
 }
 
 // The rest of this file states the rules that these changes are proved to follow.
+
+// The item at `at` is a topic, and a fixed item parts it from the positions `first..=last`.
+pub spec fn is_another_stretch(items: [Item], at: Int, first: Int, last: Int) -> Bool {
+  0 <= at < items.size
+    and items[at].kind is :topic(_)
+    and 0 <= first <= last <= items.size
+    and if at < first {
+      items[first - 1].kind is :fixed(_)
+    } else {
+      last < at and items[last].kind is :fixed(_)
+    }
+}
 
 // What the organizer entered for each item, wherever it's nested.
 pub spec fn contents(items: [Item]) -> [Item] { items.map(item => Item { ..item, depth: 0 }) }

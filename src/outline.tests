@@ -101,3 +101,35 @@ test "removing a session keeps what it held" {
   expect written(remove(parse("S .T ..a .b c"), 0).items) == "T .a b c"
   expect written(remove(parse("S .T ..a .b c"), 2).items) == "S .T .b c"
 }
+
+// Takes the topic x to the stretch that follows this many fixed items.
+fn landed(outline: Str, stretch: Size) -> Text {
+  items = parse(outline)
+  cuts = List.filled_by(items.size, at => at).filter(at => items[at].kind is :fixed(_))
+  first = if stretch == 0 { 0 } else { cuts[stretch - 1] + 1 }
+  from = items.find_where(item => item.title == "x") else panic("there's no x")
+  moved = land(items, from, first, cuts.get(stretch) else items.size)
+  expect moved.items[moved.at].title == "x"
+  written(moved.items)
+}
+
+test "a topic lands at the near end of another stretch" {
+  expect landed("x a 9 b c 10 d", 1) == "a 9 x b c 10 d"
+  expect landed("a 9 b c 10 d x", 1) == "a 9 b c x 10 d"
+  expect landed("x 9 10", 2) == "9 10 x" and landed("9 10 x", 0) == "x 9 10"
+}
+
+test "a topic goes further to stay out of a session, unless that holds the whole stretch" {
+  expect landed("S .x T .9 .a b", 1) == "S T .9 .a x b"
+  expect landed("a T .b .9 S .x", 0) == "a x T .b .9 S"
+  expect landed("x T .9 .10", 1) == "T .9 .x .10"
+  expect landed("x T .U ..9 ..a .b .10", 1) == "T .U ..9 ..a .x .b .10"
+  expect landed("T .9 .b .U ..a ..10 x", 1) == "T .9 .b .x .U ..a ..10"
+}
+
+test "a topic stays in those of its sessions that reach its new stretch" {
+  expect landed("S .a .x .9 b", 1) == "S .a .9 .x b"
+  expect landed("S .T ..x .9 b", 1) == "S .T .9 .x b"
+  expect landed("S .x .T ..9 ..a b", 1) == "S .T ..9 ..a .x b"
+  expect landed("a S .9 .T ..x", 0) == "a S .x .9 .T"
+}
