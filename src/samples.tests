@@ -22,8 +22,11 @@ pub fn fixed(take title: Title, start: Time, minutes: Length, depth: Size = 0) -
 pub fn session(take title: Title, depth: Size = 0) -> Item { Item { title, kind: :session, depth } }
 
 // A meeting from 09:00 to 12:00.
-pub fn morning(take items: List<Item>) -> Agenda {
-  Agenda(Meeting { title: "Morning", start: at(9), end: at(12) }, items)
+pub fn morning(take items: List<Item>) -> Agenda { until(at(12), items) }
+
+// A meeting that starts at 09:00.
+pub fn until(end: Time, take items: List<Item>) -> Agenda {
+  Agenda(Meeting { title: "Morning", start: at(9), end }, items)
 }
 
 // A generated item. Its numbers are folded into ranges that make a morning crowded.

@@ -3,7 +3,7 @@ part proofs/timetable
 
 import ./agenda { Agenda, Item, end_of, holds, is_well_nested }
 import ./clock { Time }
-import ./schedule { Slot, Stretch }
+import ./schedule { Schedule, Slot, Stretch }
 
 pub data Span { start: Time, end: Time }
 
@@ -28,6 +28,7 @@ pub type Row = stretch(Summary) | item(index: Size) | free(span: Span, depth: Si
 // `spans` has an entry for each item, which is none if the item has no time.
 pub type Timetable {
   pub readonly agenda: Agenda,
+  pub readonly planned: Schedule,
   pub readonly spans: List<Span?>,
   pub readonly rows: List<Row>,
 }
@@ -70,7 +71,7 @@ pub fn Timetable.new(take agenda: Agenda) -> Timetable {
     rows.extend(more)
   }
 
-  Timetable { agenda, spans, rows }
+  Timetable { agenda, planned, spans, rows }
 }
 
 // Whether this is a topic that doesn't fit, which the program proposes to park.

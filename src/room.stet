@@ -1,0 +1,129 @@
+// Finds room for a topic in the day's other stretches.
+import ./agenda { Topic, lowest_priority }
+import ./outline
+import ./schedule { Stretch }
+import ./sharing { Minutes, Need }
+import ./timetable { Timetable }
+
+// What would happen if a topic went to a stretch. `displaced` has the positions of the topics that
+// would lose all their time.
+pub type Outcome =
+  | has_room(gets: Minutes, others_lose: Int)
+  | displaces(gets: Minutes, displaced: List<Size>)
+  | does_not_fit
+
+// A stretch is known by its number, which is how many fixed items come before it.
+pub data Offer { stretch: Size, outcome: Outcome }
+
+// Returns an offer from each other stretch that lasts a minute or more, in time order.
+pub fn offers(day: Timetable, at: Size) -> List<Offer> {
+  home = stretch_of(day, at)
+  var found = List<Offer>()
+  for number, stretch in day.planned.stretches {
+    if number != home and stretch.start < stretch.end {
+      found.push(Offer { stretch: number, outcome: outcome_in(day, at, stretch) })
+    }
+  }
+
+  found
+}
+
+// Ties go to the earlier topic, so the stretch is shared out with this one just where it would
+// land.
+fn outcome_in(day: Timetable, at: Size, stretch: Stretch) -> Outcome {
+  Stretch { first, after, start, end, .. } = stretch
+  offset = outline.landing(day.agenda.items, at, first, after).0 - first
+  var needs = day.agenda.items[first..after].map(item => schedule.need_of(item))
+  needs.insert(offset, need_at(day, at))
+  var given = sharing.share(needs, end - start)
+  gets = given.remove(offset)
+  if gets == 0 { return :does_not_fit }
+
+  had = day.planned.slots[first..after]
+  var displaced = List<Size>()
+  for i, slot in had {
+    if slot.minutes > 0 and given[i] == 0 { displaced.push(first + i) }
+  }
+
+  if not displaced.is_empty() { return :displaces(gets, displaced) }
+  :has_room(gets, had.sum(slot => slot.minutes) - given.sum())
+}
+
+fn stretch_of(day: Timetable, at: Size) -> Size {
+  day.planned.stretches.partition_point(stretch => stretch.after < at)
+}
+
+// A parked topic is weighed as if it weren't parked.
+fn need_at(day: Timetable, at: Size) -> Need {
+  Topic { shortest, ideal, priority, .. } =
+    day.agenda.items[at].topic() else panic("only a topic is given room")
+  Need { shortest, ideal, priority }
+}
+
+// Returns none if no other stretch has room for this topic.
+pub fn best_stretch(day: Timetable, at: Size) -> Size? {
+  best_of(loads_of(day), stretch_of(day, at), need_at(day, at))
+}
+
+// Leaving its own stretch has the same effect wherever the topic goes, so that isn't weighed.
+fn best_of(loads: [Load], home: Size, need: Need) -> Size? {
+  var best: (ByPriority, Int, Size)? = none
+  for number, load in loads {
+    if number == home or need.shortest > load.unclaimed { continue }
+    merit = (load.gains(need), -(number - home).abs(), number)
+    if best is some(rival) and rival > merit { continue }
+    best = merit
+  }
+
+  best?.2
+}
+
+// Minutes for each priority, from the highest.
+type ByPriority = [Int; lowest_priority]
+
+// The totals for the topics that have time in a stretch. Every change to the agenda weighs each
+// topic that doesn't fit against each stretch, so that's done on these, without sharing it out.
+type Load {
+  // The minutes that would be left with every topic at its shortest. The stretch has room for just
+  // the topics whose shortest length fits in these.
+  unclaimed: Int,
+  // How far the topics could grow from there.
+  slack: ByPriority = [0; lowest_priority],
+}
+
+fn loads_of(day: Timetable) -> List<Load> {
+  day.planned.stretches.map(stretch => {
+    var load = Load { unclaimed: stretch.end - stretch.start }
+    for at in stretch.first..stretch.after {
+      if day.planned.slots[at].minutes > 0 { load.add(need_at(day, at)) }
+    }
+
+    load
+  })
+}
+
+fn Load.add(edit self, need: Need) {
+  @unclaimed -= need.shortest
+  @slack[need.priority - 1] += need.ideal - need.shortest
+}
+
+// The minutes that each priority gets beyond its shortest lengths. The highest is served first.
+fn Load.growth(self) -> ByPriority {
+  var growth = [0; lowest_priority], left = @unclaimed
+  for rank, slack in @slack {
+    growth[rank] = min(slack, left)
+    left -= growth[rank]
+  }
+
+  growth
+}
+
+// The minutes that each priority would gain in all, or lose, if this topic joined the stretch.
+fn Load.gains(self, need: Need) -> ByPriority {
+  var joined = copy self
+  joined.add(need)
+  var gains = joined.growth()
+  for rank, minutes in @growth() { gains[rank] -= minutes }
+  gains[need.priority - 1] += need.shortest
+  gains
+}
