@@ -3,6 +3,7 @@ import ./agenda { Agenda, Item, Kind, Meeting, Priority, Topic, end_of }
 import ./clock { minutes_per_day }
 import ./form { Form }
 import ./outline { Arranged, Direction }
+import ./room { Offer }
 import ./timetable { Timetable }
 
 // The whole state is copied for each key, which is why the large parts are frozen.
@@ -12,6 +13,7 @@ pub type App {
   pub readonly selected: Size = 0,
   pub page: Page = :board,
   pub form: Form? = none,
+  pub choice: Choice? = none,
   // What came of the last key.
   pub notice: Text = "",
   // Why the latest changes aren't in the file.
@@ -30,6 +32,9 @@ pub type App {
   }
 
 pub type Page = board | handout | help
+
+// The stretches that the selected topic could go to, and the line that's chosen so far.
+pub data Choice { offers: Frozen<List<Offer>>, line: Size }
 
 data Version { agenda: Frozen<Agenda>, selected: Size }
 
@@ -71,6 +76,21 @@ pub fn App.move(edit self, direction: Direction) {
   proof outline.a_move_loses_nothing(items, @selected, moved)
   @rearrange(moved)
 }
+
+pub fn App.offer_stretches(edit self) {
+  if @day.agenda.items.get(@selected)?.topic() is none {
+    return @notice.add("Select a topic to move.")
+  }
+
+  offers = room.offers(@day, @selected)
+  if offers.is_empty() { return @notice.add("There's no other stretch.") }
+  best = room.best_stretch(@day, @selected)
+  line = offers.find_where(offer => offer.stretch == best) else 0
+  @choice = Choice { offers: Frozen.of(offers), line }
+}
+
+// Takes the selected topic to the stretch with this number, and brings it back if it's parked.
+pub fn App.take_to(edit self, stretch: Size) { @rearrange(room.take_to(@day, @selected, stretch)) }
 
 pub fn App.remove(edit self) {
   spec before = old @day.agenda

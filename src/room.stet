@@ -1,6 +1,6 @@
 // Finds room for a topic in the day's other stretches.
 import ./agenda { Topic, lowest_priority }
-import ./outline
+import ./outline { Arranged }
 import ./schedule { Stretch }
 import ./sharing { Minutes, Need }
 import ./timetable { Timetable }
@@ -49,14 +49,27 @@ fn outcome_in(day: Timetable, at: Size, stretch: Stretch) -> Outcome {
   :has_room(gets, had.sum(slot => slot.minutes) - given.sum())
 }
 
+// Takes a topic to the stretch with this number, and brings it back if it's parked.
+pub fn take_to(day: Timetable, at: Size, number: Size) -> Arranged {
+  require number < day.planned.stretches.size and number != stretch_of(day, at)
+
+  stretch = day.planned.stretches[number]
+  var moved = outline.land(day.agenda.items, at, stretch.first, stretch.after)
+  moved.items[moved.at].kind = :topic(Topic { ..topic_at(day, at), is_parked: false })
+  moved
+}
+
 fn stretch_of(day: Timetable, at: Size) -> Size {
   day.planned.stretches.partition_point(stretch => stretch.after < at)
 }
 
+fn topic_at(day: Timetable, at: Size) -> Topic {
+  day.agenda.items[at].topic() else panic("only a topic is given room")
+}
+
 // A parked topic is weighed as if it weren't parked.
 fn need_at(day: Timetable, at: Size) -> Need {
-  Topic { shortest, ideal, priority, .. } =
-    day.agenda.items[at].topic() else panic("only a topic is given room")
+  Topic { shortest, ideal, priority, .. } = topic_at(day, at)
   Need { shortest, ideal, priority }
 }
 

@@ -1,11 +1,14 @@
 // What the screen shows, and what each key does.
 import extra/term_ui as ui
 import extra/tui { Style }
+import ./agenda { Item }
 import ./app { App }
 import ./board
 import ./clock
 import ./form
 import ./handout
+import ./room { Offer, Outcome }
+import ./schedule { Stretch }
 
 const page_step = 10
 const minutes_step = 5
@@ -20,6 +23,7 @@ const help = """
   ↑ ↓   k j   select an item (also Page Up, Page Down, Home and End)
   K J         move it up or down (also Shift-↑ and Shift-↓)
   → ←   l h   nest it in the session above, or take it out
+  t           take a topic to another stretch, chosen from a list
   a s f       add a topic, a session or a fixed item
   Enter   e   edit it
   Delete  d   delete it (a session's topics are kept)
@@ -65,6 +69,7 @@ pub fn show(edit app: App, write_handout: fn(Str) -> Text) {
   if is_typed('w') { app.notice = write_handout(handout.text(app.day)) }
   if is_typed('q') { ui.quit() }
   form_dialog(edit app)
+  stretch_dialog(edit app)
 }
 
 fn board_page(edit app: App) {
@@ -86,6 +91,7 @@ fn board_page(edit app: App) {
       "J K move  ←→ nest  1-5 priority  + - ideal  p park  v view  w write  q quit",
       style: board.muted,
     )
+    ui.label("t take to another stretch", style: board.muted)
   })
 
   selection_keys(edit app)
@@ -139,6 +145,7 @@ fn moving_keys(edit app: App) {
   if ui.is_pressed(:down, mods: :shift) or is_typed('J') { app.move(:down) }
   if ui.is_pressed(:right) or is_typed('l') { app.move(:inward) }
   if ui.is_pressed(:left) or is_typed('h') { app.move(:outward) }
+  if is_typed('t') { app.offer_stretches() }
 }
 
 fn topic_keys(edit app: App) {
@@ -184,4 +191,40 @@ fn form_dialog(edit app: App) {
 
   if is_canceled { app.form = none }
   if is_submitted and app.submit() is some(field) { ui.focus(field.name) }
+}
+
+fn stretch_dialog(edit app: App) {
+  edit choice = app.choice else return
+  (day, offers) = (app.day, choice.offers)
+  var is_chosen = false, is_canceled = false
+  heading = "Take “{day.agenda.items[app.selected].title}” to"
+  ui.dialog("stretches", heading, width: :fixed(64), () => {
+    choice.line = ui.list("offers", offers.size, choice.line, height: :fit, line => {
+      Offer { stretch, outcome } = offers[line]
+      Stretch { start, end, .. } = day.planned.stretches[stretch]
+      ui.row(gap: 2, () => {
+        ui.label(clock.range_text(start, end))
+        ui.text(outcome_text(day.agenda.items, outcome), width: :fill)
+      })
+    })
+
+    ui.label("↑↓ choose  Enter move  Esc cancel", style: board.muted)
+    if is_typed('k') and choice.line > 0 { choice.line -= 1 }
+    if is_typed('j') and choice.line < offers.size - 1 { choice.line += 1 }
+    if ui.is_pressed(:enter) { is_chosen = true }
+    if ui.is_pressed(:escape) { is_canceled = true }
+  })
+
+  if is_chosen { app.take_to(offers[choice.line].stretch) }
+  if is_chosen or is_canceled { app.choice = none }
+}
+
+fn outcome_text(items: [Item], outcome: Outcome) -> Text {
+  match outcome {
+    :has_room(gets, others_lose) => "gets {gets} min, others lose {others_lose}"
+    :displaces(gets, displaced) => {
+      "gets {gets} min, no time for {displaced.map(at => items[at].title).join(", ")}"
+    }
+    :does_not_fit => "doesn't fit"
+  }
 }

@@ -1,6 +1,7 @@
 // A Session runs the view with no terminal.
-import ./agenda { Item }
-import ./samples { Sketch, at, fixed, morning, session, sketched, topic }
+import ./agenda { Agenda, Item }
+import ./samples { Sketch, at, fixed, morning, session, sketched, topic, until }
+import ./storage
 
 const up = "\x1b[A"
 const down = "\x1b[B"
@@ -13,7 +14,11 @@ const page_down = "\x1b[6~"
 type Desk { app: App, terminal: ui.Session }
 
 fn Desk.new(take items: List<Item>, size: (Int, Int) = (80, 24)) -> Desk {
-  Desk { app: App(morning(items)), terminal: ui.Session.new(size) }
+  Desk.of(morning(items), size)
+}
+
+fn Desk.of(take plan: Agenda, size: (Int, Int) = (80, 24)) -> Desk {
+  Desk { app: App(plan), terminal: ui.Session.new(size) }
 }
 
 fn Desk.press(edit self, keys: Str) -> tui.Frame {
@@ -69,6 +74,7 @@ test "the selection stays in the list, and on the screen" {
 test "any agenda can be drawn at any size" (sketches: List<Sketch>, columns: u8, rows: u8) {
   var desk = Desk(sketched(sketches).items, (Int(columns), Int(rows) % 40))
   _ = desk.press("j")
+  _ = desk.press("tj")
 }
 
 test "a topic that's moved past a fixed item is timed in its new stretch" {
@@ -331,6 +337,8 @@ const gestures: List<Text> = [
   "d",
   "p",
   "P",
+  "t\r",
+  "tj\r",
   "1",
   "5",
   "+",
@@ -374,4 +382,153 @@ test "titles stay readable on a narrow screen, and near their lengths on a wide 
   expect narrow.press("").text().contains(" 09:10–09:55   45     Market           cut by 15\n")
   expect narrow.press("").text().contains("60 min, but needs at least 70")
   expect wide.press("").text().lines().all(line => line.char_count() <= max_board_width)
+}
+
+const offsite: [u8] = embed "../examples/offsite.json"
+
+fn sample_day() -> Agenda { storage.decode(offsite) }
+
+fn Desk.select(edit self, title: Str) {
+  position = @items().find_where(item => item.title == title) else panic("there's no {title}")
+  _ = @press("{home}{"j".repeat(position)}")
+}
+
+fn Desk.selected_title(self) -> Text { @items()[@app.selected].title }
+
+// Whether the agenda to send around has these lines, one after another.
+fn Desk.sends(self, lines: Str) -> Bool { handout.text(@app.day).contains("\n{lines}\n") }
+
+// Returns the lines of the list that are on the screen. A star marks the one that's chosen.
+fn listed(frame: tui.Frame) -> List<Text> {
+  shown = frame.text().replace("┃", "")  // This is the scroll bar.
+  boxed = shown.lines().filter_map(line => line.split_text("│").get(1))
+  boxed.filter(line => not line.is_blank() and not line.contains("Esc cancel")).map(line => {
+    is_chosen = ui.highlighted_text(frame).contains(line.trim())
+    "{if is_chosen { "*" } else { "" }}{line.trim()}"
+  })
+}
+
+test "t weighs a parked topic as if it weren't parked, and Enter brings it back" {
+  var desk = Desk.of(sample_day())
+  _ = desk.press("P")
+  parked = desk.items()
+  desk.select("Support backlog")
+  expect listed(desk.press("t"))
+    == ["09:00–12:30  gets 25 min, others lose 25", "*15:30–17:00  gets 25 min, others lose 5"]
+
+  expect listed(desk.press("k\r")).is_empty()
+  expect desk.items()[desk.app.selected] == topic("Support backlog", 25, 30, 5)
+  expect desk.sends("09:10–09:30    Last year in review (20 min)")
+  expect desk.sends("11:45–12:05  Hiring plan (20 min)\n12:05–12:30  Support backlog (25 min)")
+
+  _ = desk.press("u")
+  expect desk.items() == parked and desk.sends("Parked:\n- Support backlog (Product)")
+}
+
+test "t can take a topic where another loses its place, and Esc changes nothing" {
+  var desk = Desk.of(sample_day())
+  desk.select("Next year's goals")
+  expect listed(desk.press("t"))
+    == ["13:30–15:00  gets 48 min, no time for Demos", "*15:30–17:00  gets 51 min, others lose 31"]
+  expect listed(desk.press("\x1b")).is_empty() and desk.app.day.agenda == sample_day()
+  expect desk.press("u").text().contains(" There's nothing to undo.\n")
+
+  _ = desk.press("tk\r")
+  expect desk.selected_title() == "Next year's goals"
+  expect desk.sends("""
+    13:30–14:18  Next year's goals (48 min)
+    14:18–15:00  Product (42 min)
+    14:18–15:00    Roadmap (42 min)
+    """)
+  expect desk.sends("No time for:\n- Demos (Product)\n- Support backlog (Product)")
+}
+
+test "t is only for a topic" {
+  var desk = Desk.of(sample_day()), blank = Desk([])
+  desk.select(each("Lunch", "Strategy"))
+  expect desk.press("t").text().contains(" Select a topic to move.\n") and desk.app.choice is none
+  expect blank.press("t").text().contains(" Select a topic to move.\n")
+}
+
+test "the best stretch spares the higher priorities" {
+  var desk = Desk.of(until(at(12, 55), [
+    topic("Vision", 20, 50, 1),
+    fixed("Call", at(10), 30),
+    topic("Budget", 45, 45, 2),
+    topic("Legal", 20, 30, 3),
+    fixed("Lunch", at(11, 15), 60),
+    topic("Social", 10, 40, 5),
+  ]))
+
+  desk.select("Legal")
+  expect listed(desk.press("t"))
+    == ["09:00–10:00  gets 20 min, others lose 10", "*12:15–12:55  gets 30 min, others lose 30"]
+}
+
+test "t opens on the nearest of equal stretches, and lists none that has no minutes" {
+  var desk = Desk.of(until(at(13, 15), [
+    fixed("Call", at(9, 30), 30),
+    fixed("Photo", at(10, 30), 15),
+    topic("Legal", 20, 20, 3),
+    fixed("Lunch", at(10, 45), 60),
+    fixed("Tour", at(12, 15), 30),
+  ]))
+
+  desk.select("Legal")
+  expect listed(desk.press("t"))
+    == ["09:00–09:30", "10:00–10:30", "*11:45–12:15", "12:45–13:15"].map(
+      hours => "{hours}  gets 20 min, others lose 0"
+    )
+
+  _ = desk.press("\r")
+  expect desk.sends("11:45–12:05  Legal (20 min)")
+  expect listed(desk.press("t")) == ["09:00–09:30", "10:00–10:30", "*12:45–13:15"].map(
+    hours => "{hours}  gets 20 min, others lose 0"
+  )
+}
+
+test "a day of one stretch has no room elsewhere" {
+  var desk = Desk.of(until(at(11), [
+    topic("Budget", 60, 60, 1),
+    topic("Legal", 20, 20, 3),
+    fixed("Lunch", at(10), 60),
+  ]))
+
+  expect desk.press("").text().contains("\n P parks 1 topic that doesn't fit: Legal\n")
+  expect desk.press("jt").text().contains(" There's no other stretch.\n")
+  expect desk.app.choice is none
+}
+
+test "with no room anywhere, t opens on its first line, and any line can be chosen" {
+  var desk = Desk([
+    topic("Demos", 15, 15, 5),
+    topic("Legal", 15, 15, 4),
+    fixed("Call", at(9, 30), 30),
+    topic("Vision", 30, 30, 1, is_parked: true),
+    fixed("Lunch", at(11), 45),
+  ])
+
+  expect listed(desk.press("jjjt"))
+    == ["*09:00–09:30  gets 30 min, no time for Demos, Legal", "11:45–12:00  doesn't fit"]
+  expect desk.press("j\r").text().contains("P parks 1 topic that doesn't fit: Vision")
+  expect desk.app.selected == 4 and desk.items()[4] == topic("Vision", 30, 30, 1)
+}
+
+test "a long list scrolls, and its choice stops at each end" {
+  (previous, next) = each(("k", "j"), (up, down))
+  calls = List.filled_by(30, number => fixed("Call", at(9, 5) + 5 * number, 1))
+  var desk = Desk(calls + [topic("A", 1, 1)], (80, 12))
+  (first, last) = ("09:00–09:05", "11:26–11:30")
+  expect listed(desk.press("{end}t")).has("*{last}  gets 1 min, others lose 0")
+  expect not desk.press(next).text().contains("│ {first}")
+  expect listed(desk.press(previous.repeat(40)))[0] == "*{first}  gets 1 min, others lose 0"
+  _ = desk.press("{next}\r")
+  expect desk.sends("09:06–09:07  A (1 min)")
+}
+
+test "keys in the list don't reach the board behind it" {
+  var desk = Desk(crowded())
+  before = desk.press("jjt").runs()
+  expect desk.press(each("J", "d", "p", "1", "a", "t", "u", "v", "?", "w", "\x1b[C")).runs()
+    == before
 }
