@@ -2,7 +2,7 @@
 import ./agenda { Agenda, Item, Kind, Meeting, Priority, Topic, end_of }
 import ./clock { minutes_per_day }
 import ./form { Form }
-import ./outline { Arranged, Direction }
+import ./outline { Arranged, Direction, Reordered }
 import ./room { Offer }
 import ./timetable { Timetable }
 
@@ -91,6 +91,33 @@ pub fn App.offer_stretches(edit self) {
 
 // Takes the selected topic to the stretch with this number, and brings it back if it's parked.
 pub fn App.take_to(edit self, stretch: Size) { @rearrange(room.take_to(@day, @selected, stretch)) }
+
+pub fn App.find_room(edit self) {
+  proposed = @day.proposals().size
+  if proposed == 0 { return @notice.add("Everything fits.") }
+
+  destinations = room.destinations(@day)
+  Reordered { items, origins } = room.take_all(@day, destinations)
+  selected = origins.find(@selected) else panic("no item is lost")
+  @change(@day.agenda.meeting, Arranged { items, at: selected }) catch problem {
+    panic("only topics were moved, but: {problem.message()}")
+  }
+
+  var moved = List<Text>(), sentences = List<Text>()
+  for at, origin in origins {
+    if destinations[origin] is none { continue }
+    span = @day.spans[at] else panic("a topic only goes where it has room")
+    moved.push("{@day.agenda.items[at].title} to {clock.time_text(span.start)}")
+  }
+
+  left = proposed - moved.size
+  if not moved.is_empty() { sentences.push("Moved {moved.join(", ")}.") }
+  if left > 0 {
+    sentences.push("No room for {left.with_noun("topic", "topics")}.")
+  }
+
+  @notice = sentences.join(" ")
+}
 
 pub fn App.remove(edit self) {
   spec before = old @day.agenda

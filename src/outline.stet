@@ -8,6 +8,9 @@ import ./agenda { Item, deepest_at, end_of, holds, is_well_nested, parent_of }
 // A new running order, and the position in it of the item that was acted on.
 pub data Arranged { items: List<Item>, at: Size }
 
+// A new running order, and the position that each of its items had before.
+pub data Reordered { items: List<Item>, origins: List<Size> }
+
 pub type Direction = up | down | inward | outward
 
 // Returns none if the item has nowhere to go in that direction.
@@ -64,6 +67,19 @@ pub fn land(items: [Item], at: Size, first: Size, last: Size) -> Arranged {
 
   (position, depth) = landing(items, at, first, last)
   relocate(items, at, position, depth)
+}
+
+// Takes each topic that has a place to it, all at once. Those that share one keep their order.
+pub fn land_all(items: [Item], places: [Place?]) -> Reordered {
+  require places.size == items.size
+
+  // In front of an item, the sessions above it end one by one, so the deepest arrivals come first.
+  origins = List.filled_by(items.size, at => Size(at)).sorted_by(at => {
+    if places[at] is some((position, depth)) { (position, -depth) } else { (at, 1) }
+  })
+
+  landed = origins.map(at => Item { ..items[at], depth: places[at]?.1 else items[at].depth })
+  Reordered { items: landed, origins }
 }
 
 // Returns the place for a topic in another stretch, whose positions are `first..=last`. It joins

@@ -1,6 +1,6 @@
 // Finds room for a topic in the day's other stretches.
 import ./agenda { Topic, lowest_priority }
-import ./outline { Arranged }
+import ./outline { Arranged, Place, Reordered }
 import ./schedule { Stretch }
 import ./sharing { Minutes, Need }
 import ./timetable { Timetable }
@@ -76,6 +76,33 @@ fn need_at(day: Timetable, at: Size) -> Need {
 // Returns none if no other stretch has room for this topic.
 pub fn best_stretch(day: Timetable, at: Size) -> Size? {
   best_of(loads_of(day), stretch_of(day, at), need_at(day, at))
+}
+
+// Finds room for the topics that are proposed for parking. Returns an entry for each item, which is
+// the number of the stretch that it should go to, or none if it stays.
+pub fn destinations(day: Timetable) -> List<Size?> {
+  var loads = loads_of(day), found = List<Size?>.filled(day.agenda.items.size, none)
+  for at in day.proposals().sorted_by(at => topic_at(day, at).priority) {
+    // The topic had no time, so its own stretch is the same without it.
+    need = need_at(day, at)
+    best = best_of(loads, stretch_of(day, at), need) else continue
+    loads[best].add(need)
+    found[at] = best
+  }
+
+  found
+}
+
+// A topic's place depends on the sessions around it, and not on which other topics come and go. So
+// they can all be placed in the running order as it stands.
+pub fn take_all(day: Timetable, numbers: [Size?]) -> Reordered {
+  items = day.agenda.items
+  places: List<Place?> = List.filled_by(items.size, at => {
+    stretch = day.planned.stretches[try numbers[at]]
+    outline.landing(items, at, stretch.first, stretch.after)
+  })
+
+  outline.land_all(items, places)
 }
 
 // Leaving its own stretch has the same effect wherever the topic goes, so that isn't weighed.

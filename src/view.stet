@@ -24,6 +24,7 @@ const help = """
   K J         move it up or down (also Shift-↑ and Shift-↓)
   → ←   l h   nest it in the session above, or take it out
   t           take a topic to another stretch, chosen from a list
+  T           find room in other stretches for every topic that doesn't fit
   a s f       add a topic, a session or a fixed item
   Enter   e   edit it
   Delete  d   delete it (a session's topics are kept)
@@ -91,7 +92,7 @@ fn board_page(edit app: App) {
       "J K move  ←→ nest  1-5 priority  + - ideal  p park  v view  w write  q quit",
       style: board.muted,
     )
-    ui.label("t take to another stretch", style: board.muted)
+    ui.label("t take to another stretch  T find room for what doesn't fit", style: board.muted)
   })
 
   selection_keys(edit app)
@@ -146,6 +147,7 @@ fn moving_keys(edit app: App) {
   if ui.is_pressed(:right) or is_typed('l') { app.move(:inward) }
   if ui.is_pressed(:left) or is_typed('h') { app.move(:outward) }
   if is_typed('t') { app.offer_stretches() }
+  if is_typed('T') { app.find_room() }
 }
 
 fn topic_keys(edit app: App) {

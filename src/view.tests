@@ -339,6 +339,7 @@ const gestures: List<Text> = [
   "P",
   "t\r",
   "tj\r",
+  "T",
   "1",
   "5",
   "+",
@@ -412,6 +413,7 @@ test "t weighs a parked topic as if it weren't parked, and Enter brings it back"
   var desk = Desk.of(sample_day())
   _ = desk.press("P")
   parked = desk.items()
+  expect desk.press("T").text().contains("\n Everything fits.\n") and desk.items() == parked
   desk.select("Support backlog")
   expect listed(desk.press("t"))
     == ["09:00–12:30  gets 25 min, others lose 25", "*15:30–17:00  gets 25 min, others lose 5"]
@@ -448,6 +450,7 @@ test "t is only for a topic" {
   desk.select(each("Lunch", "Strategy"))
   expect desk.press("t").text().contains(" Select a topic to move.\n") and desk.app.choice is none
   expect blank.press("t").text().contains(" Select a topic to move.\n")
+  expect blank.press("T").text().contains("\n Everything fits.\n")
 }
 
 test "the best stretch spares the higher priorities" {
@@ -463,6 +466,11 @@ test "the best stretch spares the higher priorities" {
   desk.select("Legal")
   expect listed(desk.press("t"))
     == ["09:00–10:00  gets 20 min, others lose 10", "*12:15–12:55  gets 30 min, others lose 30"]
+
+  _ = desk.press("\x1b")
+  _ = desk.press("T")
+  expect desk.sends("12:15–12:45  Legal (30 min)\n12:45–12:55  Social (10 min)")
+  expect desk.selected_title() == "Legal"
 }
 
 test "t opens on the nearest of equal stretches, and lists none that has no minutes" {
@@ -497,6 +505,8 @@ test "a day of one stretch has no room elsewhere" {
   expect desk.press("").text().contains("\n P parks 1 topic that doesn't fit: Legal\n")
   expect desk.press("jt").text().contains(" There's no other stretch.\n")
   expect desk.app.choice is none
+  expect desk.press("T").text().contains("\n No room for 1 topic.\n")
+  expect desk.press("u").text().contains(" There's nothing to undo.\n")
 }
 
 test "with no room anywhere, t opens on its first line, and any line can be chosen" {
@@ -529,6 +539,104 @@ test "a long list scrolls, and its choice stops at each end" {
 test "keys in the list don't reach the board behind it" {
   var desk = Desk(crowded())
   before = desk.press("jjt").runs()
-  expect desk.press(each("J", "d", "p", "1", "a", "t", "u", "v", "?", "w", "\x1b[C")).runs()
+  expect desk.press(each("J", "d", "p", "1", "a", "t", "T", "u", "v", "?", "w", "\x1b[C")).runs()
     == before
+}
+
+test "T finds room on the sample day, and one u undoes it" {
+  var desk = Desk.of(sample_day())
+  before = handout.text(desk.app.day)
+  desk.select("Guest call: Dr. Okafor")
+  expect desk.press("T").text().contains("\n Moved Support backlog to 15:30.\n")
+  expect desk.selected_title() == "Guest call: Dr. Okafor"
+  expect handout.text(desk.app.day) == before.cut_text("\n15:30–").0 + """
+
+    15:30–15:55  Support backlog (25 min)
+    15:55–16:20  Office move (25 min)
+    16:20–17:00  Decisions and owners (40 min)
+
+    """
+
+  expect desk.press("T").text().contains("\n Everything fits.\n")
+  _ = desk.press("u")
+  expect desk.app.day.agenda == sample_day()
+}
+
+test "T serves the highest priorities first, and the topics keep their order" {
+  items: List<Item> = [
+    topic("Budget", 60, 60, 1),
+    topic("Audit", 20, 20, 2),
+    topic("Brand", 15, 15, 4),
+    topic("Cloud", 20, 20, 4),
+    topic("Data", 20, 20, 3),
+    fixed("Lunch", at(10), 60),
+    topic("Close", 5, 10, 1),
+  ]
+
+  var desk = Desk(items)
+  expect desk.press("T")
+    .text()
+    .contains("\n Moved Audit to 11:00, Brand to 11:20, Data to 11:35. No room for 1 topic.\n")
+  expect desk.sends("11:55–12:00  Close (5 min)")
+  expect desk.press("j").text().contains("\n P parks 1 topic that doesn't fit: Cloud\n")
+
+  expect desk.selected_title() == "Cloud"
+  expect listed(desk.press("t")) == ["*11:00–12:00  doesn't fit"]
+  _ = desk.press("\x1b")
+  expect desk.press("T").text().contains("\n No room for 1 topic.\n")
+  _ = desk.press("u")
+  expect desk.items() == items
+}
+
+test "T keeps a topic out of a session that it wasn't in" {
+  var desk = Desk([
+    session("Plans"),
+    topic("Budget", 60, 60, 1, depth: 1),
+    topic("Legal", 20, 20, 3, depth: 1),
+    session("Guest"),
+    fixed("Call", at(10), 30, depth: 1),
+    topic("Debrief", 10, 10, 2, depth: 1),
+    topic("Close", 10, 10, 1),
+  ])
+
+  _ = desk.press("T")
+  expect desk.sends("""
+    10:30–10:40    Debrief (10 min)
+    10:40–11:00  Legal (20 min)
+    11:00–11:10  Close (10 min)
+    """)
+}
+
+test "T leaves a topic in its session, if that reaches the new stretch" {
+  var desk = Desk([
+    session("Plans"),
+    topic("Budget", 60, 60, 1, depth: 1),
+    topic("Legal", 20, 20, 3, depth: 1),
+    fixed("Call", at(10), 30, depth: 1),
+    topic("Close", 10, 10, 1),
+  ])
+
+  _ = desk.press("T")
+  expect desk.sends("10:30–10:50    Legal (20 min)\n10:50–11:00  Close (10 min)")
+}
+
+test "T puts a topic in a session that holds the whole stretch" {
+  var desk = Desk([
+    topic("Budget", 60, 60, 1),
+    topic("Legal", 20, 20, 3),
+    session("Guest"),
+    fixed("Call", at(10), 30, depth: 1),
+    fixed("Lunch", at(11), 60, depth: 1),
+  ])
+
+  _ = desk.press("T")
+  expect desk.sends("10:00–10:30    Call (30 min)\n10:30–10:50    Legal (20 min)")
+}
+
+test "the key hints and the help give t and T" {
+  var desk = Desk.of(sample_day())
+  hints = desk.press("").text()
+  expect hints.contains(" t take to another stretch  T find room for what doesn't fit")
+  page = desk.press("?").text()
+  expect page.contains(" t           take a topic") and page.contains(" T           find room")
 }
