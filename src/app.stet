@@ -9,6 +9,8 @@ import ./timetable { Timetable }
 // The whole state is copied for each key, which is why the large parts are frozen.
 pub type App {
   pub readonly day: Frozen<Timetable>,
+  // Where `find_room` would send each item. It's kept because every frame counts them.
+  pub readonly destinations: Frozen<List<Size?>>,
   // The position of an item, or 0 if there are none.
   pub readonly selected: Size = 0,
   pub page: Page = :board,
@@ -41,7 +43,8 @@ data Version { agenda: Frozen<Agenda>, selected: Size }
 pub fn App.new(take plan: Agenda) -> App {
   claim result.day.agenda == old plan
 
-  App { day: Frozen.of(Timetable(plan)) }
+  day = Timetable(plan)
+  App { destinations: Frozen.of(room.destinations(day)), day: Frozen.of(day) }
 }
 
 // Selects the nearest item to this position.
@@ -96,7 +99,7 @@ pub fn App.find_room(edit self) {
   proposed = @day.proposals().size
   if proposed == 0 { return @notice.add("Everything fits.") }
 
-  destinations = room.destinations(@day)
+  destinations = @destinations
   Reordered { items, origins } = room.take_all(@day, destinations)
   selected = origins.find(@selected) else panic("no item is lost")
   @change(@day.agenda.meeting, Arranged { items, at: selected }) catch problem {
@@ -359,6 +362,7 @@ fn App.version(self) -> Version {
 fn App.show(edit self, take plan: Agenda, selected: Size) {
   @selected = 0  // The old position may be past the end of the new agenda.
   @day = Frozen.of(Timetable(plan))
+  @destinations = Frozen.of(room.destinations(@day))
   @select(selected)
 }
 

@@ -127,7 +127,9 @@ fn outlook(app: App) {
   titles = app.day.proposals().map(at => app.day.agenda.items[at].title)
   if titles.is_empty() { return ui.label("Everything fits.", style: board.at_ideal) }
   count = titles.size.with_noun("topic that doesn't", "topics that don't")
-  ui.label("P parks {count} fit: {titles.join(", ")}", style: board.misfit)
+  found = app.destinations.count(stretch => stretch is not none)
+  hint = if found > 0 { "T finds room for {found.with_commas()}. " } else { "" }
+  ui.label("{hint}P parks {count} fit: {titles.join(", ")}", style: board.misfit)
 }
 
 fn is_typed(char: Char) -> Bool { ui.is_pressed(:char(char)) }

@@ -574,6 +574,7 @@ test "T serves the highest priorities first, and the topics keep their order" {
   ]
 
   var desk = Desk(items)
+  expect desk.press("").text().contains("\n T finds room for 3. P parks 4 topics that don't fit: ")
   expect desk.press("T")
     .text()
     .contains("\n Moved Audit to 11:00, Brand to 11:20, Data to 11:35. No room for 1 topic.\n")
@@ -631,6 +632,18 @@ test "T puts a topic in a session that holds the whole stretch" {
 
   _ = desk.press("T")
   expect desk.sends("10:00–10:30    Call (30 min)\n10:30–10:50    Legal (20 min)")
+}
+
+test "the status line says when T would find room, after every kind of change" {
+  var desk = Desk.of(sample_day())
+  proposal = "P parks 1 topic that doesn't fit: Support backlog\n"
+  expect desk.press("").text().contains("\n T finds room for 1. {proposal}")
+
+  // At 100 minutes it's too long for any stretch.
+  desk.select("Support backlog")
+  expect desk.press("e\t\x15100\t\x15100\r").text().contains("\n {proposal}")
+  expect desk.press("u").text().contains("\n T finds room for 1. {proposal}")
+  expect desk.press("r").text().contains("\n {proposal}")
 }
 
 test "the key hints and the help give t and T" {
