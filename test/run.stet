@@ -85,18 +85,41 @@ fn plan_a_day_in_two_sittings() {
   if written != expected { panic("it wrote {written}") }
 }
 
+fn topic_json(number: Int, shortest: Int) -> Text {
+  lengths = "\"shortest\":{shortest},\"ideal\":1440,\"priority\":3"
+  "\{\"title\":\"T{number}\",\"kind\":\{\"topic\":\{{lengths}}}}"
+}
+
+fn save_huge_day(items: [Text]) {
+  meeting = `{"title":"Huge","start":0,"end":1440}`
+  io.save("agenda.json", "\{\"meeting\":{meeting},\"items\":[{items.join(",")}]}")
+}
+
 // There's no limit on topics, and this is far more than any meeting has. The 720 that fit share the
 // other half of the day a minute at a time, which is the slowest case.
 fn plan_a_huge_day() {
-  items = List.filled_by(20_000, number => {
-    shortest = if number < 720 { 1 } else { 1440 }
-    lengths = "\"shortest\":{shortest},\"ideal\":1440,\"priority\":3"
-    "\{\"title\":\"T{number}\",\"kind\":\{\"topic\":\{{lengths}}}}"
+  save_huge_day(
+    List.filled_by(20_000, number => topic_json(number, if number < 720 { 1 } else { 1440 }))
+  )
+  converse([("J", "00:00–00:02    2   T1 "), ("P", "Parked 19,280 topics.")])
+}
+
+// No day has more stretches to choose from, and every topic is weighed against each of them.
+fn find_room_in_a_huge_day() {
+  calls = List.filled_by(720, number => {
+    "\{\"title\":\"Call\",\"kind\":\{\"fixed\":\{\"start\":{2 * number},\"minutes\":1}}}"
   })
 
-  meeting = `{"title":"Huge","start":0,"end":1440}`
-  io.save("agenda.json", "\{\"meeting\":{meeting},\"items\":[{items.join(",")}]}")
-  converse([("J", "00:00–00:02    2   T1 "), ("P", "Parked 19,280 topics.")])
+  save_huge_day(List.filled_by(20_000, number => topic_json(number, 1)) + calls)
+  converse([
+    ("", "T finds room for 720. P parks 20,000 topics"),
+    ("t", "00:01–00:02  gets 1 min, others lose 0"),
+    ("\x1b[F", "23:59–24:00  gets 1 min, others lose 0"),
+    ("\r", "23:59–24:00    1   T0 "),
+    ("T", "Moved T1 to 00:01, T2 to 00:03, "),
+    ("k", " P parks 19,280 topics"),
+    ("u", "T finds room for 719. P parks 19,999 topics"),
+  ])
 }
 
 fn main() {
@@ -104,4 +127,5 @@ fn main() {
   write_to_a_redirected_stream()
   plan_a_day_in_two_sittings()
   plan_a_huge_day()
+  find_room_in_a_huge_day()
 }
