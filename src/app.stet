@@ -23,6 +23,8 @@ pub type App {
   past: List<Version> = [],
   undone: List<Version> = [],
 }
+  claim @destinations.value == room.destinations(@day)
+  claim room.are_for_proposals(@day, @destinations)
   claim @selected < max(@day.agenda.items.size, 1)
   // Whatever changes the agenda can be undone. `show` is only the last step of a change.
   claim every method except [undo, redo, show] {
@@ -93,9 +95,25 @@ pub fn App.offer_stretches(edit self) {
 }
 
 // Takes the selected topic to the stretch with this number, and brings it back if it's parked.
-pub fn App.take_to(edit self, stretch: Size) { @rearrange(room.take_to(@day, @selected, stretch)) }
+pub fn App.take_to(edit self, stretch: Size) {
+  spec before = old self
+  claim @day.agenda.meeting == before.day.agenda.meeting
+  claim room.take_to(before.day, before.selected, stretch)
+    == Arranged { items: @day.agenda.items, at: @selected }
+
+  @rearrange(room.take_to(@day, @selected, stretch))
+}
 
 pub fn App.find_room(edit self) {
+  spec before = old self
+  spec found = room.take_all(before.day, before.destinations)
+  claim @day.agenda.meeting == before.day.agenda.meeting
+  claim if before.day.proposals().is_empty() {
+    @day.agenda == before.day.agenda and @selected == before.selected
+  } else {
+    @day.agenda.items == found.items and found.origins.get(@selected) == before.selected
+  }
+
   proposed = @day.proposals().size
   if proposed == 0 { return @notice.add("Everything fits.") }
 

@@ -65,6 +65,10 @@ pub fn move(items: [Item], at: Size, direction: Direction) -> Arranged? {
 pub fn land(items: [Item], at: Size, first: Size, last: Size) -> Arranged {
   proved require is_well_nested(items) and is_another_stretch(items, at, first, last)
 
+  claim is_only_moved(items, at, result) and is_well_nested(result.items)
+  claim result.items.without(result.at) == items.without(at)
+  claim result.at == landing(items, at, first, last).0 - if at < first { 1 } else { 0 }
+
   (position, depth) = landing(items, at, first, last)
   relocate(items, at, position, depth)
 }
@@ -72,6 +76,8 @@ pub fn land(items: [Item], at: Size, first: Size, last: Size) -> Arranged {
 // Takes each topic that has a place to it, all at once. Those that share one keep their order.
 pub fn land_all(items: [Item], places: [Place?]) -> Reordered {
   require places.size == items.size
+
+  claim are_only_reordered(items, result, at => places[at] is not none)
 
   // In front of an item, the sessions above it end one by one, so the deepest arrivals come first.
   origins = List.filled_by(items.size, at => Size(at)).sorted_by(at => {
@@ -87,6 +93,8 @@ pub fn land_all(items: [Item], places: [Place?]) -> Reordered {
 pub fn landing(items: [Item], at: Size, first: Size, last: Size) -> Place {
   proved require is_well_nested(items) and is_another_stretch(items, at, first, last)
 
+  claim first <= result.0 <= last and can_go(items, at, result.0, result.1)
+
   // Its own sessions that reach the stretch are those that hold all that it passes on the way.
   is_later = at < first
   own = if is_later { least_depth(items, at, first - 1) } else { least_depth(items, last, at) }
@@ -95,6 +103,13 @@ pub fn landing(items: [Item], at: Size, first: Size, last: Size) -> Place {
   depth = max(own, least_depth(items, first, last))
   var position = if is_later { first } else { last }
   while depth_at(items, position) > depth {
+    invariant first <= position <= last
+    invariant every passed in first..last + 1 {
+      if (if is_later { passed < position } else { passed > position }) {
+        depth_at(items, passed) > depth
+      }
+    }
+
     position += if is_later { 1 } else { -1 }
   }
 
@@ -102,6 +117,11 @@ pub fn landing(items: [Item], at: Size, first: Size, last: Size) -> Place {
 }
 
 fn least_depth(items: [Item], first: Size, last: Size) -> Size {
+  require first <= last
+
+  claim every position in first..last + 1 { result <= depth_at(items, position) }
+  claim any position in first..last + 1 { result == depth_at(items, position) }
+
   var least = depth_at(items, first)
   for position in first..last + 1 { least = min(least, depth_at(items, position)) }
   least
@@ -286,6 +306,21 @@ pub spec fn is_only_moved(items: [Item], from: Int, moved: Arranged) -> Bool {
       after.title == before.title
         and after.kind == before.kind
         and after.depth - moved.items[to].depth == before.depth - items[from].depth
+    }
+}
+
+// Every item is there once, unaltered. Those that weren't to move keep their order and depth.
+pub spec fn are_only_reordered(items: [Item], new: Reordered, may_move: fn(Int) -> Bool) -> Bool {
+  new.items.size == new.origins.size == items.size
+    and is_permutation(new.origins.map(origin => Int(origin)), range_list(0, items.size))
+    and every at, origin in new.origins {
+      origin < items.size
+        and new.items[at].title == items[origin].title
+        and new.items[at].kind == items[origin].kind
+        and (may_move(origin) or new.items[at].depth == items[origin].depth)
+        and every earlier in new.origins[..at] {
+          earlier < origin or (earlier < items.size and may_move(earlier)) or may_move(origin)
+        }
     }
 }
 

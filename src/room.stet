@@ -1,5 +1,7 @@
 // Finds room for a topic in the day's other stretches.
-import ./agenda { Topic, lowest_priority }
+part proofs/room
+
+import ./agenda { Item, Topic, lowest_priority }
 import ./outline { Arranged, Place, Reordered }
 import ./schedule { Stretch }
 import ./sharing { Minutes, Need }
@@ -17,10 +19,13 @@ pub data Offer { stretch: Size, outcome: Outcome }
 
 // Returns an offer from each other stretch that lasts a minute or more, in time order.
 pub fn offers(day: Timetable, at: Size) -> List<Offer> {
+  require is_topic(day, at)
+
   home = stretch_of(day, at)
   var found = List<Offer>()
   for number, stretch in day.planned.stretches {
     if number != home and stretch.start < stretch.end {
+      proof is_apart(day, at, number)
       found.push(Offer { stretch: number, outcome: outcome_in(day, at, stretch) })
     }
   }
@@ -31,6 +36,8 @@ pub fn offers(day: Timetable, at: Size) -> List<Offer> {
 // Ties go to the earlier topic, so the stretch is shared out with this one just where it would
 // land.
 fn outcome_in(day: Timetable, at: Size, stretch: Stretch) -> Outcome {
+  proved require outline.is_another_stretch(day.agenda.items, at, stretch.first, stretch.after)
+
   Stretch { first, after, start, end, .. } = stretch
   offset = outline.landing(day.agenda.items, at, first, after).0 - first
   var needs = day.agenda.items[first..after].map(item => schedule.need_of(item))
@@ -51,8 +58,14 @@ fn outcome_in(day: Timetable, at: Size, stretch: Stretch) -> Outcome {
 
 // Takes a topic to the stretch with this number, and brings it back if it's parked.
 pub fn take_to(day: Timetable, at: Size, number: Size) -> Arranged {
+  require is_topic(day, at)
   require number < day.planned.stretches.size and number != stretch_of(day, at)
 
+  claim is_taken(day.agenda.items, at, result)
+  claim agenda.is_well_nested(result.items)
+    and agenda.fixed_items_fit(day.agenda.meeting, result.items)
+
+  proof is_apart(day, at, number)
   stretch = day.planned.stretches[number]
   var moved = outline.land(day.agenda.items, at, stretch.first, stretch.after)
   moved.items[moved.at].kind = :topic(Topic { ..topic_at(day, at), is_parked: false })
@@ -60,8 +73,15 @@ pub fn take_to(day: Timetable, at: Size, number: Size) -> Arranged {
 }
 
 fn stretch_of(day: Timetable, at: Size) -> Size {
+  claim if at < day.agenda.items.size {
+    day.planned.stretches.get(result) is some(stretch) and stretch.first <= at <= stretch.after
+  }
+
+  proof schedule.stretches_cover_the_day(day.agenda)
   day.planned.stretches.partition_point(stretch => stretch.after < at)
 }
+
+fn is_topic(day: Timetable, at: Size) -> Bool { day.agenda.items.get(at)?.topic() is not none }
 
 fn topic_at(day: Timetable, at: Size) -> Topic {
   day.agenda.items[at].topic() else panic("only a topic is given room")
@@ -81,8 +101,12 @@ pub fn best_stretch(day: Timetable, at: Size) -> Size? {
 // Finds room for the topics that are proposed for parking. Returns an entry for each item, which is
 // the number of the stretch that it should go to, or none if it stays.
 pub fn destinations(day: Timetable) -> List<Size?> {
+  claim are_for_proposals(day, result)
+
   var loads = loads_of(day), found = List<Size?>.filled(day.agenda.items.size, none)
   for at in day.proposals().sorted_by(at => topic_at(day, at).priority) {
+    invariant loads.size == day.planned.stretches.size and are_for_proposals(day, found)
+
     // The topic had no time, so its own stretch is the same without it.
     need = need_at(day, at)
     best = best_of(loads, stretch_of(day, at), need) else continue
@@ -96,6 +120,11 @@ pub fn destinations(day: Timetable) -> List<Size?> {
 // A topic's place depends on the sessions around it, and not on which other topics come and go. So
 // they can all be placed in the running order as it stands.
 pub fn take_all(day: Timetable, numbers: [Size?]) -> Reordered {
+  proved require are_for_proposals(day, numbers)
+
+  claim outline.are_only_reordered(day.agenda.items, result, at => numbers.get(at) is some(some(_)))
+
+  proof schedule.stretches_cover_the_day(day.agenda)
   items = day.agenda.items
   places: List<Place?> = List.filled_by(items.size, at => {
     stretch = day.planned.stretches[try numbers[at]]
@@ -107,6 +136,12 @@ pub fn take_all(day: Timetable, numbers: [Size?]) -> Reordered {
 
 // Leaving its own stretch has the same effect wherever the topic goes, so that isn't weighed.
 fn best_of(loads: [Load], home: Size, need: Need) -> Size? {
+  claim if result is some(number) {
+    number < loads.size and number != home and need.shortest <= loads[number].unclaimed
+  } else {
+    every number, load in loads { number == home or need.shortest > load.unclaimed }
+  }
+
   var best: (ByPriority, Int, Size)? = none
   for number, load in loads {
     if number == home or need.shortest > load.unclaimed { continue }
@@ -166,4 +201,33 @@ fn Load.gains(self, need: Need) -> ByPriority {
   for rank, minutes in @growth() { gains[rank] -= minutes }
   gains[need.priority - 1] += need.shortest
   gains
+}
+
+// The rest of this file states the rules that these moves are proved to follow.
+
+// One topic has moved, and isn't parked. The other items keep their order and depth.
+pub spec fn is_taken(items: [Item], from: Int, moved: Arranged) -> Bool {
+  was = items.get(from) else return false
+  now = moved.items.get(moved.at) else return false
+  moved.items.without(moved.at) == items.without(from)
+    and now.title == was.title
+    and was.kind is :topic(topic)
+    and now.kind == :topic(Topic { ..topic, is_parked: false })
+}
+
+// Only a topic that's proposed for parking is sent anywhere, and that's to another stretch.
+pub spec fn are_for_proposals(day: Timetable, numbers: [Size?]) -> Bool {
+  numbers.size == day.agenda.items.size and every at, entry in numbers {
+    if entry is some(number) {
+      is_proposed(day, at)
+        and day.planned.stretches.get(number) is some(stretch)
+        and not (stretch.first <= at <= stretch.after)
+    }
+  }
+}
+
+pub spec fn is_proposed(day: Timetable, at: Int) -> Bool {
+  day.agenda.items.get(at)?.kind is some(:topic(topic))
+    and not topic.is_parked
+    and day.spans.get(at) == some(none)
 }

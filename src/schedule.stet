@@ -107,6 +107,40 @@ pub fn need_of(item: Item) -> Need {
 
 // The rest of this file states the rules that `plan` is proved to follow.
 
+pub proof fn stretches_cover_the_day(agenda: Agenda) {
+  claim are_the_stretches(agenda, plan(agenda).stretches)
+}
+
+// These are all the day's stretches, in order.
+pub spec fn are_the_stretches(agenda: Agenda, stretches: [Stretch]) -> Bool {
+  stretches.first()?.first == 0
+    and stretches.last()?.after == agenda.items.size
+    and every k, stretch in stretches {
+      is_a_stretch(agenda, stretch)
+        and (k == 0 or stretch.first == stretches[k - 1].after + 1)
+        and every j in 0..k { stretches[j].after < stretch.first }
+    }
+}
+
+// It runs from one fixed item, or the start of the meeting, to the next one, or the end.
+pub spec fn is_a_stretch(agenda: Agenda, stretch: Stretch) -> Bool {
+  Stretch { first, after, start, end, .. } = stretch
+  items = agenda.items
+  first <= after <= items.size
+    and start <= end
+    and (every i in first..after { items[i].kind is not :fixed(_) })
+    and (if first == 0 {
+      start == agenda.meeting.start
+    } else {
+      items[first - 1].kind is :fixed(fixed) and start == fixed.start + fixed.minutes
+    })
+    and if after == items.size {
+      end == agenda.meeting.end
+    } else {
+      items[after].kind is :fixed(fixed) and end == fixed.start
+    }
+}
+
 spec fn fixed_items_keep_their_times(items: [Item], slots: [Slot]) -> Bool {
   every i in 0..min(items.size, slots.size) {
     if items[i].kind is :fixed(fixed) {

@@ -32,6 +32,7 @@ pub type Timetable {
   pub readonly spans: List<Span?>,
   pub readonly rows: List<Row>,
 }
+  claim @planned == schedule.plan(@agenda)
   claim @spans.size == @agenda.items.size
   claim every at, item in @agenda.items { is_as_asked(item, @spans[at]) }
   claim every at, item in @agenda.items {
