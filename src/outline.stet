@@ -93,6 +93,8 @@ pub fn land_all(items: [Item], places: [Place?]) -> Reordered {
 pub fn landing(items: [Item], at: Size, first: Size, last: Size) -> Place {
   proved require is_well_nested(items) and is_another_stretch(items, at, first, last)
 
+  claim never panics
+  claim terminates
   claim first <= result.0 <= last and can_go(items, at, result.0, result.1)
 
   // Its own sessions that reach the stretch are those that hold all that it passes on the way.
@@ -103,6 +105,7 @@ pub fn landing(items: [Item], at: Size, first: Size, last: Size) -> Place {
   depth = max(own, least_depth(items, first, last))
   var position = if is_later { first } else { last }
   while depth_at(items, position) > depth {
+    decreases if is_later { last - position } else { position - first }
     invariant first <= position <= last
     invariant every passed in first..last + 1 {
       if (if is_later { passed < position } else { passed > position }) {

@@ -21,6 +21,8 @@ pub data Offer { stretch: Size, outcome: Outcome }
 pub fn offers(day: Timetable, at: Size) -> List<Offer> {
   require is_topic(day, at)
 
+  claim every offer in result { is_offered(day, at, offer) }
+
   home = stretch_of(day, at)
   var found = List<Offer>()
   for number, stretch in day.planned.stretches {
@@ -37,11 +39,15 @@ pub fn offers(day: Timetable, at: Size) -> List<Offer> {
 // land.
 fn outcome_in(day: Timetable, at: Size, stretch: Stretch) -> Outcome {
   proved require outline.is_another_stretch(day.agenda.items, at, stretch.first, stretch.after)
+  proved require stretch.start <= stretch.end
+
+  claim is_foreseen(day, at, stretch, result)
 
   Stretch { first, after, start, end, .. } = stretch
   offset = outline.landing(day.agenda.items, at, first, after).0 - first
   var needs = day.agenda.items[first..after].map(item => schedule.need_of(item))
   needs.insert(offset, need_at(day, at))
+  prove needs == needs_with(day.agenda.items, at, stretch, offset)
   var given = sharing.share(needs, end - start)
   gets = given.remove(offset)
   if gets == 0 { return :does_not_fit }
@@ -49,6 +55,8 @@ fn outcome_in(day: Timetable, at: Size, stretch: Stretch) -> Outcome {
   had = day.planned.slots[first..after]
   var displaced = List<Size>()
   for i, slot in had {
+    invariant displaced == losers(day, first, first + i, given)
+
     if slot.minutes > 0 and given[i] == 0 { displaced.push(first + i) }
   }
 
@@ -204,6 +212,66 @@ fn Load.gains(self, need: Need) -> ByPriority {
 }
 
 // The rest of this file states the rules that these moves are proved to follow.
+
+// What's said of a stretch is what comes of taking the topic there.
+pub proof fn offers_are_kept(
+  before: Timetable,
+  at: Size,
+  offer: Offer,
+  moved: Arranged,
+  after: Timetable,
+) {
+  require is_topic(before, at), offers(before, at).has(offer)
+  require moved == take_to(before, at, offer.stretch)
+  require after.agenda.meeting == before.agenda.meeting, after.agenda.items == moved.items
+
+  spec offered = before.planned.stretches[offer.stretch]
+  spec reached = after.planned.stretches[stretch_of(after, moved.at)]
+  spec minutes = schedule.minutes_of(after.planned.slots[reached.first..reached.after])
+  spec offset = moved.at - reached.first
+  claim reached.start == offered.start and reached.end == offered.end
+  claim after.agenda.items[reached.first..reached.after].without(offset)
+    == before.agenda.items[offered.first..offered.after]
+  claim describes(offer.outcome, before, offered, minutes[offset], minutes.without(offset))
+
+  is_apart(before, at, offer.stretch)
+  is_reached(before, at, offer.stretch, moved, after)
+  prove schedule.is_shared_by_itself(after.agenda, after.planned.slots, reached)
+  prove after.agenda.items[reached.first..reached.after].map(item => schedule.need_of(item))
+    == needs_with(before.agenda.items, at, offered, offset)
+}
+
+// Whether this is the outcome if the topic `gets` this much, and the stretch's items are `given`
+// these.
+pub spec fn describes(
+  outcome: Outcome,
+  day: Timetable,
+  stretch: Stretch,
+  gets: Int,
+  given: [Minutes],
+) -> Bool {
+  Stretch { first, after, .. } = stretch
+  if not (first <= after <= day.planned.slots.size and given.size == after - first) { return false }
+  had = day.planned.slots[first..after]
+  left_out = losers(day, first, after, given)
+  match outcome {
+    :has_room(minutes, others_lose) => 0 < minutes == gets
+      and left_out.is_empty()
+      and others_lose == had.sum(slot => slot.minutes) - given.sum()
+    :displaces(minutes, displaced) =>
+      0 < minutes == gets and not left_out.is_empty() and displaced == left_out
+    :does_not_fit => gets == 0
+  }
+}
+
+// The positions of the topics that have time, and would be given none.
+pub spec fn losers(day: Timetable, first: Int, after: Int, given: [Minutes]) -> [Int] {
+  range_list(first, after).filter(i => has_time(day, i) and given.get(i - first) == 0)
+}
+
+pub spec fn has_time(day: Timetable, at: Int) -> Bool {
+  day.planned.slots.get(at) is some(slot) and slot.minutes > 0
+}
 
 // One topic has moved, and isn't parked. The other items keep their order and depth.
 pub spec fn is_taken(items: [Item], from: Int, moved: Arranged) -> Bool {

@@ -25,6 +25,7 @@ pub fn plan(agenda: Agenda) -> Schedule {
     and last.end == agenda.meeting.end
 
   claim every stretch in result.stretches { follows_the_rules(agenda.items, result.slots, stretch) }
+  claim every stretch in result.stretches { is_shared_by_itself(agenda, result.slots, stretch) }
 
   // These two are about the whole day, whatever its stretches are.
   claim are_within_limits(agenda.items, result.slots)
@@ -38,6 +39,7 @@ pub fn plan(agenda: Agenda) -> Schedule {
     invariant are_cut_at_fixed_items(agenda, stretches)
     invariant comes_next(agenda, stretches.last(), slots.size, start)
     invariant every stretch in stretches { follows_the_rules(items, slots, stretch) }
+    invariant every stretch in stretches { is_shared_by_itself(agenda, slots, stretch) }
     invariant slots.size <= items.size and are_within_limits(items, slots)
     invariant never_overlap(slots, agenda.meeting.start, start)
 
@@ -78,6 +80,7 @@ fn lay_out(items: [Item], start: Time, end: Time) -> (List<Slot>, Minutes) {
 
   claim is_well_planned(items, result.0, start, end, result.1)
   claim never_overlap(result.0, start, end)
+  claim minutes_of(result.0) == sharing.share(items.map(item => need_of(item)), end - start)
 
   needs = items.map(item => need_of(item))
   given = sharing.share(needs, end - start)
@@ -193,6 +196,17 @@ spec fn follows_the_rules(items: [Item], slots: [Slot], stretch: Stretch) -> Boo
     and items[first..after].all(item => item.kind is not :fixed(_))
     and is_well_planned(items[first..after], slots[first..after], start, end, free)
 }
+
+// What a stretch's topics get depends on nothing outside it.
+pub spec fn is_shared_by_itself(agenda: Agenda, slots: [Slot], stretch: Stretch) -> Bool {
+  Stretch { first, after, start, end, .. } = stretch
+  first <= after <= min(agenda.items.size, slots.size)
+    and start <= end
+    and minutes_of(slots[first..after])
+      == sharing.share(agenda.items[first..after].map(item => need_of(item)), end - start)
+}
+
+pub spec fn minutes_of(slots: [Slot]) -> [Minutes] { slots.map(slot => slot.minutes) }
 
 pub spec fn is_well_planned(items: [Item], slots: [Slot], start: Int, end: Int, free: Int) -> Bool {
   slots.size == items.size

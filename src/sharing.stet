@@ -11,6 +11,8 @@ pub const no_need = Need { shortest: 0, ideal: 0, priority: lowest_priority }
 
 // Returns the minutes that each need gets, which are 0 for one that doesn't fit.
 pub fn share(needs: [Need], room: Minutes) -> List<Minutes> {
+  claim never panics
+  claim terminates
   claim result.size == needs.size and result.sum() <= room
   claim every i in 0..needs.size {
     result[i] == 0 or needs[i].shortest <= result[i] <= needs[i].ideal
