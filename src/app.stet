@@ -24,7 +24,7 @@ pub type App {
   undone: List<Version> = [],
 }
   claim @destinations.value == room.destinations(@day)
-  claim room.are_for_proposals(@day, @destinations)
+  claim room.is_room_found(@day, @destinations)
   claim @selected < max(@day.agenda.items.size, 1)
   // Whatever changes the agenda can be undone. `show` is only the last step of a change.
   claim every method except [undo, redo, show] {
@@ -114,6 +114,9 @@ pub fn App.find_room(edit self) {
     @day.agenda.items == found.items and found.origins.get(@selected) == before.selected
   }
 
+  claim before.day.proposals().is_empty()
+    or room.keeps_places(before.day, before.destinations, found.origins, @day)
+
   proposed = @day.proposals().size
   if proposed == 0 { return @notice.add("Everything fits.") }
 
@@ -124,6 +127,7 @@ pub fn App.find_room(edit self) {
     panic("only topics were moved, but: {problem.message()}")
   }
 
+  proof room.no_topic_loses_its_place(before.day, destinations, origins, @day)
   var moved = List<Text>(), sentences = List<Text>()
   for at, origin in origins {
     if destinations[origin] is none { continue }

@@ -79,6 +79,15 @@ pub fn land_all(items: [Item], places: [Place?]) -> Reordered {
 
   claim are_only_reordered(items, result, at => places[at] is not none)
 
+  // A topic goes in front of the item at its place, and behind all the others above that.
+  claim every at, origin in result.origins {
+    every other_at, other in result.origins {
+      if places[origin] is some(place) and places[other] is none {
+        (at < other_at) == (place.0 <= other)
+      }
+    }
+  }
+
   // In front of an item, the sessions above it end one by one, so the deepest arrivals come first.
   origins = List.filled_by(items.size, at => Size(at)).sorted_by(at => {
     if places[at] is some((position, depth)) { (position, -depth) } else { (at, 1) }

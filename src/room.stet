@@ -109,17 +109,25 @@ pub fn best_stretch(day: Timetable, at: Size) -> Size? {
 // Finds room for the topics that are proposed for parking. Returns an entry for each item, which is
 // the number of the stretch that it should go to, or none if it stays.
 pub fn destinations(day: Timetable) -> List<Size?> {
-  claim are_for_proposals(day, result)
+  claim is_room_found(day, result)
 
   var loads = loads_of(day), found = List<Size?>.filled(day.agenda.items.size, none)
-  for at in day.proposals().sorted_by(at => topic_at(day, at).priority) {
-    invariant loads.size == day.planned.stretches.size and are_for_proposals(day, found)
+  proof minimums_fit(day)
+  for priority in 1..lowest_priority + 1 {
+    invariant is_weighed_up_to(day, loads, found, priority, 0)
 
-    // The topic had no time, so its own stretch is the same without it.
-    need = need_at(day, at)
-    best = best_of(loads, stretch_of(day, at), need) else continue
-    loads[best].add(need)
-    found[at] = best
+    for at in 0..found.size {
+      invariant is_weighed_up_to(day, loads, found, priority, at)
+
+      if not day.is_proposed(at) or topic_at(day, at).priority != priority { continue }
+
+      // The topic had no time, so its own stretch is the same without it.
+      need = need_at(day, at)
+      best = best_of(loads, stretch_of(day, at), need) else continue
+      proof one_more_arrives(day, found, at, best)
+      loads[best].add(need)
+      found[at] = best
+    }
   }
 
   found
@@ -131,6 +139,7 @@ pub fn take_all(day: Timetable, numbers: [Size?]) -> Reordered {
   proved require are_for_proposals(day, numbers)
 
   claim outline.are_only_reordered(day.agenda.items, result, at => numbers.get(at) is some(some(_)))
+  claim are_between_their_fixed_items(day, numbers, result.origins)
 
   proof schedule.stretches_cover_the_day(day.agenda)
   items = day.agenda.items
@@ -175,9 +184,19 @@ type Load {
 }
 
 fn loads_of(day: Timetable) -> List<Load> {
+  claim result.size == day.planned.stretches.size
+  claim every number, stretch in day.planned.stretches {
+    result[number].unclaimed == unclaimed(day, stretch)
+  }
+
   day.planned.stretches.map(stretch => {
     var load = Load { unclaimed: stretch.end - stretch.start }
     for at in stretch.first..stretch.after {
+      invariant load.unclaimed
+        == stretch.end
+          - stretch.start
+          - range_list(stretch.first, at).sum(i => kept_minimum(day, i))
+
       if day.planned.slots[at].minutes > 0 { load.add(need_at(day, at)) }
     }
 
@@ -239,6 +258,46 @@ pub proof fn offers_are_kept(
   prove schedule.is_shared_by_itself(after.agenda, after.planned.slots, reached)
   prove after.agenda.items[reached.first..reached.after].map(item => schedule.need_of(item))
     == needs_with(before.agenda.items, at, offered, offset)
+}
+
+// After `take_all`, the topics with time are those that had it and those that were moved. Each is
+// in the stretch that it was sent to, or else where it was.
+pub proof fn no_topic_loses_its_place(
+  before: Timetable,
+  numbers: [Size?],
+  origins: List<Size>,
+  after: Timetable,
+) {
+  require is_room_found(before, numbers), is_carried_out(before, numbers, origins, after)
+
+  claim keeps_places(before, numbers, origins, after)
+
+  prove every at, origin in origins {
+    if after.agenda.items[at].kind is :topic(_) {
+      has_time(after, at) == will_have_time(before, numbers, origin)
+        and stretch_of(after, at) == (numbers[origin] else stretch_of(before, origin))
+    }
+  } by {
+    topic_is_settled(before, numbers, origins, after, at)
+  }
+}
+
+pub spec fn keeps_places(
+  before: Timetable,
+  numbers: [Size?],
+  origins: [Size],
+  after: Timetable,
+) -> Bool {
+  every at, origin in origins {
+    if after.agenda.items.get(at)?.kind is some(:topic(_)) {
+      if numbers.get(origin) is some(some(number)) {
+        not has_time(before, origin) and has_time(after, at) and stretch_of(after, at) == number
+      } else {
+        has_time(after, at) == has_time(before, origin)
+          and stretch_of(after, at) == stretch_of(before, origin)
+      }
+    }
+  }
 }
 
 // Whether this is the outcome if the topic `gets` this much, and the stretch's items are `given`

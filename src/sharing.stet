@@ -1,4 +1,6 @@
 // Shares out the minutes of one stretch, which is the time between two fixed points.
+part proofs/sharing
+
 import ./agenda { Priority, lowest_priority }
 import ./clock { minutes_per_day }
 
@@ -38,14 +40,47 @@ pub fn share(needs: [Need], room: Minutes) -> List<Minutes> {
     }
   }
 
+  // This says just which needs get time. An item asks for a minute at least, or else for none.
+  spec are_real = every need in needs { need.shortest > 0 or need.ideal == 0 }
+  claim if are_real {
+    are_admitted(needs, result.map(minutes => minutes > 0), room)
+  }
+
   kept = keep_what_fits(needs, room)
-  stretch_out(kept, room)
+  given = stretch_out(kept, room)
+  prove if are_real { given.map(minutes => minutes > 0) == admitted(kept) }
+  given
 }
 
 // The shortest lengths of the needs that were given time, down to this priority.
 pub spec fn kept_minimums(needs: [Need], given: [Minutes], priority: Int) -> Int {
   range_list(0, min(needs.size, given.size))
     .sum(i => if given[i] > 0 and needs[i].priority <= priority { needs[i].shortest } else { 0 })
+}
+
+// Whether these are the needs that get time. They fit together at their shortest, and no other one
+// fits beside those of them that go ahead of it.
+pub spec fn are_admitted(needs: [Need], is_in: [Bool], room: Int) -> Bool {
+  is_in.size == needs.size
+    and minimums_ahead(needs, is_in, lowest_priority + 1, 0) <= room
+    and every i, need in needs {
+      if is_in[i] {
+        need.shortest > 0
+      } else {
+        need.shortest == 0 or need.shortest + minimums_ahead(needs, is_in, need.priority, i) > room
+      }
+    }
+}
+
+// The shortest lengths of the admitted needs that go ahead of one with this priority and position.
+pub spec fn minimums_ahead(needs: [Need], is_in: [Bool], priority: Int, at: Int) -> Int {
+  range_list(0, min(needs.size, is_in.size)).sum(i => {
+    if is_in[i] and goes_ahead(needs[i], i, priority, at) { needs[i].shortest } else { 0 }
+  })
+}
+
+pub spec fn goes_ahead(need: Need, position: Int, priority: Int, at: Int) -> Bool {
+  need.priority < priority or (need.priority == priority and position < at)
 }
 
 spec fn minimums(needs: [Need], priority: Int) -> Int {
@@ -57,10 +92,12 @@ spec fn minimums(needs: [Need], priority: Int) -> Int {
 fn keep_what_fits(needs: [Need], room: Minutes) -> List<Need> {
   claim result.size == needs.size and result.sum(need => need.shortest) <= room
   claim every i in 0..needs.size { is_settled(needs[i], result[i], result, room) }
+  claim are_admitted(needs, result.map(need => need.shortest > 0), room)
 
   var kept = List.filled(needs.size, no_need), left: Int = room
   for priority in 1..lowest_priority + 1 {
     invariant kept.size == needs.size and 0 <= left == room - kept.sum(need => need.shortest)
+    invariant are_refused_in_turn(needs, kept, room, priority, 0)
 
     for at, need in needs {
       invariant kept.size == needs.size and 0 <= left == room - kept.sum(each => each.shortest)
@@ -72,7 +109,10 @@ fn keep_what_fits(needs: [Need], room: Minutes) -> List<Need> {
         }
       }
 
+      invariant are_refused_in_turn(needs, kept, room, priority, at)
+
       prove minimums(kept, priority) == room - left
+      proof takes_its_turn(needs, kept, room, priority, at)
       if need.priority == priority and need.shortest <= left {
         kept[at] = need
         left -= need.shortest
@@ -80,6 +120,7 @@ fn keep_what_fits(needs: [Need], room: Minutes) -> List<Need> {
     }
   }
 
+  proof all_had_their_turn(needs, kept, room)
   kept
 }
 

@@ -34,6 +34,7 @@ pub type Timetable {
 }
   claim @planned == schedule.plan(@agenda)
   claim @spans.size == @agenda.items.size
+  claim are_the_planned_times(@agenda.items, @planned.slots, @spans)
   claim every at, item in @agenda.items { is_as_asked(item, @spans[at]) }
   claim every at, item in @agenda.items {
     if item.kind is :session { lasts_as_long_as_its_contents(@agenda.items, @spans, at) }

@@ -79,3 +79,438 @@ proof fn is_reached(before: Timetable, at: Size, number: Size, moved: Arranged, 
   prove reached.first == offered.first - shift
   prove reached.after == offered.after - shift + 1
 }
+
+spec fn need_in(day: Timetable, at: Int) -> Need {
+  item = day.agenda.items.get(at) else return sharing.no_need
+  schedule.need_of(item)
+}
+
+spec fn kept_minimum(day: Timetable, at: Int) -> Int {
+  if has_time(day, at) { need_in(day, at).shortest } else { 0 }
+}
+
+// The minutes that a stretch would have left, with the topics that have time at their shortest.
+spec fn unclaimed(day: Timetable, stretch: Stretch) -> Int {
+  stretch.end
+    - stretch.start
+    - range_list(stretch.first, stretch.after).sum(at => kept_minimum(day, at))
+}
+
+// The shortest lengths of the topics that are sent to the stretch with this number.
+spec fn arriving(day: Timetable, numbers: [Size?], number: Int) -> Int {
+  range_list(0, numbers.size)
+    .sum(at => if numbers[at] is some(to) and to == number { need_in(day, at).shortest } else { 0 })
+}
+
+// What's sent to each stretch fits in its unclaimed minutes, and a proposal that stays doesn't fit
+// in what's left of any other's.
+pub spec fn is_room_found(day: Timetable, numbers: [Size?]) -> Bool {
+  are_for_proposals(day, numbers) and every number, stretch in day.planned.stretches {
+    left = unclaimed(day, stretch) - arriving(day, numbers, number)
+    left >= 0 and every at, entry in numbers {
+      if entry is none and is_proposed(day, at) and not (stretch.first <= at <= stretch.after) {
+        need_in(day, at).shortest > left
+      }
+    }
+  }
+}
+
+spec fn is_weighed_up_to(
+  day: Timetable,
+  loads: [Load],
+  numbers: [Size?],
+  priority: Int,
+  done: Int,
+) -> Bool {
+  are_for_proposals(day, numbers)
+    and loads.size == day.planned.stretches.size
+    and (every at, entry in numbers {
+      entry is none or sharing.goes_ahead(need_in(day, at), at, priority, done)
+    })
+    and every number, stretch in day.planned.stretches {
+      0 <= loads[number].unclaimed == unclaimed(day, stretch) - arriving(day, numbers, number)
+        and every at, entry in numbers {
+          if entry is none
+              and is_proposed(day, at)
+              and not (stretch.first <= at <= stretch.after)
+              and sharing.goes_ahead(need_in(day, at), at, priority, done) {
+            need_in(day, at).shortest > loads[number].unclaimed
+          }
+        }
+    }
+}
+
+proof fn one_more_arrives(day: Timetable, numbers: [Size?], at: Size, to: Size) {
+  require at < numbers.size, numbers[at] is none
+
+  claim every number in 0..day.planned.stretches.size {
+    arriving(day, numbers.with_item_at(at, to), number)
+      == arriving(day, numbers, number) + if number == to { need_in(day, at).shortest } else { 0 }
+  }
+}
+
+spec fn needs_in(day: Timetable, stretch: Stretch) -> [Need] {
+  range_list(stretch.first, stretch.after).map(at => need_in(day, at))
+}
+
+spec fn timed_in(day: Timetable, stretch: Stretch) -> [Bool] {
+  range_list(stretch.first, stretch.after).map(at => has_time(day, at))
+}
+
+proof fn is_admitted_by_itself(day: Timetable, stretch: Stretch) {
+  require day.planned.stretches.has(stretch)
+
+  spec (needs, timed) = (needs_in(day, stretch), timed_in(day, stretch))
+  claim sharing.are_admitted(needs, timed, stretch.end - stretch.start)
+  claim unclaimed(day, stretch)
+    == stretch.end - stretch.start - sharing.minimums_ahead(needs, timed, lowest_priority + 1, 0)
+
+  Stretch { first, after, .. } = stretch
+  prove schedule.is_shared_by_itself(day.agenda, day.planned.slots, stretch)
+  prove needs == day.agenda.items[first..after].map(item => schedule.need_of(item))
+  prove timed == schedule.minutes_of(day.planned.slots[first..after]).map(minutes => minutes > 0)
+}
+
+proof fn minimums_fit(day: Timetable) {
+  claim every stretch in day.planned.stretches { unclaimed(day, stretch) >= 0 } by {
+    is_admitted_by_itself(day, stretch)
+  }
+}
+
+spec fn are_between_their_fixed_items(day: Timetable, numbers: [Size?], origins: [Size]) -> Bool {
+  every at, origin in origins {
+    every other_at, other in origins {
+      if numbers.get(origin) is some(some(number))
+          and day.planned.stretches.get(number) is some(stretch)
+          and numbers.get(other) == some(none) {
+        (other >= stretch.first or other_at < at) and (other < stretch.after or at < other_at)
+      }
+    }
+  }
+}
+
+// Whether `after` is the day that `take_all` makes of these numbers.
+pub spec fn is_carried_out(
+  before: Timetable,
+  numbers: [Size?],
+  origins: List<Size>,
+  after: Timetable,
+) -> Bool {
+  after.agenda.meeting == before.agenda.meeting
+    and outline.are_only_reordered(
+      before.agenda.items,
+      Reordered { items: after.agenda.items, origins },
+      at => numbers.get(at) is some(some(_)),
+    )
+    and are_between_their_fixed_items(before, numbers, origins)
+}
+
+spec fn will_have_time(day: Timetable, numbers: [Size?], at: Int) -> Bool {
+  has_time(day, at) or numbers.get(at) is some(some(_))
+}
+
+spec fn will_be_in(day: Timetable, numbers: [Size?], at: Int, number: Int) -> Bool {
+  stretch = day.planned.stretches.get(number) else return false
+  if numbers.get(at) is some(some(to)) { to == number } else { stretch.first <= at < stretch.after }
+}
+
+// The stretch with this number keeps its hours, and holds what stayed in it or was sent there.
+spec fn corresponds(
+  before: Timetable,
+  numbers: [Size?],
+  origins: [Size],
+  after: Timetable,
+  number: Int,
+) -> Bool {
+  was = before.planned.stretches.get(number) else return false
+  now = after.planned.stretches.get(number) else return false
+  now.start == was.start
+    and now.end == was.end
+    and now.first <= now.after <= origins.size
+    and (origins.get(now.after) else origins.size) == was.after
+    and every at, origin in origins {
+      (now.first <= at < now.after) == will_be_in(before, numbers, origin, number)
+    }
+}
+
+proof fn stretches_correspond(
+  before: Timetable,
+  numbers: [Size?],
+  origins: List<Size>,
+  after: Timetable,
+  number: Int,
+) {
+  require are_for_proposals(before, numbers), is_carried_out(before, numbers, origins, after)
+  require 0 <= number < before.planned.stretches.size
+  decreases number
+
+  claim corresponds(before, numbers, origins, after, number)
+
+  schedule.stretches_cover_the_day(before.agenda)
+  schedule.stretches_cover_the_day(after.agenda)
+  if number > 0 {
+    stretches_correspond(before, numbers, origins, after, number - 1)
+  }
+
+  prove number < after.planned.stretches.size
+  (was, now) = (before.planned.stretches[number], after.planned.stretches[number])
+  prove schedule.is_a_stretch(before.agenda, was) and schedule.is_a_stretch(after.agenda, now)
+  prove if number == 0 {
+    now.first == was.first == 0
+  } else {
+    now.first > 0 and origins[now.first - 1] == was.first - 1
+  }
+
+  // The fixed item that closed it is still the next one.
+  closing = origins.find(was.after) else origins.size
+  if was.after < origins.size { has_a_position(origins, was.after) }
+  prove (origins.get(closing) else origins.size) == was.after
+  prove now.first <= closing
+  prove every at, origin in origins {
+    (now.first <= at < closing) == will_be_in(before, numbers, origin, number)
+  }
+
+  prove every at in now.first..closing { after.agenda.items[at].kind is not :fixed(_) }
+  prove now.after == closing
+}
+
+spec fn is_an_order(origins: [Size]) -> Bool {
+  is_permutation(origins.map(origin => Int(origin)), range_list(0, origins.size))
+}
+
+proof fn has_a_position(origins: [Size], origin: Size) {
+  require is_an_order(origins), origin < origins.size
+
+  claim origins.has(origin)
+
+  permutation_has_same_items(origins.map(each => Int(each)), range_list(0, origins.size))
+  prove range_list(0, origins.size)[origin] == origin
+}
+
+// A total over the items can be taken in their new order, over just the part where they count.
+proof fn is_gathered(origins: [Size], first: Int, after: Int, weights: [Int]) {
+  require is_an_order(origins), 0 <= first <= after <= origins.size == weights.size
+  require every at, origin in origins {
+    origin < weights.size and (first <= at < after or weights[origin] == 0)
+  }
+
+  claim range_list(0, after - first).sum(i => weights[origins[first + i]]) == weights.sum()
+
+  order = origins.map(origin => Int(origin))
+  permutation_sum(order, range_list(0, origins.size), at => weights.get(at) else 0)
+  gathered = order.map(at => weights.get(at) else 0)
+  prove gathered.sum() == weights.sum()
+  only_a_part_counts(gathered, first, after)
+}
+
+proof fn only_a_part_counts(weights: [Int], first: Int, after: Int) {
+  require 0 <= first <= after <= weights.size
+  require every at, weight in weights { first <= at < after or weight == 0 }
+
+  claim weights.sum() == range_list(0, after - first).sum(i => weights[first + i])
+
+  prove weights[..first].sum() == 0 and weights[after..].sum() == 0
+  prove weights.sum() == weights[first..after].sum()
+}
+
+spec fn will_be_timed(
+  before: Timetable,
+  numbers: [Size?],
+  origins: [Size],
+  now: Stretch,
+) -> [Bool] {
+  range_list(now.first, now.after)
+    .map(at => origins.get(at) is some(origin) and will_have_time(before, numbers, origin))
+}
+
+// The topics that had time in a stretch and those that were sent there are just the ones that fit.
+proof fn stretch_is_settled(
+  before: Timetable,
+  numbers: [Size?],
+  origins: List<Size>,
+  after: Timetable,
+  number: Int,
+) {
+  require is_room_found(before, numbers), is_carried_out(before, numbers, origins, after)
+  require corresponds(before, numbers, origins, after, number)
+
+  spec (was, now) = (before.planned.stretches[number], after.planned.stretches[number])
+  claim timed_in(after, now) == will_be_timed(before, numbers, origins, now)
+  claim unclaimed(after, now) == unclaimed(before, was) - arriving(before, numbers, number)
+
+  (needs, timed) = (needs_in(after, now), will_be_timed(before, numbers, origins, now))
+  minimums_add_up(before, numbers, origins, after, number)
+  prove every i, need in needs {
+    if timed[i] {
+      need.shortest > 0
+    } else {
+      need.shortest == 0
+        or need.shortest + sharing.minimums_ahead(needs, timed, need.priority, i)
+          > now.end - now.start
+    }
+  } by {
+    if not timed[i] and need.shortest > 0 {
+      is_still_left_out(before, numbers, origins, after, number, i)
+    }
+
+    if timed[i] { asks_for_time(before, numbers, origins, after, number, i) }
+  }
+
+  is_admitted_by_itself(after, now)
+  sharing.admissions_agree(
+    needs,
+    timed,
+    timed_in(after, now),
+    now.end - now.start,
+    lowest_priority + 1,
+    0,
+  )
+}
+
+proof fn asks_for_time(
+  before: Timetable,
+  numbers: [Size?],
+  origins: List<Size>,
+  after: Timetable,
+  number: Int,
+  offset: Int,
+) {
+  require are_for_proposals(before, numbers), is_carried_out(before, numbers, origins, after)
+  require corresponds(before, numbers, origins, after, number)
+
+  spec now = after.planned.stretches[number]
+
+  require 0 <= offset < now.after - now.first, will_be_timed(before, numbers, origins, now)[offset]
+
+  claim needs_in(after, now)[offset].shortest > 0
+
+  schedule.stretches_cover_the_day(after.agenda)
+  prove after.agenda.items[now.first + offset].kind is not :fixed(_)
+}
+
+proof fn minimums_add_up(
+  before: Timetable,
+  numbers: [Size?],
+  origins: List<Size>,
+  after: Timetable,
+  number: Int,
+) {
+  require are_for_proposals(before, numbers), is_carried_out(before, numbers, origins, after)
+  require corresponds(before, numbers, origins, after, number)
+
+  spec (was, now) = (before.planned.stretches[number], after.planned.stretches[number])
+  claim sharing.minimums_ahead(
+    needs_in(after, now),
+    will_be_timed(before, numbers, origins, now),
+    lowest_priority + 1,
+    0,
+  ) == was.end - was.start - unclaimed(before, was) + arriving(before, numbers, number)
+
+  schedule.stretches_cover_the_day(before.agenda)
+  positions = range_list(0, origins.size)
+  weights = positions.map(at => minimum_in(before, numbers, at, number))
+  is_gathered(origins, now.first, now.after, weights)
+  prove every at in 0..origins.size { numbers[at] is none or not has_time(before, at) }
+  stayed =
+    positions.map(at => if was.first <= at < was.after { kept_minimum(before, at) } else { 0 })
+  prove weights.sum() == stayed.sum() + arriving(before, numbers, number)
+  only_a_part_counts(stayed, was.first, was.after)
+  prove stayed.sum() == range_list(was.first, was.after).sum(at => kept_minimum(before, at))
+  (needs, timed) = (needs_in(after, now), will_be_timed(before, numbers, origins, now))
+  prove every i in 0..needs.size {
+    weights[origins[now.first + i]] == if timed[i] { needs[i].shortest } else { 0 }
+  }
+
+  prove sharing.minimums_ahead(needs, timed, lowest_priority + 1, 0) == weights.sum()
+}
+
+spec fn minimum_in(day: Timetable, numbers: [Size?], at: Int, number: Int) -> Int {
+  if will_be_in(day, numbers, at, number) and will_have_time(day, numbers, at) {
+    need_in(day, at).shortest
+  } else {
+    0
+  }
+}
+
+// The topics that kept it out are still there, and still ahead of it.
+proof fn is_still_left_out(
+  before: Timetable,
+  numbers: [Size?],
+  origins: List<Size>,
+  after: Timetable,
+  number: Int,
+  offset: Int,
+) {
+  require are_for_proposals(before, numbers), is_carried_out(before, numbers, origins, after)
+  require corresponds(before, numbers, origins, after, number)
+
+  spec (was, now) = (before.planned.stretches[number], after.planned.stretches[number])
+  spec (needs, timed) = (needs_in(after, now), will_be_timed(before, numbers, origins, now))
+
+  require 0 <= offset < now.after - now.first, not timed[offset], needs[offset].shortest > 0
+
+  claim needs[offset].shortest
+      + sharing.minimums_ahead(needs, timed, needs[offset].priority, offset)
+    > now.end - now.start
+
+  origin = origins[now.first + offset]
+  need = need_in(before, origin)
+  schedule.stretches_cover_the_day(before.agenda)
+  prove need == needs[offset] and was.first <= origin < was.after <= origins.size
+  prove every at in 0..origins.size { numbers[at] is none or not has_time(before, at) }
+  is_admitted_by_itself(before, was)
+  ahead = sharing.minimums_ahead(
+    needs_in(before, was),
+    timed_in(before, was),
+    need.priority,
+    origin - was.first,
+  )
+  prove need.shortest + ahead > now.end - now.start
+  prove ahead
+    == range_list(was.first, was.after).sum(at => minimum_ahead_of(before, was, origin, at))
+  weights = range_list(0, origins.size).map(at => minimum_ahead_of(before, was, origin, at))
+  only_a_part_counts(weights, was.first, was.after)
+  prove ahead == weights.sum()
+  is_gathered(origins, now.first, now.after, weights)
+  prove every i in 0..needs.size {
+    weights[origins[now.first + i]]
+      <= if timed[i] and sharing.goes_ahead(needs[i], i, need.priority, offset) {
+        needs[i].shortest
+      } else {
+        0
+      }
+  }
+
+  prove ahead <= sharing.minimums_ahead(needs, timed, need.priority, offset)
+}
+
+spec fn minimum_ahead_of(day: Timetable, stretch: Stretch, topic: Int, at: Int) -> Int {
+  is_ahead = sharing.goes_ahead(need_in(day, at), at, need_in(day, topic).priority, topic)
+  if stretch.first <= at < stretch.after and is_ahead { kept_minimum(day, at) } else { 0 }
+}
+
+proof fn topic_is_settled(
+  before: Timetable,
+  numbers: [Size?],
+  origins: List<Size>,
+  after: Timetable,
+  at: Size,
+) {
+  require is_room_found(before, numbers), is_carried_out(before, numbers, origins, after)
+  require at < origins.size, after.agenda.items[at].kind is :topic(_)
+
+  spec origin = origins[at]
+  spec number = numbers[origin] else stretch_of(before, origin)
+  claim has_time(after, at) == will_have_time(before, numbers, origin)
+  claim stretch_of(after, at) == number
+
+  schedule.stretches_cover_the_day(before.agenda)
+  schedule.stretches_cover_the_day(after.agenda)
+  prove will_be_in(before, numbers, origin, number)
+  stretches_correspond(before, numbers, origins, after, number)
+  now = after.planned.stretches[number]
+  prove now.first <= at < now.after
+  stretch_is_settled(before, numbers, origins, after, number)
+  prove timed_in(after, now)[at - now.first]
+    == will_be_timed(before, numbers, origins, now)[at - now.first]
+}
