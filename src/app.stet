@@ -83,6 +83,11 @@ pub fn App.move(edit self, direction: Direction) {
 }
 
 pub fn App.offer_stretches(edit self) {
+  claim @day.agenda == old @day.agenda and @selected == old @selected
+  claim if old @choice is none and @choice is some(choice) {
+    choice.offers.value == room.offers(@day, @selected)
+  }
+
   if @day.agenda.items.get(@selected)?.topic() is none {
     return @notice.add("Select a topic to move.")
   }
@@ -117,6 +122,8 @@ pub fn App.find_room(edit self) {
   claim before.day.proposals().is_empty()
     or room.keeps_places(before.day, before.destinations, found.origins, @day)
 
+  claim room.has_no_room_for_proposals(@day)
+
   proposed = @day.proposals().size
   if proposed == 0 { return @notice.add("Everything fits.") }
 
@@ -128,6 +135,7 @@ pub fn App.find_room(edit self) {
   }
 
   proof room.no_topic_loses_its_place(before.day, destinations, origins, @day)
+  proof room.no_room_is_missed(before.day, destinations, origins, @day)
   var moved = List<Text>(), sentences = List<Text>()
   for at, origin in origins {
     if destinations[origin] is none { continue }

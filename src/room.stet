@@ -21,7 +21,14 @@ pub data Offer { stretch: Size, outcome: Outcome }
 pub fn offers(day: Timetable, at: Size) -> List<Offer> {
   require is_topic(day, at)
 
+  spec stretches = day.planned.stretches
+  claim result.map(offer => Int(offer.stretch)) == range_list(0, stretches.size).filter(
+    number => number != stretch_of(day, at) and stretches[number].start < stretches[number].end
+  )
   claim every offer in result { is_offered(day, at, offer) }
+  claim every offer in result {
+    (offer.outcome is :has_room(_, _)) == has_room_for(day, at, stretches[offer.stretch])
+  }
 
   home = stretch_of(day, at)
   var found = List<Offer>()
@@ -298,6 +305,44 @@ pub spec fn keeps_places(
       }
     }
   }
+}
+
+pub proof fn no_room_is_missed(
+  before: Timetable,
+  numbers: [Size?],
+  origins: List<Size>,
+  after: Timetable,
+) {
+  require is_room_found(before, numbers), is_carried_out(before, numbers, origins, after)
+
+  claim has_no_room_for_proposals(after)
+
+  prove every at in 0..after.agenda.items.size {
+    every number, stretch in after.planned.stretches {
+      if is_proposed(after, at) and has_room_for(after, at, stretch) { false }
+    }
+  } by {
+    is_still_too_long(before, numbers, origins, after, at, number)
+    room_takes_unclaimed_minutes(after, at, stretch)
+  }
+}
+
+pub spec fn has_no_room_for_proposals(day: Timetable) -> Bool {
+  every at in 0..day.agenda.items.size {
+    every stretch in day.planned.stretches {
+      not (is_proposed(day, at) and has_room_for(day, at, stretch))
+    }
+  }
+}
+
+// Whether this is another stretch, in which the topic would get time and cost no other its place.
+pub spec fn has_room_for(day: Timetable, at: Size, stretch: Stretch) -> Bool {
+  Stretch { first, after, start, end, .. } = stretch
+  items = day.agenda.items
+  if not (outline.is_another_stretch(items, at, first, after) and start <= end) { return false }
+  offset = outline.landing(items, at, first, after).0 - first
+  given = sharing.share(needs_with(items, at, stretch, offset), end - start)
+  given[offset] > 0 and losers(day, first, after, given.without(offset)).is_empty()
 }
 
 // Whether this is the outcome if the topic `gets` this much, and the stretch's items are `given`

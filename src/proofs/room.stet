@@ -514,3 +514,48 @@ proof fn topic_is_settled(
   prove timed_in(after, now)[at - now.first]
     == will_be_timed(before, numbers, origins, now)[at - now.first]
 }
+
+proof fn is_still_too_long(
+  before: Timetable,
+  numbers: [Size?],
+  origins: List<Size>,
+  after: Timetable,
+  at: Size,
+  number: Size,
+) {
+  require is_room_found(before, numbers), is_carried_out(before, numbers, origins, after)
+  require is_proposed(after, at), number < after.planned.stretches.size
+
+  spec stretch = after.planned.stretches[number]
+  claim stretch.first <= at <= stretch.after
+    or need_in(after, at).shortest > unclaimed(after, stretch)
+
+  schedule.stretches_cover_the_day(before.agenda)
+  schedule.stretches_cover_the_day(after.agenda)
+  stretches_correspond(before, numbers, origins, after, before.planned.stretches.size - 1)
+  prove number < before.planned.stretches.size
+  stretches_correspond(before, numbers, origins, after, number)
+  stretch_is_settled(before, numbers, origins, after, number)
+  topic_is_settled(before, numbers, origins, after, at)
+  origin = origins[at]
+  prove numbers[origin] is none and is_proposed(before, origin)
+  prove need_in(after, at) == need_in(before, origin)
+  was = before.planned.stretches[number]
+  prove stretch.first <= at <= stretch.after or not (was.first <= origin <= was.after)
+}
+
+proof fn room_takes_unclaimed_minutes(day: Timetable, at: Size, stretch: Stretch) {
+  require is_proposed(day, at), has_room_for(day, at, stretch)
+
+  claim need_in(day, at).shortest <= unclaimed(day, stretch)
+
+  Stretch { first, after, start, end, .. } = stretch
+  offset = outline.landing(day.agenda.items, at, first, after).0 - first
+  needs = needs_with(day.agenda.items, at, stretch, offset)
+  given = sharing.share(needs, end - start)
+  others = given.without(offset)
+  prove given[offset] >= need_in(day, at).shortest
+  prove every i in 0..after - first { needs.without(offset)[i] == need_in(day, first + i) }
+  prove every i in 0..after - first { kept_minimum(day, first + i) <= others[i] }
+  prove range_list(first, after).sum(i => kept_minimum(day, i)) <= others.sum()
+}
