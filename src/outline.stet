@@ -115,7 +115,7 @@ pub fn landing(items: [Item], at: Size, first: Size, last: Size) -> Place {
   var position = if is_later { first } else { last }
   while depth_at(items, position) > depth {
     decreases if is_later { last - position } else { position - first }
-    invariant first <= position <= last
+    invariant first <= position <= last  // Some position in the stretch is shallow enough.
     invariant every passed in first..last + 1 {
       if (if is_later { passed < position } else { passed > position }) {
         depth_at(items, passed) > depth

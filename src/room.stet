@@ -131,8 +131,9 @@ pub fn destinations(day: Timetable) -> List<Size?> {
       // The topic had no time, so its own stretch is the same without it.
       need = need_at(day, at)
       best = best_of(loads, stretch_of(day, at), need) else continue
-      proof one_more_arrives(day, found, at, best)
+      spec before = loads
       loads[best].add(need)
+      proof one_more_arrives(day, before, found, at, best, loads[best])
       found[at] = best
     }
   }
@@ -148,7 +149,6 @@ pub fn take_all(day: Timetable, numbers: [Size?]) -> Reordered {
   claim outline.are_only_reordered(day.agenda.items, result, at => numbers.get(at) is some(some(_)))
   claim are_between_their_fixed_items(day, numbers, result.origins)
 
-  proof schedule.stretches_cover_the_day(day.agenda)
   items = day.agenda.items
   places: List<Place?> = List.filled_by(items.size, at => {
     stretch = day.planned.stretches[try numbers[at]]
@@ -260,9 +260,7 @@ pub proof fn offers_are_kept(
     == before.agenda.items[offered.first..offered.after]
   claim describes(offer.outcome, before, offered, minutes[offset], minutes.without(offset))
 
-  is_apart(before, at, offer.stretch)
   is_reached(before, at, offer.stretch, moved, after)
-  prove schedule.is_shared_by_itself(after.agenda, after.planned.slots, reached)
   prove after.agenda.items[reached.first..reached.after].map(item => schedule.need_of(item))
     == needs_with(before.agenda.items, at, offered, offset)
 }

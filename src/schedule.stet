@@ -36,7 +36,7 @@ pub fn plan(agenda: Agenda) -> Schedule {
   loop {
     decreases items.size - slots.size
     invariant fixed_items_keep_their_times(items, slots)
-    invariant are_cut_at_fixed_items(agenda, stretches)
+    invariant are_cut_at_fixed_items(agenda, stretches)  // The next line keeps this true.
     invariant comes_next(agenda, stretches.last(), slots.size, start)
     invariant every stretch in stretches { follows_the_rules(items, slots, stretch) }
     invariant every stretch in stretches { is_shared_by_itself(agenda, slots, stretch) }

@@ -101,6 +101,8 @@ fn keep_what_fits(needs: [Need], room: Minutes) -> List<Need> {
 
     for at, need in needs {
       invariant kept.size == needs.size and 0 <= left == room - kept.sum(each => each.shortest)
+
+      // Those that have had their turn are settled, and the rest aren't in yet.
       invariant every i in 0..needs.size {
         if needs[i].priority < priority or (needs[i].priority == priority and i < at) {
           is_settled(needs[i], kept[i], kept, room)
@@ -109,6 +111,7 @@ fn keep_what_fits(needs: [Need], room: Minutes) -> List<Need> {
         }
       }
 
+      // One that was refused didn't fit even beside just those ahead of it.
       invariant are_refused_in_turn(needs, kept, room, priority, at)
 
       prove minimums(kept, priority) == room - left
@@ -120,7 +123,6 @@ fn keep_what_fits(needs: [Need], room: Minutes) -> List<Need> {
     }
   }
 
-  proof all_had_their_turn(needs, kept, room)
   kept
 }
 

@@ -140,7 +140,36 @@ spec fn is_weighed_up_to(
     }
 }
 
-proof fn one_more_arrives(day: Timetable, numbers: [Size?], at: Size, to: Size) {
+// Sending a topic to a stretch only leaves less there for those that already didn't fit.
+proof fn one_more_arrives(
+  day: Timetable,
+  loads: [Load],
+  numbers: [Size?],
+  at: Size,
+  to: Size,
+  joined: Load,
+) {
+  spec need = need_in(day, at)
+
+  require is_weighed_up_to(day, loads, numbers, need.priority, at), is_proposed(day, at)
+  require to < loads.size, to != stretch_of(day, at)
+  require 0 <= joined.unclaimed == loads[to].unclaimed - need.shortest
+
+  claim is_weighed_up_to(
+    day,
+    loads.with_item_at(to, joined),
+    numbers.with_item_at(at, to),
+    need.priority,
+    at + 1,
+  )
+
+  schedule.stretches_cover_the_day(day.agenda)
+  prove numbers[at] is none
+  prove are_for_proposals(day, numbers.with_item_at(at, to))
+  arrivals_add_up(day, numbers, at, to)
+}
+
+proof fn arrivals_add_up(day: Timetable, numbers: [Size?], at: Size, to: Size) {
   require at < numbers.size, numbers[at] is none
 
   claim every number in 0..day.planned.stretches.size {
@@ -252,7 +281,6 @@ proof fn stretches_correspond(
     stretches_correspond(before, numbers, origins, after, number - 1)
   }
 
-  prove number < after.planned.stretches.size
   (was, now) = (before.planned.stretches[number], after.planned.stretches[number])
   prove schedule.is_a_stretch(before.agenda, was) and schedule.is_a_stretch(after.agenda, now)
   prove if number == 0 {
@@ -283,7 +311,6 @@ proof fn has_a_position(origins: [Size], origin: Size) {
 
   claim origins.has(origin)
 
-  permutation_has_same_items(origins.map(each => Int(each)), range_list(0, origins.size))
   prove range_list(0, origins.size)[origin] == origin
 }
 
@@ -297,9 +324,10 @@ proof fn is_gathered(origins: [Size], first: Int, after: Int, weights: [Int]) {
   claim range_list(0, after - first).sum(i => weights[origins[first + i]]) == weights.sum()
 
   order = origins.map(origin => Int(origin))
+
+  // Reordering the items doesn't change their total.
   permutation_sum(order, range_list(0, origins.size), at => weights.get(at) else 0)
   gathered = order.map(at => weights.get(at) else 0)
-  prove gathered.sum() == weights.sum()
   only_a_part_counts(gathered, first, after)
 }
 
@@ -308,9 +336,6 @@ proof fn only_a_part_counts(weights: [Int], first: Int, after: Int) {
   require every at, weight in weights { first <= at < after or weight == 0 }
 
   claim weights.sum() == range_list(0, after - first).sum(i => weights[first + i])
-
-  prove weights[..first].sum() == 0 and weights[after..].sum() == 0
-  prove weights.sum() == weights[first..after].sum()
 }
 
 spec fn will_be_timed(
@@ -455,7 +480,6 @@ proof fn is_still_left_out(
 
   origin = origins[now.first + offset]
   need = need_in(before, origin)
-  schedule.stretches_cover_the_day(before.agenda)
   prove need == needs[offset] and was.first <= origin < was.after <= origins.size
   prove every at in 0..origins.size { numbers[at] is none or not has_time(before, at) }
   is_admitted_by_itself(before, was)
@@ -480,8 +504,6 @@ proof fn is_still_left_out(
         0
       }
   }
-
-  prove ahead <= sharing.minimums_ahead(needs, timed, need.priority, offset)
 }
 
 spec fn minimum_ahead_of(day: Timetable, stretch: Stretch, topic: Int, at: Int) -> Int {
@@ -504,12 +526,10 @@ proof fn topic_is_settled(
   claim has_time(after, at) == will_have_time(before, numbers, origin)
   claim stretch_of(after, at) == number
 
-  schedule.stretches_cover_the_day(before.agenda)
   schedule.stretches_cover_the_day(after.agenda)
   prove will_be_in(before, numbers, origin, number)
   stretches_correspond(before, numbers, origins, after, number)
   now = after.planned.stretches[number]
-  prove now.first <= at < now.after
   stretch_is_settled(before, numbers, origins, after, number)
   prove timed_in(after, now)[at - now.first]
     == will_be_timed(before, numbers, origins, now)[at - now.first]
@@ -532,16 +552,15 @@ proof fn is_still_too_long(
 
   schedule.stretches_cover_the_day(before.agenda)
   schedule.stretches_cover_the_day(after.agenda)
+
+  // The last stretch is still the last, so each new stretch is one of the old ones.
   stretches_correspond(before, numbers, origins, after, before.planned.stretches.size - 1)
-  prove number < before.planned.stretches.size
-  stretches_correspond(before, numbers, origins, after, number)
+  stretches_correspond(before, numbers, origins, after, number)  // This one, in particular.
   stretch_is_settled(before, numbers, origins, after, number)
   topic_is_settled(before, numbers, origins, after, at)
   origin = origins[at]
   prove numbers[origin] is none and is_proposed(before, origin)
   prove need_in(after, at) == need_in(before, origin)
-  was = before.planned.stretches[number]
-  prove stretch.first <= at <= stretch.after or not (was.first <= origin <= was.after)
 }
 
 proof fn room_takes_unclaimed_minutes(day: Timetable, at: Size, stretch: Stretch) {
@@ -554,7 +573,6 @@ proof fn room_takes_unclaimed_minutes(day: Timetable, at: Size, stretch: Stretch
   needs = needs_with(day.agenda.items, at, stretch, offset)
   given = sharing.share(needs, end - start)
   others = given.without(offset)
-  prove given[offset] >= need_in(day, at).shortest
   prove every i in 0..after - first { needs.without(offset)[i] == need_in(day, first + i) }
   prove every i in 0..after - first { kept_minimum(day, first + i) <= others[i] }
   prove range_list(first, after).sum(i => kept_minimum(day, i)) <= others.sum()

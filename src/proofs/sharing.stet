@@ -35,25 +35,6 @@ proof fn takes_its_turn(needs: [Need], kept: [Need], room: Int, priority: Int, a
     priority,
     at + 1,
   )
-
-  if fits {
-    prove every i, other in needs {
-      minimums_ahead(needs, admitted(kept), other.priority, i)
-        <= minimums_ahead(needs, admitted(kept.with_item_at(at, need)), other.priority, i)
-    }
-  } else {
-    prove minimums_ahead(needs, admitted(kept), priority, at) == kept.sum(each => each.shortest)
-  }
-}
-
-proof fn all_had_their_turn(needs: [Need], kept: [Need], room: Int) {
-  require are_refused_in_turn(needs, kept, room, lowest_priority + 1, 0)
-  require kept.sum(need => need.shortest) <= room
-
-  claim are_admitted(needs, admitted(kept), room)
-
-  prove minimums_ahead(needs, admitted(kept), lowest_priority + 1, 0)
-    == kept.sum(need => need.shortest)
 }
 
 // The first need that two answers disagreed on would have the same ones ahead of it in both.
@@ -77,10 +58,11 @@ pub proof fn admissions_agree(
     last = at - 1
     admissions_agree(needs, one, other, room, priority, last)
     if needs[last].priority == priority {
+      // It has the same needs ahead of it in both, so if it fitted in either, it does in the other.
       prove minimums_ahead(needs, one, priority, last)
         == minimums_ahead(needs, other, priority, last)
       fitted_in_turn(needs, one, last)
-      fitted_in_turn(needs, other, last)
+      fitted_in_turn(needs, other, last)  // The same, the other way around.
     }
   } else if priority > 0 {
     admissions_agree(needs, one, other, room, priority - 1, needs.size)
@@ -96,8 +78,6 @@ proof fn fitted_in_turn(needs: [Need], is_in: [Bool], at: Int) {
   }
 
   if is_in[at] {
-    prove minimums_ahead(needs, is_in, needs[at].priority, at + 1)
-      == needs[at].shortest + minimums_ahead(needs, is_in, needs[at].priority, at)
     prove minimums_ahead(needs, is_in, needs[at].priority, at + 1)
       <= minimums_ahead(needs, is_in, lowest_priority + 1, 0)
   }
