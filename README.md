@@ -1,6 +1,6 @@
 # Elastic Meeting Agenda
 
-A running order for an all-day meeting, in the terminal. Give each topic a shortest length, an ideal length and a priority, and pin what can't move, such as lunch. As you reorder the topics, the program shares out each *stretch* between fixed points, and proposes topics to park when they can't all fit. You end with a timed agenda to send around.
+A running order for an all-day meeting, in the terminal. Give each topic a shortest length, an ideal length and a priority, and pin what can't move, such as lunch. As you reorder the topics, the program shares out each *stretch* between fixed points, and proposes topics to park when they can't all fit. Before you park one, it can find room for it in another stretch. You end with a timed agenda to send around.
 
 ```
  Time         Min   Item                       Pri  Length
@@ -29,6 +29,8 @@ Changes are saved to the file as you go. With no file, it uses agenda.json. The 
 | `↑` `↓` | select an item |
 | `K` `J` | move it up or down |
 | `→` `←` | nest it in the session above, or take it out |
+| `t` | take a topic to another stretch, from a list that says what would happen in each |
+| `T` | find room in other stretches for every topic that doesn't fit |
 | `a` `s` `f` | add a topic, a session or a fixed item |
 | `Enter` `d` | edit or delete it |
 | `m` | change the meeting's title and hours |
@@ -66,6 +68,13 @@ Only the scheduler is proved to finish without a panic. The proofs below are abo
 - The actions for priority, lengths and parking change the selected topic, or every topic in the selected session at any depth, and nothing else. Parking the proposals parks only the topics that have no time.
 - Every change can be undone, and every undo can be redone until the next change.
 
+**Finding room** (src/room.stet and src/app.stet). A stretch *has room* for a topic if the topic would get time there, and every topic that has time there would keep some.
+
+- `t` offers every other stretch that lasts a minute or more, in time order. What it works out for one is what comes of taking the topic there: the minutes that it gets, and the minutes that the others lose or the topics that lose all of theirs. The words on the screen, and that Enter takes the chosen line, are only tested.
+- `T` never costs a topic its place. Whatever had time still has time in the same stretch, and whatever it moves gets time. It moves only topics that were proposed for parking.
+- Straight after `T`, no topic that's proposed for parking has room in another stretch.
+- Neither key loses or alters an item, except that `t` brings a parked topic back. The items that don't move keep their order and their depth, and the same item stays selected.
+
 **Saving** (src/storage.stet and src/main.stet):
 
 - What's written for an agenda reads back as exactly that agenda.
@@ -81,6 +90,8 @@ Each change and each file is checked before it's accepted: fixed items are in or
 ## What's only tested
 - Drawing the screen, that each stretch has its heading, and the layout of the text to send around.
 - Which key calls which action, where the selection goes, and how far a session hops or an item moves as it's unnested.
+- Which stretch is the best, where in it a topic lands, the order in which `T` takes topics, and that those it moves keep their order. These are compared with a plain version.
+- What the status line says before and after `T`.
 - Filling in a form, reading what's typed, accepting a valid form, and putting a new item at the selection.
 - That the invisible marks that change the direction of text are dropped from what's typed or pasted, and that nothing else is.
 - How equal priorities share their minutes, and which of two equals is left out. These are compared with a plain version.
