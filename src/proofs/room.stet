@@ -98,8 +98,11 @@ spec fn unclaimed(day: Timetable, stretch: Stretch) -> Int {
 
 // The shortest lengths of the topics that are sent to the stretch with this number.
 spec fn arriving(day: Timetable, numbers: [Size?], number: Int) -> Int {
-  range_list(0, numbers.size)
-    .sum(at => if numbers[at] is some(to) and to == number { need_in(day, at).shortest } else { 0 })
+  range_list(0, numbers.size).sum(at => minimum_sent(day, numbers, at, number))
+}
+
+spec fn minimum_sent(day: Timetable, numbers: [Size?], at: Int, number: Int) -> Int {
+  if numbers.get(at) is some(some(to)) and to == number { need_in(day, at).shortest } else { 0 }
 }
 
 // What's sent to each stretch fits in its unclaimed minutes, and a proposal that stays doesn't fit
@@ -175,6 +178,14 @@ proof fn arrivals_add_up(day: Timetable, numbers: [Size?], at: Size, to: Size) {
   claim every number in 0..day.planned.stretches.size {
     arriving(day, numbers.with_item_at(at, to), number)
       == arriving(day, numbers, number) + if number == to { need_in(day, at).shortest } else { 0 }
+  } by {
+    // Only one term of the sum changes.
+    sum_differs_at(
+      range_list(0, numbers.size),
+      at,
+      i => minimum_sent(day, numbers, i, number),
+      i => minimum_sent(day, numbers.with_item_at(at, to), i, number),
+    )
   }
 }
 
