@@ -1,5 +1,8 @@
 # Notes
 
+## Open questions
+- Should a blank Shortest be filled in with a round number? It's half the ideal, so an ideal of 25 gives 13, and `[` goes down to 1. Such a day isn't wholly in fives, and rules 2 and 4 may keep a handover off the five minutes. For now both stay, since changing them would change which topics fit.
+
 ## Rules that must always hold
 1. Lunch and my other fixed items start when I said, and last as long as I said.
 2. A topic that's on the agenda never gets less than its shortest length, or more than its ideal one.
@@ -12,18 +15,23 @@
 9. `T` never costs a topic its place. Whatever had time still has time in the same stretch, and whatever it moves gets time.
 10. Straight after `T`, I'm never asked to park a topic that has room in another stretch.
 11. What the list of `t` says of a stretch is what I get when I choose it.
+12. On a day that I've entered wholly in fives, everything starts and ends on the five minutes.
+13. Rounding moves no start by more than two minutes.
+14. Rounding never changes which topics get time, or their order.
 
 ## Other rules
 - A meeting lies within one day, from 00:00 to 24:00, so a length is 1 to 1,440 minutes. There are no dates or time zones.
 - No topic grows past its ideal length. What's left over is free time.
 - A session has no length or priority of its own. It lasts as long as what's in it, and its topics compete with all the others in their stretch.
 - A topic that doesn't fit gets no time, and comes back when there's room.
-- Equal priorities give up the same share of what they can spare, and an odd minute goes to the earlier topic.
+- Before rounding, equal priorities give up the same share of what they can spare, and an odd minute goes to the earlier topic.
+- A *handover* is where a topic ends and the next one that has time in its stretch starts. Once a stretch is shared out, each moves to the nearest five minutes on the clock. The first topic's start and the last one's end never move. Every time and length that's shown or written is the rounded one, and the file keeps the lengths that were entered.
+- Rules 2 and 4 outrank rounding. Where rounding all of a stretch's handovers would break one, as many are rounded as can be, and the rest keep their exact minute. Of two ways that round as many, it takes the one that rounds the earlier handover.
 - When minimums don't fit, the highest priorities are kept first, and the earlier of two equals. A lower priority may stay in the room that a longer, higher one couldn't use.
 - A topic never moves to another stretch by itself, and is never split around a fixed item.
 - A stretch *has room* for a topic if the topic would get time there, and every topic that has time there would keep some.
 - The *best* stretch is the one with room that leaves the day's priority 1 topics the most minutes in all, then priority 2, and so on, counting the moved topic. Of equals, it's the one that's the fewest fixed items away, and then the later.
-- `t` lists the other stretches that last a minute or more, in time order, and opens on the best, or on the first if none has room. A line says what the topic would get, and either the minutes that the others would lose or the topics that would lose all of theirs. Otherwise it says “doesn't fit”.
+- `t` lists the other stretches that last a minute or more, in time order, and opens on the best, or on the first if none has room. A line says what the topic would get, and either the minutes that the others would lose or the topics that would lose all of theirs. Otherwise it says “doesn't fit”. The minutes are those after rounding, and any that another topic would gain by it count against what the others lose.
 - Any line of that list can be chosen, even one that says “doesn't fit”. A parked topic is weighed as if it weren't parked, and choosing a line brings it back. While the list is open, the board's keys do nothing.
 - In its new stretch, a topic takes a place that puts it in the fewest sessions that it wasn't in before. Of those it takes the nearest, and there it stays in as many of its own sessions as it can. Every other item keeps its order and its session, and a session that's left empty stays.
 - `T` takes the topics proposed for parking one at a time, highest priority first and the earlier of equals first, each to its best stretch as things then stand. One with no room anywhere stays, and so do parked topics. Topics that land in the same stretch and session keep their order, and the selection stays on its item.
