@@ -1,4 +1,4 @@
-import ./samples { Sketch, at, fixed, morning, session, sketched, topic }
+import ./samples { Sketch, at, fixed, morning, session, sketched, topic, until }
 
 fn handout(take items: List<Item>) -> Text { text(Timetable(morning(items))) }
 
@@ -77,6 +77,79 @@ test "a session's time takes in what its nested sessions hold" {
 
     Parked:
     - Skipped (Plans)
+
+    """
+}
+
+test "a topic at its ideal or its shortest length moves whole, and free time stays" {
+  expect handout([
+    topic("Budget", 10, 40, 3),
+    topic("Vision", 20, 30, 1),
+    topic("Social", 5, 20, 5),
+    topic("Legal", 10, 30, 3),
+    fixed("Lunch", at(10, 30), 60),
+    topic("Close", 10, 15, 2),
+  ]) == """
+    Morning
+    09:00–12:00
+
+    09:00–09:30  Budget (30 min)
+    09:30–10:00  Vision (30 min)
+    10:00–10:05  Social (5 min)
+    10:05–10:30  Legal (25 min)
+    10:30–11:30  Lunch (60 min)
+    11:30–11:45  Close (15 min)
+    11:45–12:00  Free time (15 min)
+
+    """
+}
+
+test "a handover is rounded across headings and topics with no time, and sessions follow it" {
+  plan = until(at(10), [
+    session("Plans"),
+    topic("Budget", 20, 45, 2, depth: 1),
+    topic("Brand", 10, 20, 1, depth: 1, is_parked: true),
+    session("People"),
+    topic("Audit", 40, 40, 5, depth: 1),
+    session("Teams", 1),
+    topic("Hiring", 20, 35, 2, depth: 2),
+  ])
+
+  expect text(Timetable(plan)) == """
+    Morning
+    09:00–10:00
+
+    09:00–09:35  Plans (35 min)
+    09:00–09:35    Budget (35 min)
+    09:35–10:00  People (25 min)
+    09:35–10:00    Teams (25 min)
+    09:35–10:00      Hiring (25 min)
+
+    No time for:
+    - Audit (People)
+
+    Parked:
+    - Brand (Plans)
+
+    """
+}
+
+test "fixed items at odd times keep them, and the handover between them is rounded" {
+  plan = until(at(10, 10), [
+    fixed("Call", at(9), 7),
+    topic("Budget", 15, 40),
+    topic("Legal", 15, 40),
+    fixed("Photo", at(9, 58), 12),
+  ])
+
+  expect text(Timetable(plan)) == """
+    Morning
+    09:00–10:10
+
+    09:00–09:07  Call (7 min)
+    09:07–09:35  Budget (28 min)
+    09:35–09:58  Legal (23 min)
+    09:58–10:10  Photo (12 min)
 
     """
 }

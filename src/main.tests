@@ -8,7 +8,7 @@ import server/scenarios {
   CommandResult, HostProcess, becomes_true, read_file, run_command, set_disk_fault, start_command,
   wait, write_file,
 }
-import ./samples { Sketch, sketched, topic }
+import ./samples { Sketch, sketched, topic, until }
 
 const offsite: [u8] = embed "../examples/offsite.json"
 
@@ -253,6 +253,54 @@ test "w writes what --print prints" with scenarios {
     press(open("day.json --out mail.txt"), "w", "Wrote the timed agenda to mail.txt.")
     expect read_file("timed-agenda.txt") == printed and read_file("mail.txt") == printed
     expect run_command("day.json --print --out mail.txt").exit_code == 2
+  })
+}
+
+test "the board, v, w and --print round alike, and the file isn't rounded" with scenarios {
+  on_machine(() => {
+    (budget, legal) = (topic("Budget", 12, 33), topic("Legal", 8, 41))
+    plan = until(samples.at(9, 50), [budget, legal])
+    write_file("day.json", storage.encode(until(plan.meeting.end, [legal, budget])))
+    process = open("day.json")
+    press(process, "J", "09:00–09:25   25   Budget")
+    press(process, "", "09:25–09:50   25   Legal")
+    press(process, "v", "09:00–09:25  Budget (25 min)\n 09:25–09:50  Legal (25 min)")
+    press(process, "w", "Wrote the timed agenda")
+    expect quit(process) == 0
+
+    printed = run_command("day.json --print").stdout
+    expect printed.ends_with("\n\n09:00–09:25  Budget (25 min)\n09:25–09:50  Legal (25 min)\n")
+    expect read_file("timed-agenda.txt") == printed
+    expect storage.decode(read_file("day.json") else "") == plan
+  })
+}
+
+test "rounding leaves the sample day as it was" with scenarios {
+  on_machine(() => {
+    expect run_command("day.json --print").stdout == """
+      Product offsite
+      09:00–17:00
+
+      09:00–09:10  Welcome (10 min)
+      09:10–11:50  Strategy (160 min)
+      09:10–09:50    Last year in review (40 min)
+      09:50–11:05    Next year's goals (75 min)
+      11:05–11:50    Pricing (45 min)
+      11:50–12:05  Coffee (15 min)
+      12:05–12:30  Hiring plan (25 min)
+      12:30–13:30  Lunch (60 min)
+      13:30–15:00  Product (90 min)
+      13:30–14:30    Roadmap (60 min)
+      14:30–15:00    Demos (30 min)
+      15:00–15:30  Guest call: Dr. Okafor (30 min)
+      15:30–16:00  Office move (30 min)
+      16:00–16:40  Decisions and owners (40 min)
+      16:40–17:00  Free time (20 min)
+
+      No time for:
+      - Support backlog (Product)
+
+      """
   })
 }
 

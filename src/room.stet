@@ -3,6 +3,7 @@ part proofs/room
 
 import ./agenda { Item, Topic, lowest_priority }
 import ./outline { Arranged, Place, Reordered }
+import ./rounding
 import ./schedule { Stretch }
 import ./sharing { Minutes, Need }
 import ./timetable { Timetable }
@@ -55,7 +56,7 @@ fn outcome_in(day: Timetable, at: Size, stretch: Stretch) -> Outcome {
   var needs = day.agenda.items[first..after].map(item => schedule.need_of(item))
   needs.insert(offset, need_at(day, at))
   prove needs == needs_with(day.agenda.items, at, stretch, offset)
-  var given = sharing.share(needs, end - start)
+  var given = rounding.share(needs, start, end)
   gets = given.remove(offset)
   if gets == 0 { return :does_not_fit }
 
@@ -339,7 +340,7 @@ pub spec fn has_room_for(day: Timetable, at: Size, stretch: Stretch) -> Bool {
   items = day.agenda.items
   if not (outline.is_another_stretch(items, at, first, after) and start <= end) { return false }
   offset = outline.landing(items, at, first, after).0 - first
-  given = sharing.share(needs_with(items, at, stretch, offset), end - start)
+  given = rounding.share(needs_with(items, at, stretch, offset), start, end)
   given[offset] > 0 and losers(day, first, after, given.without(offset)).is_empty()
 }
 

@@ -162,7 +162,7 @@ fn what_happened(before: Agenda, after: Agenda, title: Str) -> Outcome {
     .filter(other => fixed_before(before, other) == fixed_before(after, title) and had[other] > 0)
   displaced = there.filter(other => has[other] == 0).map(other => position_of(before, other))
   if not displaced.is_empty() { return :displaces(has[title], displaced) }
-  :has_room(has[title], there.sum(other => max(had[other] - has[other], 0)))
+  :has_room(has[title], there.sum(other => had[other] - has[other]))
 }
 
 fn plainly_best(plan: Agenda, title: Str) -> Size? {

@@ -1,6 +1,7 @@
 // Cuts the day into stretches at its fixed items, and gives every item a start and a length.
 import ./agenda { Agenda, Item, lowest_priority }
 import ./clock { Time }
+import ./rounding
 import ./sharing { Minutes, Need }
 
 // A session's heading gets no minutes, and nor does a topic that's parked or doesn't fit.
@@ -80,10 +81,10 @@ fn lay_out(items: [Item], start: Time, end: Time) -> (List<Slot>, Minutes) {
 
   claim is_well_planned(items, result.0, start, end, result.1)
   claim never_overlap(result.0, start, end)
-  claim minutes_of(result.0) == sharing.share(items.map(item => need_of(item)), end - start)
+  claim minutes_of(result.0) == rounding.share(items.map(item => need_of(item)), start, end)
 
   needs = items.map(item => need_of(item))
-  given = sharing.share(needs, end - start)
+  given = rounding.share(needs, start, end)
   var slots = List<Slot>(), now = start
   for at, minutes in given {
     invariant slots.size == at and now == start + given[..at].sum()
@@ -203,7 +204,7 @@ pub spec fn is_shared_by_itself(agenda: Agenda, slots: [Slot], stretch: Stretch)
   first <= after <= min(agenda.items.size, slots.size)
     and start <= end
     and minutes_of(slots[first..after])
-      == sharing.share(agenda.items[first..after].map(item => need_of(item)), end - start)
+      == rounding.share(agenda.items[first..after].map(item => need_of(item)), start, end)
 }
 
 pub spec fn minutes_of(slots: [Slot]) -> [Minutes] { slots.map(slot => slot.minutes) }

@@ -431,16 +431,16 @@ test "t can take a topic where another loses its place, and Esc changes nothing"
   var desk = Desk.of(sample_day())
   desk.select("Next year's goals")
   expect listed(desk.press("t"))
-    == ["13:30–15:00  gets 48 min, no time for Demos", "*15:30–17:00  gets 51 min, others lose 31"]
+    == ["13:30–15:00  gets 50 min, no time for Demos", "*15:30–17:00  gets 50 min, others lose 30"]
   expect listed(desk.press("\x1b")).is_empty() and desk.app.day.agenda == sample_day()
   expect desk.press("u").text().contains(" There's nothing to undo.\n")
 
   _ = desk.press("tk\r")
   expect desk.selected_title() == "Next year's goals"
   expect desk.sends("""
-    13:30–14:18  Next year's goals (48 min)
-    14:18–15:00  Product (42 min)
-    14:18–15:00    Roadmap (42 min)
+    13:30–14:20  Next year's goals (50 min)
+    14:20–15:00  Product (40 min)
+    14:20–15:00    Roadmap (40 min)
     """)
   expect desk.sends("No time for:\n- Demos (Product)\n- Support backlog (Product)")
 }
@@ -652,4 +652,64 @@ test "the key hints and the help give t and T" {
   expect hints.contains(" t take to another stretch  T find room for what doesn't fit")
   page = desk.press("?").text()
   expect page.contains(" t           take a topic") and page.contains(" T           find room")
+}
+
+// Returns the board's row for this item, with one space between its columns.
+fn Desk.row(edit self, title: Str) -> Text {
+  @select(title)
+  ui.highlighted_text(@press("")).words().list().join(" ")
+}
+
+test "the board gives the rounded times, and the lengths that follow from them" {
+  var desk = Desk.of(sample_day())
+  desk.select("Next year's goals")
+  _ = desk.press("tk\r")
+  expect desk.row("Next year's goals")
+    == "13:30–14:20 50 Next year's goals P1 45 ━●───── 75 cut by 25"
+  expect desk.row("Product") == "14:20–15:00 40 ▾ Product"
+  expect desk.row("Roadmap") == "14:20–15:00 40 Roadmap P1 40 ●────── 60 shortest"
+  expect desk.row(each("Demos", "Support backlog")).ends_with("doesn't fit")
+}
+
+fn three_equals() -> List<Item> {
+  [topic("Budget", 10, 30), topic("Legal", 10, 30), topic("Hiring", 10, 30)]
+}
+
+test "the times are rounded again after a change, and one u gives back those before" {
+  var desk = Desk.of(until(at(9, 50), three_equals()))
+  before = """
+    09:00–09:15  Budget (15 min)
+    09:15–09:35  Legal (20 min)
+    09:35–09:50  Hiring (15 min)
+    """
+
+  expect desk.sends(before)
+  _ = desk.press("+")
+  expect desk.sends("""
+    09:00–09:20  Budget (20 min)
+    09:20–09:35  Legal (15 min)
+    09:35–09:50  Hiring (15 min)
+    """)
+
+  _ = desk.press("u")
+  expect desk.sends(before)
+}
+
+test "t and T give rounded figures, and what one topic gains counts against what the others lose" {
+  var desk =
+    Desk.of(until(at(10, 50), [topic("Thanks", 3, 3), fixed("Call", at(9), 60)] + three_equals()))
+
+  expect desk.sends("10:00–10:15  Budget (15 min)\n10:15–10:35  Legal (20 min)")
+  expect listed(desk.press("t")) == ["*10:00–10:50  gets 3 min, others lose 3"]
+  _ = desk.press("\r")
+  expect desk.sends("10:03–10:20  Budget (17 min)\n10:20–10:35  Legal (15 min)")
+
+  var other = Desk([
+    topic("Budget", 10, 30),
+    topic("Legal", 10, 30),
+    fixed("Call", at(9, 50), 130),
+    topic("Hiring", 10, 30),
+  ])
+
+  expect other.press("T").text().contains("\n Moved Hiring to 09:35.\n")
 }

@@ -20,7 +20,7 @@ spec fn is_foreseen(day: Timetable, at: Size, stretch: Stretch, outcome: Outcome
   items = day.agenda.items
   if not (outline.is_another_stretch(items, at, first, after) and start <= end) { return false }
   offset = outline.landing(items, at, first, after).0 - first
-  given = sharing.share(needs_with(items, at, stretch, offset), end - start)
+  given = rounding.share(needs_with(items, at, stretch, offset), start, end)
   describes(outcome, day, stretch, given[offset], given.without(offset))
 }
 
@@ -582,7 +582,7 @@ proof fn room_takes_unclaimed_minutes(day: Timetable, at: Size, stretch: Stretch
   Stretch { first, after, start, end, .. } = stretch
   offset = outline.landing(day.agenda.items, at, first, after).0 - first
   needs = needs_with(day.agenda.items, at, stretch, offset)
-  given = sharing.share(needs, end - start)
+  given = rounding.share(needs, start, end)
   others = given.without(offset)
   prove every i in 0..after - first { needs.without(offset)[i] == need_in(day, first + i) }
   prove every i in 0..after - first { kept_minimum(day, first + i) <= others[i] }
