@@ -1,5 +1,7 @@
 // Moves the handovers in one stretch, where a topic ends and the next starts, to the nearest five
 // minutes on the clock. The rules about lengths and priorities come first, so some may stay.
+part proofs/rounding
+
 import ./agenda { Priority }
 import ./clock { Time, minutes_per_day }
 import ./sharing { Minutes, Need }
@@ -16,18 +18,56 @@ fn Leeway.allows(self, change: Int) -> Bool { -@shorter <= change <= @longer }
 pub fn share(needs: [Need], start: Time, end: Time) -> List<Minutes> {
   require start <= end
 
+  claim never panics
+  claim terminates
+
+  // The same topics get time, and the last one ends when it did.
+  spec unrounded = sharing.share(needs, end - start)
+  claim result.size == needs.size and result.sum() == unrounded.sum()
+  claim every i in 0..needs.size { (result[i] > 0) == (unrounded[i] > 0) }
+
+  // The rules about lengths and priorities still hold.
+  claim every i in 0..needs.size {
+    result[i] == 0 or needs[i].shortest <= result[i] <= needs[i].ideal
+  }
+
+  claim result.sum() == end - start
+    or every i in 0..needs.size { result[i] == 0 or result[i] == needs[i].ideal }
+
+  claim every i in 0..needs.size {
+    every j in 0..needs.size {
+      if 0 < result[i] < needs[i].ideal and needs[i].priority < needs[j].priority {
+        result[j] <= needs[j].shortest
+      }
+    }
+  }
+
   exact = sharing.share(needs, end - start)
   shifts = allowed_shifts(exact, wanted_shifts(exact, start), leeways_of(needs, exact))
-  List.filled_by(exact.size, at => Minutes(exact[at] - shifts[at] + shifts[at + 1]))
+  rounded =
+    List.filled_by(exact.size, at => Minutes(exact[at] + shifts[at] - shift_before(shifts, at)))
+  proof shifts_do_not_pile_up(exact, shifts, rounded, exact.size)
+  rounded
 }
 
-// Returns a shift for the start of each item, and one for the end of the last.
+// `shifts` are those of the items' ends. An item starts when the one before it ends.
+fn shift_before(shifts: [Shift], at: Size) -> Shift {
+  if at == 0 { 0 } else { shifts[at - 1] }
+}
+
+// Returns how far each item's end would move, if no rule stood in the way.
 fn wanted_shifts(exact: [Minutes], start: Time) -> List<Shift> {
   require start + exact.sum() <= minutes_per_day
 
+  claim result.size == exact.size and shift_before(result, exact.size) == 0
+
   end = start + exact.sum()
-  var wanted: List<Shift> = [0], now: Int = start
-  for minutes in exact {
+  var wanted = List<Shift>(), now: Int = start
+  for at, minutes in exact {
+    invariant wanted.size == at and now == start + exact[..at].sum()
+    invariant now < end or shift_before(wanted, at) == 0
+
+    prove exact[..at + 1].sum() <= exact.sum()
     now += minutes
     wanted.push(if start < now < end { 2 - (now + 2) % 5 } else { 0 })
   }
@@ -39,6 +79,7 @@ fn wanted_shifts(exact: [Minutes], start: Time) -> List<Shift> {
 // their ideal lengths, and those below it their shortest.
 fn leeways_of(needs: [Need], exact: [Minutes]) -> List<Leeway> {
   require exact.size == needs.size
+  proved require every i, need in needs { exact[i] == 0 or need.shortest <= exact[i] <= need.ideal }
 
   squeezed = highest_shortened(needs, exact)
   List.filled_by(needs.size, at => {
@@ -56,6 +97,13 @@ fn leeways_of(needs: [Need], exact: [Minutes]) -> List<Leeway> {
 fn highest_shortened(needs: [Need], exact: [Minutes]) -> Priority? {
   require exact.size == needs.size
 
+  claim every i, need in needs {
+    if 0 < exact[i] < need.ideal { result is some(priority) and priority <= need.priority }
+  }
+
+  claim result is none
+    or any i, need in needs { 0 < exact[i] < need.ideal and need.priority == result }
+
   var highest: Priority? = none
   for at, need in needs {
     if 0 < exact[at] < need.ideal { highest = min(highest else need.priority, need.priority) }
@@ -67,10 +115,21 @@ fn highest_shortened(needs: [Need], exact: [Minutes]) -> Priority? {
 // Returns each wanted shift, or 0 in its place. A topic with no leeway needs both of its ends to
 // move together, so the handovers can't be decided one at a time.
 fn allowed_shifts(exact: [Minutes], wanted: [Shift], leeways: [Leeway]) -> List<Shift> {
+  require exact.size == leeways.size == wanted.size
+
+  claim result.size == wanted.size
+  claim every i, shift in result { shift == 0 or shift == wanted[i] }
+  claim every i, leeway in leeways { leeway.allows(result[i] - shift_before(result, i)) }
+
   prospects = prospects_of(exact, wanted, leeways)
-  var shifts: List<Shift> = [0]
+  var shifts = List<Shift>()
   for at, leeway in leeways {
-    ending = best_ending(leeway, shifts[at], wanted[at + 1], prospects[at + 1])
+    invariant shifts.size == at
+    invariant shift_before(shifts, at) == 0 or prospects[at - 1].if_moved is not none
+    invariant every i, shift in shifts { shift == 0 or shift == wanted[i] }
+    invariant every i in 0..at { leeways[i].allows(shifts[i] - shift_before(shifts, i)) }
+
+    ending = best_ending(leeway, shift_before(shifts, at), wanted[at], prospects[at])
     shifts.push(ending?.shift else panic("a start only moves if the rest can follow"))
   }
 
@@ -83,14 +142,24 @@ data Prospect { if_left: Size, if_moved: Size? }
 
 // Works back from the end of the stretch, to give a prospect for each wanted shift.
 fn prospects_of(exact: [Minutes], wanted: [Shift], leeways: [Leeway]) -> List<Prospect> {
+  require exact.size == leeways.size == wanted.size
+
+  claim are_prospects_from(1, wanted, leeways, result)
+
   var prospects = List.filled(wanted.size, Prospect { if_left: 0, if_moved: 0 })
-  for at in reverse 0..leeways.size {
-    left = best_ending(leeways[at], 0, wanted[at + 1], prospects[at + 1])
-    moved = best_ending(leeways[at], wanted[at], wanted[at + 1], prospects[at + 1])
+  for at in reverse 1..leeways.size {
+    invariant are_prospects_from(at, wanted, leeways, prospects)
+    invariant every prospect in prospects {
+      max(prospect.if_left, prospect.if_moved else 0) <= leeways.size - at
+    }
+
+    shift = wanted[at - 1]
+    left = best_ending(leeways[at], 0, wanted[at], prospects[at])
+    moved = best_ending(leeways[at], shift, wanted[at], prospects[at])
 
     // Items with no time share their start with the next topic, and it counts only once.
-    here = if exact[at] > 0 and wanted[at] != 0 { 1 } else { 0 }
-    prospects[at] = Prospect {
+    here = if exact[at] > 0 and shift != 0 { 1 } else { 0 }
+    prospects[at - 1] = Prospect {
       if_left: left?.rounded else panic("a topic can always stay as it is"),
       if_moved: moved.map(ending => Size(ending.rounded + here)),
     }
