@@ -26,6 +26,17 @@ pub fn share(needs: [Need], start: Time, end: Time) -> List<Minutes> {
   claim result.size == needs.size and result.sum() == unrounded.sum()
   claim every i in 0..needs.size { (result[i] > 0) == (unrounded[i] > 0) }
 
+  claim every i in 0..needs.size + 1 {
+    is_kept_or_rounded(start_of(unrounded, start, i), start_of(result, start, i))
+  }
+
+  // A handover is only left if rounding them all would break a rule.
+  claim if can_round_all(needs, unrounded, start) {
+    every i in 0..needs.size + 1 {
+      start_of(result, start, i) == rounded_start(unrounded, start, i)
+    }
+  }
+
   // The rules about lengths and priorities still hold.
   claim every i in 0..needs.size {
     result[i] == 0 or needs[i].shortest <= result[i] <= needs[i].ideal
@@ -43,9 +54,23 @@ pub fn share(needs: [Need], start: Time, end: Time) -> List<Minutes> {
   }
 
   exact = sharing.share(needs, end - start)
-  shifts = allowed_shifts(exact, wanted_shifts(exact, start), leeways_of(needs, exact))
+  wanted = wanted_shifts(exact, start)
+  leeways = leeways_of(needs, exact)
+  shifts = allowed_shifts(exact, wanted, leeways)
+  prove if can_round_all(needs, exact, start) { are_allowed(leeways, wanted) } by {
+    prove every i, leeway in leeways { leeway.allows(wanted[i] - shift_before(wanted, i)) } by {
+      only_the_squeezed_change(needs, exact, start, i)
+    }
+  }
+
   rounded =
     List.filled_by(exact.size, at => Minutes(exact[at] + shifts[at] - shift_before(shifts, at)))
+  prove every i in 0..exact.size + 1 {
+    start_of(rounded, start, i) == start_of(exact, start, i) + shift_before(shifts, i)
+  } by {
+    shifts_do_not_pile_up(exact, shifts, rounded, i)
+  }
+
   proof shifts_do_not_pile_up(exact, shifts, rounded, exact.size)
   rounded
 }
@@ -60,12 +85,18 @@ fn wanted_shifts(exact: [Minutes], start: Time) -> List<Shift> {
   require start + exact.sum() <= minutes_per_day
 
   claim result.size == exact.size and shift_before(result, exact.size) == 0
+  claim every i, shift in result {
+    start_of(exact, start, i + 1) + shift == rounded_start(exact, start, i + 1)
+  }
 
   end = start + exact.sum()
   var wanted = List<Shift>(), now: Int = start
   for at, minutes in exact {
     invariant wanted.size == at and now == start + exact[..at].sum()
     invariant now < end or shift_before(wanted, at) == 0
+    invariant every i, shift in wanted {
+      start_of(exact, start, i + 1) + shift == rounded_start(exact, start, i + 1)
+    }
 
     prove exact[..at + 1].sum() <= exact.sum()
     now += minutes
@@ -119,12 +150,14 @@ fn allowed_shifts(exact: [Minutes], wanted: [Shift], leeways: [Leeway]) -> List<
 
   claim result.size == wanted.size
   claim every i, shift in result { shift == 0 or shift == wanted[i] }
-  claim every i, leeway in leeways { leeway.allows(result[i] - shift_before(result, i)) }
+  claim are_allowed(leeways, result)
+  claim if are_allowed(leeways, wanted) { result == wanted }
 
   prospects = prospects_of(exact, wanted, leeways)
   var shifts = List<Shift>()
   for at, leeway in leeways {
     invariant shifts.size == at
+    invariant if are_allowed(leeways, wanted) { shifts == wanted[..at] }
     invariant shift_before(shifts, at) == 0 or prospects[at - 1].if_moved is not none
     invariant every i, shift in shifts { shift == 0 or shift == wanted[i] }
     invariant every i in 0..at { leeways[i].allows(shifts[i] - shift_before(shifts, i)) }
@@ -145,10 +178,12 @@ fn prospects_of(exact: [Minutes], wanted: [Shift], leeways: [Leeway]) -> List<Pr
   require exact.size == leeways.size == wanted.size
 
   claim are_prospects_from(1, wanted, leeways, result)
+  claim if are_allowed(leeways, wanted) { favor_moving(result) }
 
   var prospects = List.filled(wanted.size, Prospect { if_left: 0, if_moved: 0 })
   for at in reverse 1..leeways.size {
     invariant are_prospects_from(at, wanted, leeways, prospects)
+    invariant if are_allowed(leeways, wanted) { favor_moving(prospects) }
     invariant every prospect in prospects {
       max(prospect.if_left, prospect.if_moved else 0) <= leeways.size - at
     }
@@ -182,4 +217,58 @@ fn best_ending(leeway: Leeway, start_shift: Shift, wanted: Shift, prospect: Pros
   }
 
   if can_stay { Ending { shift: 0, rounded: prospect.if_left } } else { none }
+}
+
+// The rest of this file states the rules that `share` is proved to follow.
+
+// In a stretch that's wholly in fives, no rule ever stands in the way.
+pub proof fn fives_stay_fives(needs: [Need], start: Time, end: Time) {
+  require start <= end, start % 5 == 0, end % 5 == 0, are_in_fives(needs)
+
+  claim every i in 0..needs.size + 1 { start_of(share(needs, start, end), start, i) % 5 == 0 }
+
+  exact = sharing.share(needs, end - start)
+  if exact.sum() != end - start { fives_add_up(exact) }
+  fives_can_all_be_rounded(needs, exact, start)
+}
+
+pub spec fn are_in_fives(needs: [Need]) -> Bool {
+  every need in needs {
+    need.shortest % 5 == 0 and need.ideal % 5 == 0 and (need.shortest > 0 or need.ideal == 0)
+  }
+}
+
+pub spec fn is_kept_or_rounded(exact: Int, time: Int) -> Bool {
+  time == exact or (time % 5 == 0 and exact - 2 <= time <= exact + 2)
+}
+
+// When the items before this position are over.
+pub spec fn start_of(lengths: [Minutes], start: Int, at: Int) -> Int {
+  if 0 <= at <= lengths.size { start + lengths[..at].sum() } else { start }
+}
+
+// The same, if every handover were rounded.
+pub spec fn rounded_start(exact: [Minutes], start: Int, at: Int) -> Int {
+  time = start_of(exact, start, at)
+  if time == start or time == start + exact.sum() { return time }
+  if time % 5 < 3 { time - time % 5 } else { time - time % 5 + 5 }
+}
+
+pub spec fn rounded_length(exact: [Minutes], start: Int, at: Int) -> Int {
+  rounded_start(exact, start, at + 1) - rounded_start(exact, start, at)
+}
+
+// With every handover rounded, each topic that has time would be within its lengths, and none would
+// be shortened while a lower priority has more than its shortest.
+pub spec fn can_round_all(needs: [Need], exact: [Minutes], start: Int) -> Bool {
+  exact.size == needs.size and every i, need in needs {
+    if exact[i] > 0 {
+      max(need.shortest, 1) <= rounded_length(exact, start, i) <= need.ideal
+        and every j, other in needs {
+          if rounded_length(exact, start, i) < need.ideal and need.priority < other.priority {
+            rounded_length(exact, start, j) <= other.shortest
+          }
+        }
+    }
+  }
 }
