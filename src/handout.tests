@@ -200,6 +200,28 @@ test "any handout fills the day, keeps every limit and names every topic once" (
   }
 }
 
+// Returns this item with its numbers in fives. A fixed item only shrinks, and may be gone.
+fn in_fives(item: Item) -> Item? {
+  match item.kind {
+    :session => item
+    :topic(asked) => {
+      (shortest, ideal) = (asked.shortest.round_up(5), asked.ideal.round_up(5))
+      topic(item.title, shortest, ideal, asked.priority, item.depth, asked.is_parked)
+    }
+    :fixed(set) => {
+      (start, end) = (set.start.round_up(5), set.end() / 5 * 5)
+      if start < end { fixed(item.title, start, end - start, item.depth) } else { none }
+    }
+  }
+}
+
+test "on a day in fives, every line starts and ends on the five minutes" (sketches: List<Sketch>) {
+  page = handout(sketched(sketches).items.filter_map(item => in_fives(item)))
+  entries = page.lines().filter_map(line => read_entry(line))
+  expect not entries.is_empty()
+  for entry in entries { expect entry.start % 5 == 0 and entry.end % 5 == 0 }
+}
+
 fn indent(line: Str) -> Int {
   rest = line.cut(' ').1 else ""
   (rest.size - rest.trim_start().size - 1) / 2

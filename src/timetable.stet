@@ -3,7 +3,9 @@ part proofs/timetable
 
 import ./agenda { Agenda, Item, end_of, holds, is_well_nested }
 import ./clock { Time }
+import ./rounding
 import ./schedule { Schedule, Slot, Stretch }
+import ./sharing
 
 pub data Span { start: Time, end: Time }
 
@@ -192,6 +194,50 @@ pub proof fn headings_are_true(agenda: Agenda, stretch: Stretch, summary: Summar
   }
 
   totals_bound_the_minutes(items, slots, stretch.start, stretch.end, stretch.free)
+}
+
+// Rounding doesn't change whether a topic has time, or move its start by more than two minutes.
+pub proof fn rounding_only_nudges(day: Timetable, stretch: Stretch, at: Size) {
+  require day.planned.stretches.has(stretch), stretch.first <= at < stretch.after
+  require day.agenda.items.get(at)?.kind is some(:topic(_))
+
+  spec needs = day.agenda.items[stretch.first..stretch.after].map(item => schedule.need_of(item))
+  spec exact = sharing.share(needs, stretch.end - stretch.start)
+  spec offset = at - stretch.first
+  claim (day.spans[at] is not none) == (exact[offset] > 0)
+  claim if day.spans[at] is some(span) {
+    rounding.is_kept_or_rounded(stretch.start + exact[..offset].sum(), span.start)
+  }
+
+  is_timed_by_its_share(day, stretch, at)
+}
+
+pub proof fn a_day_in_fives_runs_in_fives(day: Timetable) {
+  require is_in_fives(day.agenda)
+
+  claim every span in day.spans { is_on_the_fives(span) }
+
+  prove every at, item in day.agenda.items {
+    if item.kind is :topic(_) { is_on_the_fives(day.spans[at]) }
+  } by {
+    topic_is_on_the_fives(day, at)
+  }
+}
+
+// A parked topic's lengths don't matter.
+pub spec fn is_in_fives(agenda: Agenda) -> Bool {
+  agenda.meeting.start % 5 == 0 and agenda.meeting.end % 5 == 0 and every item in agenda.items {
+    match item.kind {
+      :topic(topic) => topic.is_parked or (topic.shortest % 5 == 0 and topic.ideal % 5 == 0)
+      :fixed(fixed) => fixed.start % 5 == 0 and fixed.minutes % 5 == 0
+      :session => true
+    }
+  }
+}
+
+pub spec fn is_on_the_fives(span: Span?) -> Bool {
+  timed = span else return true
+  timed.start % 5 == 0 and timed.end % 5 == 0
 }
 
 spec fn is_left_out(item: Item, slot: Slot) -> Bool {

@@ -1,4 +1,4 @@
-// Why the rows of a timetable fill the day, and its headings are true.
+// Why the rows of a timetable fill the day, its headings are true, and its times are rounded.
 part of timetable
 
 // When the items of a stretch that come before this position are over.
@@ -136,4 +136,42 @@ proof fn kept_are_fewer(items: [Item], slots: [Slot], left_out: Int, priority: I
 
   claim schedule.kept_minimums(items, slots, priority) + shortest_of(items[left_out])
     <= items.sum(item => shortest_of(item))
+}
+
+proof fn is_timed_by_its_share(day: Timetable, stretch: Stretch, at: Size) {
+  require day.planned.stretches.has(stretch), stretch.first <= at < stretch.after
+
+  spec needs = day.agenda.items[stretch.first..stretch.after].map(item => schedule.need_of(item))
+  spec given = rounding.share(needs, stretch.start, stretch.end)
+  spec slot = day.planned.slots[at]
+  claim slot.minutes == given[at - stretch.first]
+  claim slot.start == rounding.start_of(given, stretch.start, at - stretch.first)
+  claim slot.start + slot.minutes == rounding.start_of(given, stretch.start, at - stretch.first + 1)
+
+  prove schedule.is_shared_by_itself(day.agenda, day.planned.slots, stretch)
+  slots = day.planned.slots[stretch.first..stretch.after]
+  starts_add_up(slots, stretch.start, stretch.end - stretch.free, at - stretch.first)
+}
+
+proof fn starts_add_up(slots: [Slot], start: Int, end: Int, at: Int) {
+  require schedule.run_back_to_back(slots, start, end), 0 <= at < slots.size
+  decreases at
+
+  claim slots[at].start == rounding.start_of(schedule.minutes_of(slots), start, at)
+
+  if at > 0 { starts_add_up(slots, start, end, at - 1) }
+}
+
+proof fn topic_is_on_the_fives(day: Timetable, at: Size) {
+  require is_in_fives(day.agenda), day.agenda.items.get(at)?.kind is some(:topic(_))
+
+  claim is_on_the_fives(day.spans[at])
+
+  schedule.stretches_cover_the_day(day.agenda)
+  number = day.planned.stretches.partition_point(each => each.after < at)
+  stretch = day.planned.stretches[number]
+  prove schedule.is_a_stretch(day.agenda, stretch) and stretch.first <= at < stretch.after
+  is_timed_by_its_share(day, stretch, at)
+  needs = day.agenda.items[stretch.first..stretch.after].map(item => schedule.need_of(item))
+  rounding.fives_stay_fives(needs, stretch.start, stretch.end)
 }
