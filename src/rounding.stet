@@ -67,8 +67,6 @@ pub fn share(needs: [Need], start: Time, end: Time) -> List<Minutes> {
     List.filled_by(exact.size, at => Minutes(exact[at] + shifts[at] - shift_before(shifts, at)))
   prove every i in 0..exact.size + 1 {
     start_of(rounded, start, i) == start_of(exact, start, i) + shift_before(shifts, i)
-  } by {
-    shifts_do_not_pile_up(exact, shifts, rounded, i)
   }
 
   proof shifts_do_not_pile_up(exact, shifts, rounded, exact.size)
@@ -93,12 +91,10 @@ fn wanted_shifts(exact: [Minutes], start: Time) -> List<Shift> {
   var wanted = List<Shift>(), now: Int = start
   for at, minutes in exact {
     invariant wanted.size == at and now == start + exact[..at].sum()
-    invariant now < end or shift_before(wanted, at) == 0
     invariant every i, shift in wanted {
       start_of(exact, start, i + 1) + shift == rounded_start(exact, start, i + 1)
     }
 
-    prove exact[..at + 1].sum() <= exact.sum()
     now += minutes
     wanted.push(if start < now < end { 2 - (now + 2) % 5 } else { 0 })
   }
@@ -156,11 +152,10 @@ fn allowed_shifts(exact: [Minutes], wanted: [Shift], leeways: [Leeway]) -> List<
   prospects = prospects_of(exact, wanted, leeways)
   var shifts = List<Shift>()
   for at, leeway in leeways {
-    invariant shifts.size == at
     invariant if are_allowed(leeways, wanted) { shifts == wanted[..at] }
+
+    // This is why there's always an ending.
     invariant shift_before(shifts, at) == 0 or prospects[at - 1].if_moved is not none
-    invariant every i, shift in shifts { shift == 0 or shift == wanted[i] }
-    invariant every i in 0..at { leeways[i].allows(shifts[i] - shift_before(shifts, i)) }
 
     ending = best_ending(leeway, shift_before(shifts, at), wanted[at], prospects[at])
     shifts.push(ending?.shift else panic("a start only moves if the rest can follow"))
@@ -182,8 +177,6 @@ fn prospects_of(exact: [Minutes], wanted: [Shift], leeways: [Leeway]) -> List<Pr
 
   var prospects = List.filled(wanted.size, Prospect { if_left: 0, if_moved: 0 })
   for at in reverse 1..leeways.size {
-    invariant are_prospects_from(at, wanted, leeways, prospects)
-    invariant if are_allowed(leeways, wanted) { favor_moving(prospects) }
     invariant every prospect in prospects {
       max(prospect.if_left, prospect.if_moved else 0) <= leeways.size - at
     }

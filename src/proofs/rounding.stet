@@ -44,14 +44,6 @@ spec fn is_well_shared(needs: [Need], exact: [Minutes]) -> Bool {
   }
 }
 
-proof fn runs_in_order(exact: [Minutes], start: Int, at: Int) {
-  require 0 <= at < exact.size
-
-  claim start_of(exact, start, at + 1) == start_of(exact, start, at) + exact[at]
-  claim start <= start_of(exact, start, at)
-    and start_of(exact, start, at + 1) <= start + exact.sum()
-}
-
 proof fn rounded_lengths_add_up(exact: [Minutes], start: Int, at: Int) {
   require 0 <= at <= exact.size
   decreases at
@@ -62,8 +54,6 @@ proof fn rounded_lengths_add_up(exact: [Minutes], start: Int, at: Int) {
   if at > 0 { rounded_lengths_add_up(exact, start, at - 1) }
 }
 
-// If a higher priority lost a minute, the rules would let no topic gain one, and if a lower one
-// gained, they'd let none lose. But the total stays the same.
 proof fn only_the_squeezed_change(needs: [Need], exact: [Minutes], start: Int, at: Int) {
   require 0 <= at < needs.size, is_well_shared(needs, exact), can_round_all(needs, exact, start)
 
@@ -71,20 +61,15 @@ proof fn only_the_squeezed_change(needs: [Need], exact: [Minutes], start: Int, a
   claim rounded_length(exact, start, at) == exact[at]
     or (exact[at] > 0 and needs[at].priority == highest_shortened(needs, exact))
 
-  runs_in_order(exact, start, at)
-  prove every i, minutes in exact {
-    if minutes == 0 { rounded_length(exact, start, i) == 0 }
-  } by {
-    runs_in_order(exact, start, i)
-  }
-
   if needs[at].priority != highest_shortened(needs, exact) {
     if rounded_length(exact, start, at) < exact[at] {
+      // If a higher priority lost a minute, the rules would let no topic gain one.
       prove every i, minutes in exact { rounded_length(exact, start, i) <= minutes }
-      changes_cancel_out(exact, start, at)
+      changes_cancel_out(exact, start, at)  // But the total stays the same.
     } else if rounded_length(exact, start, at) > exact[at] {
+      // If a lower one gained, they'd let none lose.
       prove every i, minutes in exact { rounded_length(exact, start, i) >= minutes }
-      changes_cancel_out(exact, start, at)
+      changes_cancel_out(exact, start, at)  // The same, the other way around.
     }
   }
 }
@@ -120,17 +105,13 @@ proof fn goes_to_a_five(exact: [Minutes], start: Time, at: Int) {
 
   claim rounded_start(exact, start, at + 1) % 5 == 0 and rounded_length(exact, start, at) % 5 == 0
   claim exact[at] - 5 < rounded_length(exact, start, at) < exact[at] + 5
-
-  runs_in_order(exact, start, at)
 }
 
 proof fn fives_can_all_be_rounded(needs: [Need], exact: [Minutes], start: Time) {
   require are_in_fives(needs), is_well_shared(needs, exact), start % 5 == 0, exact.sum() % 5 == 0
 
   claim can_round_all(needs, exact, start)
-  claim every i in 0..exact.size + 1 { rounded_start(exact, start, i) % 5 == 0 } by {
-    if i > 0 { goes_to_a_five(exact, start, i - 1) }
-  }
+  claim every i in 0..exact.size + 1 { rounded_start(exact, start, i) % 5 == 0 }
 
   prove every i, need in needs {
     length = rounded_length(exact, start, i)

@@ -167,7 +167,6 @@ proof fn topic_is_on_the_fives(day: Timetable, at: Size) {
 
   claim is_on_the_fives(day.spans[at])
 
-  schedule.stretches_cover_the_day(day.agenda)
   number = day.planned.stretches.partition_point(each => each.after < at)
   stretch = day.planned.stretches[number]
   prove schedule.is_a_stretch(day.agenda, stretch) and stretch.first <= at < stretch.after
