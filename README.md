@@ -14,6 +14,8 @@ A running order for an all-day meeting, in the terminal. Give each topic a short
  15:00–15:30   30   ◆ Guest call: Dr. Okafor                         fixed
 ```
 
+Where one topic hands over to the next, the time is rounded to the nearest five minutes on the clock. If you've entered a time or a length that isn't in fives, a handover may keep its exact minute: rounding never takes a topic past its shortest or ideal length, or shortens it for a lower priority. Your file keeps the lengths that you entered.
+
 ## Running it
 `stet build` writes the program to tmp/main.
 
@@ -42,7 +44,7 @@ Changes are saved to the file as you go. With no file, it uses agenda.json. The 
 | `?` `q` | help, quit |
 
 ## What's proved
-**The schedule.** For every agenda, the scheduler (src/schedule.stet) finishes with a schedule in which:
+**The schedule.** For every agenda, the scheduler (src/schedule.stet) finishes with a schedule in which, after rounding:
 
 - Fixed items have the start and the length that they were given.
 - A topic gets from its shortest length to its ideal one, or else no time at all. A parked topic gets none.
@@ -59,6 +61,13 @@ Only the scheduler is proved to finish without a panic. The proofs below are abo
 - The topics proposed for parking are exactly those that have no time and aren't parked.
 - A stretch's heading counts it as too full exactly when one of its topics is left out. Otherwise its number is the minutes that its topics lost, or the minutes that are free.
 - The text to send around has a line with the time and the title of each item that has a time, and the title of every other topic. The proof stops there: it doesn't tell two like titles apart, rule out extra lines, or cover the order of the lines, their headings and how a time is written.
+
+**Rounding** (src/rounding.stet and src/timetable.stet):
+
+- If the meeting's hours, the fixed items and the topics' shortest and ideal lengths are all in fives, every topic, session and fixed item starts and ends on the five minutes.
+- A topic starts when it would without rounding, or on a five minutes that's at most two minutes from then. A stretch's first start and its last topic's end don't move.
+- The same topics get time as without rounding, in the same order.
+- Every handover in a stretch is rounded, unless that would break the rules above about lengths and priorities.
 
 **Editing** (src/outline.stet and src/app.stet):
 
@@ -91,6 +100,7 @@ Each change and each file is checked before it's accepted: fixed items are in or
 - Drawing the screen, that each stretch has its heading, and the layout of the text to send around.
 - Which key calls which action, where the selection goes, and how far a session hops or an item moves as it's unnested.
 - Which stretch is the best, where in it a topic lands, the order in which `T` takes topics, and that those it moves keep their order. These are compared with a plain version.
+- Which of a stretch's handovers are rounded when they can't all be. This is compared with a plain version that tries every way.
 - What the status line says before and after `T`.
 - Filling in a form, reading what's typed, accepting a valid form, and putting a new item at the selection.
 - That the invisible marks that change the direction of text are dropped from what's typed or pasted, and that nothing else is.

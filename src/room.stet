@@ -183,6 +183,7 @@ type ByPriority = [Int; lowest_priority]
 
 // The totals for the topics that have time in a stretch. Every change to the agenda weighs each
 // topic that doesn't fit against each stretch, so that's done on these, without sharing it out.
+// Rounding only trades minutes between equal priorities, so it changes none of their totals.
 type Load {
   // The minutes that would be left with every topic at its shortest. The stretch has room for just
   // the topics whose shortest length fits in these.
