@@ -24,7 +24,7 @@ Where one topic hands over to the next, the time is rounded to the nearest five 
     tmp/main tmp/offsite.json --print              # print its timed agenda
     tmp/main tmp/new.json --out tmp/to-send.txt    # start a blank one
 
-Changes are saved to the file as you go. With no file, it uses agenda.json. The `w` key writes the timed agenda to the `--out` file, or else to timed-agenda.txt. It replaces what's there, unless that's an agenda or can't be read. It also refuses the agenda's own file, and on every disk it takes NEW.json for new.json. Only the letters A to Z are compared that way. So on a disk that ignores case, it can't tell that Été.json is été.json until that file exists.
+Changes are saved to the file as you go. With no file, it uses agenda.json. The `w` key writes the timed agenda to the `--out` file, or else to timed-agenda.txt. It replaces what's there, unless that would open as an agenda, or the disk won't let it be read. So it does replace an agenda that's too damaged to open. It refuses the agenda's own file, and on every disk it takes NEW.json for new.json. Only the letters A to Z are compared that way. So on a disk that ignores case, it can't tell that Été.json is été.json until that file exists.
 
 | Keys | |
 |-|-|
@@ -50,7 +50,7 @@ Changes are saved to the file as you go. With no file, it uses agenda.json. The 
 - A topic gets from its shortest length to its ideal one, or else no time at all. A parked topic gets none.
 - Topics run back to back in whole minutes, and with the free time they fill each stretch exactly. Stretches and fixed items fill the day. Time is free only in a stretch where nothing is shortened.
 - A topic is shortened only when every lower priority in its stretch is at its minimum or left out.
-- A topic is left out only if it wouldn't fit even with every lower priority gone, and the other remaining topics at their shortest.
+- A topic that isn't parked is left out only if it wouldn't fit in its own stretch, even with every lower priority gone and the rest at their shortest.
 
 Only the scheduler is proved to finish without a panic. The proofs below are about the calls that return.
 
@@ -60,26 +60,26 @@ Only the scheduler is proved to finish without a panic. The proofs below are abo
 - The rows list every item once, in order. With the free time they fill the day, and each starts when those above it are over.
 - The topics proposed for parking are exactly those that have no time and aren't parked.
 - A stretch's heading counts it as too full exactly when one of its topics is left out. Otherwise its number is the minutes that its topics lost, or the minutes that are free.
-- The text to send around has a line with the time and the title of each item that has a time, and the title of every other topic. The proof stops there: it doesn't tell two like titles apart, rule out extra lines, or cover the order of the lines, their headings and how a time is written.
+- The text to send around has a line with the time and the title of each item that has a time, and the title of every other topic. The proof doesn't tell two like titles apart, or rule out extra lines. The order of the lines, their headings, the minutes in brackets and how a time is written are only tested. So is that `v`, `w` and `--print` give you this text.
 
 **Rounding** (src/rounding.stet and src/timetable.stet):
 
-- If the meeting's hours, the fixed items and the topics' shortest and ideal lengths are all in fives, every topic, session and fixed item starts and ends on the five minutes.
-- A topic starts when it would without rounding, or on a five minutes that's at most two minutes from then. A stretch's first start and its last topic's end don't move.
+- If the meeting's hours, the fixed items and the topics' shortest and ideal lengths are all in fives, every topic, session and fixed item starts and ends on the five minutes. The lengths that the program chooses count too, and may not be in fives: a blank Shortest is half the ideal, so 25 gives 13, and `[` goes down to 1.
+- Rounding moves a topic's start by two minutes at most, and only onto the five minutes. A stretch's first start and its last topic's end don't move.
 - The same topics get time as without rounding, in the same order.
-- Every handover in a stretch is rounded, unless that would break the rules above about lengths and priorities.
+- If all of a stretch's handovers can be rounded within the rules above about lengths and priorities, they all are.
 
 **Editing** (src/outline.stet and src/app.stet):
 
 - A move loses and alters nothing. The item takes along just what it holds, and the rest keep their order and nesting. It goes the way that it was sent, unless it's at the edge or the fixed items would be out of order.
 - Deleting removes one item. What a session held comes out by one level.
-- A form's answers either go in the agenda or stay in the form, and no other item changes. An edited item keeps its place, its nesting and its parking, except that a fixed item whose time is out of order goes beside the last one that it passes, in that one's session. The proof starts from the values that were read from the form.
+- When you save a form, its answers either go in the agenda or stay in the form, and no other item changes. An edited item keeps its place, its nesting and its parking. But if a fixed item's new time takes it past other fixed items, it goes beside the last that it passes, in that one's session. Reading what you typed is only tested.
 - The actions for priority, lengths and parking change the selected topic, or every topic in the selected session at any depth, and nothing else. Parking the proposals parks only the topics that have no time.
-- Every change can be undone, and every undo can be redone until the next change.
+- Every change can be undone until you quit, and every undo can be redone until the next change.
 
 **Finding room** (src/room.stet and src/app.stet). A stretch *has room* for a topic if the topic would get time there, and every topic that has time there would keep some.
 
-- `t` offers every other stretch that lasts a minute or more, in time order. What it works out for one is what comes of taking the topic there: the minutes that it gets, and the minutes that the others lose or the topics that lose all of theirs. The words on the screen, and that Enter takes the chosen line, are only tested.
+- `t` offers every other stretch that lasts a minute or more, in time order. What it works out for one is what comes of taking the topic there: the minutes that it gets, and the minutes that the others lose or the topics that lose all of theirs. That the list opens, its wording, and that Enter takes the chosen line are only tested.
 - `T` never costs a topic its place. Whatever had time still has time in the same stretch, and whatever it moves gets time. It moves only topics that were proposed for parking.
 - Straight after `T`, no topic that's proposed for parking has room in another stretch.
 - Neither key loses or alters an item, except that `t` brings a parked topic back. The items that don't move keep their order and their depth, and the same item stays selected.
@@ -87,11 +87,13 @@ Only the scheduler is proved to finish without a panic. The proofs below are abo
 **Saving** (src/storage.stet and src/main.stet):
 
 - What's written for an agenda reads back as exactly that agenda.
-- A save goes ahead exactly when it finds the file missing, or as this run last read or saved it, or has tried to since. A change counts as saved only after its write has succeeded.
-- When the screen closes there's a last try at saving any change that isn't saved yet. If that fails, the whole agenda goes in a new file, and is printed only if the disk refuses that too.
+- A save is refused if it finds that something else has changed the file. It goes ahead if the file is missing, or holds what this run last read, saved or tried to save. A change counts as saved only after its write has succeeded.
+- When the screen closes there's a last try at saving any change that isn't saved yet. If that fails, the whole agenda goes in a new file, and is printed only if the disk refuses that too. If every change was already saved, quitting doesn't look at the file, so it won't notice that something else has since deleted or replaced it.
 - `w` writes only after checking that its file isn't the agenda's. That the check sees through links, capitals and other spellings is only tested.
-- `w` replaces a file only if it has just read it, and what it read wouldn't open as an agenda. A device such as /dev/tty isn't read first. That it does replace the others is only tested. It looks again as it writes, but can miss what another program puts there in the last instant.
+- `w` replaces a file only if it has just read it, and what it read wouldn't open as an agenda. A device such as /dev/tty isn't read first. That `w` does replace other files is only tested.
 - Nothing else writes a file.
+
+A save and `w` both look at the file again as they write, but can miss what another program puts there in the last instant. That they use the files you named is only tested.
 
 ## What's checked at run time
 Each change and each file is checked before it's accepted: fixed items are in order, inside the meeting and clear of each other, and only sessions hold other items. That check is proved to refuse exactly the agendas that break those rules. The limits on titles, lengths, priorities and times are checked as they're typed or read.
@@ -100,7 +102,7 @@ Each change and each file is checked before it's accepted: fixed items are in or
 - Drawing the screen, that each stretch has its heading, and the layout of the text to send around.
 - Which key calls which action, where the selection goes, and how far a session hops or an item moves as it's unnested.
 - Which stretch is the best, where in it a topic lands, the order in which `T` takes topics, and that those it moves keep their order. These are compared with a plain version.
-- Which of a stretch's handovers are rounded when they can't all be. This is compared with a plain version that tries every way.
+- How many of a stretch's handovers are rounded when they can't all be, and which. This is compared with a plain version that tries every way.
 - What the status line says before and after `T`.
 - Filling in a form, reading what's typed, accepting a valid form, and putting a new item at the selection.
 - That the invisible marks that change the direction of text are dropped from what's typed or pasted, and that nothing else is.
