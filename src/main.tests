@@ -28,6 +28,13 @@ fn press(process: HostProcess, keys: Str, expected: Str) {
   expect becomes_true(2s, () => screen(process).contains(expected))
 }
 
+// Types the keys, and returns the screen once any save is over.
+fn screen_after(process: HostProcess, keys: Str) -> Text {
+  process.type_text(keys)
+  wait(1s)
+  screen(process)
+}
+
 fn open(arguments: Str) -> HostProcess {
   process = start_command(arguments, has_terminal: true)
   press(process, "", "quit")
@@ -82,9 +89,11 @@ test "the terminal is put back after SIGTERM" with scenarios {
   })
 }
 
-fn first_title(path: Str) -> Text {
-  storage.decode(read_file(path) else panic("{path} is missing")).items[0].title
+fn saved(path: Str) -> Agenda {
+  storage.decode(read_file(path) else panic("{path} is missing"))
 }
+
+fn first_title(path: Str) -> Text { saved(path).items[0].title }
 
 test "looking at an agenda writes nothing" with scenarios {
   on_machine(() => {
@@ -628,5 +637,39 @@ test "a mark that arrives a byte at a time is still left out" with scenarios {
     }
 
     expect quit(process) == 0 and first_title("new.json") == "Q3–"
+  })
+}
+
+const escape = "\x1b"
+
+// A terminal sends Alt as Esc and then the key.
+fn alt(key: Str) -> Text { "{escape}{key}" }
+
+test "Alt-Backspace in a form cuts a word, and changes nothing else" with scenarios {
+  on_machine(() => {
+    process = open("day.json")
+    press(process, "jjjjjj\r{alt("\x7f")}budget\r", "Hiring budget")
+    expect quit(process) == 0
+    expect saved("day.json") == storage.decode(offsite.replace("Hiring plan", "Hiring budget"))
+  })
+}
+
+test "Alt keys leave a form open with its text, and Esc alone closes it" with scenarios {
+  on_machine(() => {
+    process = open("day.json")
+    board = screen(process)
+    form = screen_after(process, "aBudget review")
+    expect form.contains("Budget review")
+    for key in ["b", "f", "\r"] { expect screen_after(process, alt(key)) == form }
+    expect screen_after(process, escape) == board
+  })
+}
+
+test "Alt-D deletes nothing on the board, in the list of t or in a form" with scenarios {
+  on_machine(() => {
+    process = open("day.json")
+    before = screen_after(process, each("", "t", "\r"))
+    expect screen_after(process, alt("d")) == before
+    expect scenarios.read_file_bytes("day.json") == copy offsite
   })
 }
