@@ -673,3 +673,67 @@ test "Alt-D deletes nothing on the board, in the list of t or in a form" with sc
     expect scenarios.read_file_bytes("day.json") == copy offsite
   })
 }
+
+// Every key that's one byte, Esc among them, some that are longer, and the named keys in both of
+// the ways that terminals send them with Alt.
+fn alt_keys() -> List<Text> {
+  var keys = List.filled_by(128, code => "{Char(u8(code))}") + ["é", "日", "\u{200e}"]
+  var modified = List<Text>()
+  for letter in "ABCDFHZ".chars {
+    keys += ["\x1b[{letter}", "\x1b[1;2{letter}"]
+    modified += ["\x1b[1;3{letter}", "\x1b[1;4{letter}"]
+  }
+
+  for letter in "ABCDFHMP".chars { keys.push("\x1bO{letter}") }
+  for number in 1..=8 {
+    keys.push("\x1b[{number}~")
+    modified.push("\x1b[{number};3~")
+  }
+
+  keys.map(key => alt(key)) + modified
+}
+
+test "outside a form, no Alt key does anything" with scenarios {
+  set_time_limit(120s)
+  on_machine(() => {
+    // The board with a notice, each line of the list of t, and two pages that can scroll.
+    write_file("day.json", offsite.replace("Welcome", "Welcome, all! ".repeat(20).trim()))
+    process = open("day.json")
+    file = read_file("day.json")
+    before = screen_after(process, each("jjju", "jjjt", "jjjtk", "v", "?"))
+    for key in alt_keys() { expect (key, screen_after(process, key)) == (key, before) }
+    expect read_file("day.json") == file and read_file("timed-agenda.txt") is none
+    expect screen_after(process, escape) != before
+  })
+}
+
+test "in a form, no Alt key closes it, leaves its field or changes the agenda" with scenarios {
+  set_time_limit(120s)
+  on_machine(() => {
+    process = open("day.json")
+    process.type_text(each("a", "s", "f", "m", "e"))
+    for key in alt_keys() {
+      expect (key, screen_after(process, key).contains("Esc cancel")) == (key, true)
+
+      // End and Ctrl-U clear the field, whatever the key did to its text.
+      expect (key, screen_after(process, "\x1b[F\x15Mine").contains("Title     Mine "))
+        == (key, true)
+      expect screen(process).count("Mine") == 1
+    }
+
+    expect scenarios.read_file_bytes("day.json") == copy offsite
+  })
+}
+
+test "an Esc counts as Alt only if the next key follows within 50 ms" with scenarios {
+  on_machine(() => {
+    process = open("day.json")
+    press(process, "Je", "Edit topic")
+    wait(each(0ms, 170ms, 1s))  // The save that's due may come between the two.
+    gap = each(1ms, 45ms, 55ms)
+    process.type_text(escape)
+    wait(gap)
+    next = each("k", escape, alt("k"), "\u{200e}")
+    expect screen_after(process, next).contains("Edit topic") == (gap < 50ms)
+  })
+}
