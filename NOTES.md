@@ -18,6 +18,7 @@
 12. On a day that I've entered wholly in fives, everything starts and ends on the five minutes.
 13. Rounding moves no start by more than two minutes.
 14. Rounding never changes which topics get time, or their order.
+15. A key held with Alt never closes a form or changes my agenda.
 
 ## Other rules
 - A meeting lies within one day, from 00:00 to 24:00, so a length is 1 to 1,440 minutes. There are no dates or time zones.
@@ -39,6 +40,7 @@
 - One `u` undoes a whole `t` or `T`. If nothing moved, there's nothing to undo.
 - Free time comes at the end of its stretch.
 - A title can't hold control characters, or the invisible marks that change the direction of text: U+061C, U+200E, U+200F, U+202A to U+202E, and U+2066 to U+2069. Whatever is typed or pasted is read as if those marks weren't there, but a file whose titles hold them is refused.
+- Esc itself can be the key that follows an Esc at once, and so can a direction mark. Both count as Alt keys, and do nothing. An Alt key leaves a notice on the screen.
 - Sessions nest to any depth, and may hold fixed items.
 - A topic or a fixed item that's moved steps through the sessions that it meets. A session hops over its neighbors, with all that it holds.
 - A move that would put fixed items out of time order is refused. A fixed item that's given a time out of order moves to just before or after the fixed item that it has to pass, and joins that one's session.

@@ -43,6 +43,8 @@ Changes are saved to the file as you go. With no file, it uses agenda.json. The 
 | `v` `w` | view the agenda to send around, or write it |
 | `?` `q` | help, quit |
 
+In a form, Alt-B and Alt-F move by a word, and Alt-D and Alt-Backspace delete one. Outside a form, a key held with Alt does nothing. A terminal sends Alt as Esc and then the key, so an Esc that another key follows within 50 ms counts as Alt. That goes by when the program reads them. If a slow connection or disk brings an Esc and your next key together, they count as Alt, and if a connection parts an Alt key by more than 50 ms, it counts as Esc and then that key.
+
 ## What's proved
 **The schedule.** For every agenda, the scheduler (src/schedule.stet) finishes with a schedule in which, after rounding:
 
@@ -105,6 +107,7 @@ Each change and each file is checked before it's accepted: fixed items are in or
 - How many of a stretch's handovers are rounded when they can't all be, and which. This is compared with a plain version that tries every way.
 - What the status line says before and after `T`.
 - Filling in a form, reading what's typed, accepting a valid form, and putting a new item at the selection.
+- That a key held with Alt never closes a form or changes the agenda.
 - That the invisible marks that change the direction of text are dropped from what's typed or pasted, and that nothing else is.
 - How equal priorities share their minutes, and which of two equals is left out. These are compared with a plain version.
 - That changes are saved as you go, and that a failed save is shown. Power cuts, failing disks and two copies of the program on one file.

@@ -12,6 +12,7 @@ import unix { FileInfo }
 import extra/term_ui as ui
 import ./agenda { Agenda }
 import ./app { App }
+import ./escapes
 import ./handout
 import ./keyboard
 import ./storage
@@ -214,13 +215,16 @@ fn edit_on_screen(path: Path, out: Path) -> ui.Ending {
 
   file = load(path)
   var state = State { app: App(file.agenda else Agenda.blank()), file }
-  options = ui.Options { uses_mouse: false, uses_alt: false }
+  options = ui.Options { uses_mouse: false }
   outcome = terminal.full_screen(time_to_stop, screen => with ScreenIo = screen.io() {
-    with ScreenIo = keyboard.WithoutMarks {} {
-      ui.run(edit state, options, (edit draft, edit provider) => with ui.View = edit provider {
-        view.show(edit draft.app, text => write_handout(path, out, text))
-        autosave(path, edit draft)
-      })
+    with ScreenIo = escapes.Watched {} {
+      with ScreenIo = keyboard.WithoutMarks {} {
+        ui.run(edit state, options, (edit draft, edit provider) => with ui.View = edit provider {
+          escapes.ignore_unless_alone()
+          view.show(edit draft.app, text => write_handout(path, out, text))
+          autosave(path, edit draft)
+        })
+      }
     }
   }) catch e {
     save_at_exit(path, edit state)

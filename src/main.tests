@@ -696,7 +696,7 @@ fn alt_keys() -> List<Text> {
 test "outside a form, no Alt key does anything" with scenarios {
   set_time_limit(120s)
   on_machine(() => {
-    // The board with a notice, each line of the list of t, and two pages that can scroll.
+    // The long title lets the page of v scroll.
     write_file("day.json", offsite.replace("Welcome", "Welcome, all! ".repeat(20).trim()))
     process = open("day.json")
     file = read_file("day.json")
@@ -735,5 +735,26 @@ test "an Esc counts as Alt only if the next key follows within 50 ms" with scena
     wait(gap)
     next = each("k", escape, alt("k"), "\u{200e}")
     expect screen_after(process, next).contains("Edit topic") == (gap < 50ms)
+  })
+}
+
+test "an Esc and a key that both come during a slow save never save the form" with scenarios {
+  on_machine(() => {
+    process = open("day.json")
+    (_, paused) = sim.pause_at_file_operation(
+      1,
+      1m,
+      () => { _ = screen_after(process, "JaUnwanted") },
+      _ => {
+        for key in [escape, "\r"] {
+          process.type_text(key)
+          wait(200ms)
+        }
+      },
+    )
+
+    wait(1s)
+    expect paused is not none
+    expect not saved("day.json").items.any(item => item.title == "Unwanted")
   })
 }
