@@ -758,3 +758,37 @@ test "an Esc and a key that both come during a slow save never save the form" wi
     expect not saved("day.json").items.any(item => item.title == "Unwanted")
   })
 }
+
+fn has_budget(path: Str) -> Bool { saved(path).items.any(item => item.title == "Budget") }
+
+fn open_and_save_budget(path: Str) -> HostProcess {
+  process = open(path)
+  _ = screen_after(process, "aBudget\r")
+  expect has_budget(path)
+  process
+}
+
+fn remove(path: Path) { scenarios.main_host().run_function(() => io.remove(path)) }
+
+test "quitting writes a deleted file again, but only if I changed something" with scenarios {
+  on_machine(() => {
+    editor = open_and_save_budget("day.json")
+    remove("day.json")
+    expect quit(editor) == 0 and has_budget("day.json")
+
+    reader = open("day.json")
+    remove("day.json")
+    expect quit(reader) == 0 and read_file("day.json") is none
+    expect read_file("agenda-unsaved.json") is none
+  })
+}
+
+test "quitting rescues my work from under an older copy" with scenarios {
+  on_machine(() => {
+    process = open_and_save_budget("day.json")
+    write_file("day.json", offsite)
+    expect quit(process) == 1 and process.stderr().contains("it's in agenda-unsaved.json")
+    expect scenarios.read_file_bytes("day.json") == copy offsite
+      and has_budget("agenda-unsaved.json")
+  })
+}
