@@ -792,3 +792,84 @@ test "quitting rescues my work from under an older copy" with scenarios {
       and has_budget("agenda-unsaved.json")
   })
 }
+
+// What she has done by the time that she leaves.
+type Work = nothing | saved | saved_and_undone | undone_before_saving | last_moment
+
+// What has become of her file by then.
+type Fate = untouched | deleted | replaced | emptied | unreadable | out_of_reach
+
+type Exit = q | ctrl_c | term | hangup
+
+test "however I leave, my changed agenda is in my file or I'm told where it is" with scenarios {
+  set_time_limit(120s)
+  on_machine(() => {
+    (work, fate, exit) = (each(Work.all), each(Fate.all), each(Exit.all))
+    before = samples.morning([topic("A"), topic("B")])
+    after = samples.morning([topic("B"), topic("A")])
+    write_file("drive/day.json", storage.encode(before))
+    process = open("drive/day.json")
+    _ = screen_after(process, match work {
+      :nothing | :last_moment => "jk"
+      :saved | :saved_and_undone => "J"
+      :undone_before_saving => "Ju"
+    })
+
+    if work is :saved_and_undone { _ = screen_after(process, "u") }
+    match fate {
+      :untouched => {}
+      :deleted => remove("drive/day.json")
+      :replaced => write_file("drive/day.json", offsite)
+      :emptied => write_file("drive/day.json", "")
+      :unreadable => {
+        scenarios.main_host().run_function(() => file_details.chmod("drive/day.json", 0o200))
+      }
+      :out_of_reach => rename("drive", "unplugged")
+    }
+
+    left = read_file("drive/day.json")
+    if work is :last_moment { process.type_text("J") }
+    wait(50ms)
+    match exit {
+      :q => process.type_text("q")
+      :ctrl_c => process.type_text("\x03")
+      :term => process.signal(:term)
+      :hangup => process.signal(:hup)
+    }
+
+    is_rescued = work is not :nothing and fate is not :untouched | :deleted
+    expect process.wait_for_exit(10s) == match exit {
+      :q | :ctrl_c if is_rescued => 1
+      :q => 0
+      :ctrl_c => 130
+      :term => 143
+      :hangup => 129
+    }
+
+    on_screen = if work is :saved | :last_moment { after } else { before }
+    expect process.stderr().contains("can't save the agenda, so it's in agenda-unsaved.json")
+      == is_rescued
+    if is_rescued {
+      expect saved("agenda-unsaved.json") == on_screen
+    } else {
+      expect read_file("agenda-unsaved.json") is none
+    }
+
+    if is_rescued or work is :nothing {
+      expect read_file("drive/day.json") == left
+    } else {
+      expect saved("drive/day.json") == on_screen
+    }
+  })
+}
+
+test "quitting on a full disk prints my work only if its file is gone" with scenarios {
+  on_machine(() => {
+    process = open_and_save_budget("day.json")
+    is_gone = each(false, true)
+    if is_gone { remove("day.json") }
+    set_disk_fault(:full, optional: true)
+    expect quit(process) == if is_gone { 1 } else { 0 }
+    expect process.terminal_output().contains(`"title": "Budget"`) == is_gone
+  })
+}
