@@ -19,6 +19,7 @@
 13. Rounding moves no start by more than two minutes.
 14. Rounding never changes which topics get time, or their order.
 15. A key held with Alt never closes a form or changes my agenda.
+16. When I quit after making changes, the agenda that was on my screen is in my file, or I'm told where it is.
 
 ## Other rules
 - A meeting lies within one day, from 00:00 to 24:00, so a length is 1 to 1,440 minutes. There are no dates or time zones.
@@ -53,6 +54,6 @@
 - `w` asks nothing before it replaces a file that isn't an agenda, even one that was touched up by hand.
 - Undo goes back to the start of this run, and isn't saved.
 - A file that isn't a valid agenda is refused and left alone. Nor is a file overwritten if something else has changed it since it was opened.
-- If something else deletes or replaces the file after the last save, quitting doesn't look again.
+- After any change, even one that was undone before it was saved, the file is looked at once more on the way out, by `q`, Ctrl-C or a signal. If it's missing, it's written again. If its bytes have changed, or it can't be read, or that write fails, it counts as a save that fails on exit. A file that still holds the agenda isn't written, so it needn't be writable. A run with no changes writes nothing.
 - A save that fails is shown and tried again. If it still fails on exit, the agenda goes to agenda-unsaved.json in the working folder, or to agenda-unsaved-2.json and so on if that exists. It's printed only if no such file can be written. The exit code is 1, unless a signal ended the program.
 - Unsaved work never goes to the home folder.

@@ -24,7 +24,9 @@ Where one topic hands over to the next, the time is rounded to the nearest five 
     tmp/main tmp/offsite.json --print              # print its timed agenda
     tmp/main tmp/new.json --out tmp/to-send.txt    # start a blank one
 
-Changes are saved to the file as you go. With no file, it uses agenda.json. The `w` key writes the timed agenda to the `--out` file, or else to timed-agenda.txt. It replaces what's there, unless that would open as an agenda, or the disk won't let it be read. So it does replace an agenda that's too damaged to open. It refuses the agenda's own file, and on every disk it takes NEW.json for new.json. Only the letters A to Z are compared that way. So on a disk that ignores case, it can't tell that Été.json is été.json until that file exists.
+Changes are saved to the file as you go. With no file, it uses agenda.json. If you've changed anything, quitting looks at the file once more. If it has been deleted, it's written again. If something else has changed it, or it can't be read or written again, it's left alone: your agenda goes in agenda-unsaved.json, or the next free name like it, and a message says where.
+
+The `w` key writes the timed agenda to the `--out` file, or else to timed-agenda.txt. It replaces what's there, unless that would open as an agenda, or the disk won't let it be read. So it does replace an agenda that's too damaged to open. It refuses the agenda's own file, and on every disk it takes NEW.json for new.json. Only the letters A to Z are compared that way. So on a disk that ignores case, it can't tell that Été.json is été.json until that file exists.
 
 | Keys | |
 |-|-|
@@ -89,8 +91,8 @@ Only the scheduler is proved to finish without a panic. The proofs below are abo
 **Saving** (src/storage.stet and src/main.stet):
 
 - What's written for an agenda reads back as exactly that agenda.
-- A save is refused if it finds that something else has changed the file. It goes ahead if the file is missing, or holds what this run last read, saved or tried to save. A change counts as saved only after its write has succeeded.
-- When the screen closes there's a last try at saving any change that isn't saved yet. If that fails, the whole agenda goes in a new file, and is printed only if the disk refuses that too. If every change was already saved, quitting doesn't look at the file, so it won't notice that something else has since deleted or replaced it.
+- A save is refused if it finds that something else has changed the file. If the file is missing, or holds what this run last read, saved or tried to save, it goes ahead unless the agenda is there already. A change counts as saved only after its write has succeeded.
+- If you've changed anything, then when the screen closes the program either finds the agenda in your file or writes it there. A missing file counts as a blank agenda. If that fails, the whole agenda goes in a new file, and is printed only if the disk refuses that too. If you've changed nothing, quitting writes nothing. The message that names the new file, and the exit code, are only tested.
 - `w` writes only after checking that its file isn't the agenda's. That the check sees through links, capitals and other spellings is only tested.
 - `w` replaces a file only if it has just read it, and what it read wouldn't open as an agenda. A device such as /dev/tty isn't read first. That `w` does replace other files is only tested.
 - Nothing else writes a file.

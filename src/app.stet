@@ -43,11 +43,14 @@ pub data Choice { offers: Frozen<List<Offer>>, line: Size }
 data Version { agenda: Frozen<Agenda>, selected: Size }
 
 pub fn App.new(take plan: Agenda) -> App {
-  claim result.day.agenda == old plan
+  claim result.day.agenda == old plan and not result.was_edited()
 
   day = Timetable(plan)
   App { destinations: Frozen.of(room.destinations(day)), day: Frozen.of(day) }
 }
+
+// Whether the agenda was ever changed in this run, even if that has been undone.
+pub fn App.was_edited(self) -> Bool { not @past.is_empty() or not @undone.is_empty() }
 
 // Selects the nearest item to this position.
 pub fn App.select(edit self, at: Int) {

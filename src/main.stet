@@ -158,9 +158,11 @@ spec fn would_open(file: file_changes.Snapshot) -> Bool {
 
 // A failure doesn't stop the work. It's shown, and the save is tried again.
 fn autosave(path: Path, edit state: State) {
-  is_due = not state.file.is_current(state.app.day.agenda) or not state.app.warning.is_empty()
+  is_saved = state.file.is_current(state.app.day.agenda)
+  is_due = not is_saved or not state.app.warning.is_empty()
   if is_due and ui.every("save", save_delay) {
     state.app.warning.clear()
+    if is_saved { return }
     state.file.save(path, state.app.day.agenda) catch e { state.app.warning = "Not saved: {e}" }
   }
 }
@@ -179,9 +181,23 @@ fn save_under_new_name(unsaved: Str) -> Path {
   }
 }
 
+// Even work that's been saved is looked for, since something else may have removed it since.
 // Work that can't go in its own file goes in a new one, or failing that, to standard output.
 fn save_at_exit(path: Path, edit state: State) {
-  claim succeeds == state.file.is_current(state.app.day.agenda)
+  // After any change, it succeeds only once it has found the agenda in the file, or put it there.
+  spec plan = (old state).app.day.agenda
+  claim if succeeds and (old state).app.was_edited() {
+    (last file_changes.snapshot(path, _) returned seen and storage.opens_as(seen.bytes, plan))
+      or any file_changes.Snapshot.replace_if_unchanged(_, target, written, _) returned _ {
+        target == path and storage.stands_for(written, plan)
+      }
+  }
+
+  claim if not (old state).app.was_edited() {
+    succeeds and storage.Record.save never called and io.save_new never called
+  }
+
+  claim if fails { storage.Record.save failed _ }
   claim if fails { io.save_new returned _ or Console.print called }
   claim never uses files except [storage.Record.save, io.save_new]
 
@@ -197,6 +213,7 @@ fn save_at_exit(path: Path, edit state: State) {
     any io.save_new(_, _, _) failed refusal { refusal.reason is not :exists }
   }
 
+  if not state.app.was_edited() { return }
   state.file.save(path, state.app.day.agenda) catch e {
     unsaved = storage.encode(state.app.day.agenda)
     rescue = save_under_new_name(unsaved) catch _ {

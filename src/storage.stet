@@ -44,6 +44,13 @@ pub type Record {
   // The saves that have failed since. Any of them may still have replaced the file.
   attempts: List<Frozen<List<u8>>> = [],
 }
+  claim if @agenda is some(plan) { opens_as(@contents, plan) } else { @contents is none }
+
+// Whether a file with these contents has this agenda. One that's missing has the blank one.
+pub spec fn opens_as(contents: List<u8>?, plan: Agenda) -> Bool {
+  bytes = contents else return plan == Agenda.blank()
+  stands_for(bytes, plan) or (decode(bytes) returns found and found == plan)
+}
 
 spec fn Record.knows(self, bytes: List<u8>?) -> Bool {
   bytes is none or bytes == @contents or any attempt in @attempts { bytes == attempt.value }
@@ -71,7 +78,8 @@ pub fn Record.is_current(self, plan: Agenda) -> Bool {
     and if @agenda is some(saved) { plan == saved } else { plan == Agenda.blank() }
 }
 
-// Fails with `changed`, rather than overwrite what someone else has put in the file.
+// Looks at the file, and writes the agenda unless it's there already. Fails with `changed`, rather
+// than overwrite what someone else has put in the file.
 pub fn Record.save(edit self, path: Path, plan: Agenda) {
   // It writes the whole agenda, and only over bytes that this run has read or written itself.
   claim before file_changes.Snapshot.replace_if_unchanged(seen, _, written, _) {
@@ -92,19 +100,22 @@ pub fn Record.save(edit self, path: Path, plan: Agenda) {
   }
 
   claim after file_changes.snapshot(_, _) returned seen {
-    if (old self).knows(seen.bytes) { file_changes.Snapshot.replace_if_unchanged called }
+    if (old self).knows(seen.bytes) {
+      file_changes.Snapshot.replace_if_unchanged called or (succeeds and opens_as(seen.bytes, plan))
+    }
   }
 
   claim never uses files except [file_changes.snapshot, file_changes.Snapshot.replace_if_unchanged]
 
   // An agenda counts as saved only once it has been, so a save that fails is tried again.
-  claim @is_current(plan) == succeeds
+  claim if succeeds { @is_current(plan) }
+  claim if fails and not (old self).is_current(plan) { not @is_current(plan) }
   claim if succeeds and not (old self).is_current(plan) {
     file_changes.Snapshot.replace_if_unchanged returned _
   }
 
-  if @is_current(plan) { return }
   found = file_changes.snapshot(path)
+  if @is_current(plan) and found.bytes == @contents { return }
   if found.bytes is some(bytes) and bytes != @contents and not @has_attempted(bytes) {
     fail io.error(path, :changed)
   }
