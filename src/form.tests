@@ -44,3 +44,19 @@ test "a time is required, and a meeting can't be empty" {
 test "a title that's blank or could drive the terminal is refused" {
   expect filled(:session, [each("", " ", "\x1b[2J")]).title() fails Mistake { field: :title, .. }
 }
+
+test "a blank Shortest is half the ideal, rounded up to a five, and at most the ideal" {
+  (ideal, shortest) = each(
+    ("3", 3),
+    ("5", 5),
+    ("7", 5),
+    ("10", 5),
+    ("11", 10),
+    ("22", 15),
+    ("25", 15),
+    ("30", 15),
+    ("", 15),
+    ("24h", 720),
+  )
+  expect filled(:topic, ["A", ideal, "", ""]).topic().shortest == shortest
+}

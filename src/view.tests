@@ -713,3 +713,32 @@ test "t and T give rounded figures, and what one topic gains counts against what
 
   expect other.press("T").text().contains("\n Moved Hiring to 09:35.\n")
 }
+
+test "entries in fives give times in fives, with Shortest blank and after [ and ]" {
+  var desk = Desk.of(until(at(9, 50), []))
+  _ = desk.press("aBudget\t45\t\t1\raLegal\t15\r")
+  entered: List<Item> = [topic("Budget", 25, 45, 1), topic("Legal", 10, 15)]
+  expect desk.sends("09:00–09:40  Budget (40 min)\n09:40–09:50  Legal (10 min)")
+  expect desk.items() == entered
+
+  _ = desk.press("[[")
+  expect desk.items()[1] == topic("Legal", 5, 15) and desk.sends("09:45–09:50  Legal (5 min)")
+  _ = desk.press("]")
+  expect desk.items() == entered and desk.sends("09:40–09:50  Legal (10 min)")
+}
+
+test "a typed Shortest is kept, and [ stops at 5 and leaves less alone" {
+  var desk = Desk([])
+  for (keys, shortest) in [
+    ("aA\t\t13\r", 13),
+    ("[", 8),
+    ("[", 5),
+    ("[", 5),
+    ("aA\t\t2\r", 2),
+    ("[", 2),
+    ("]", 7),
+  ] {
+    _ = desk.press(keys)
+    expect desk.items()[desk.app.selected] == topic("A", shortest, 30)
+  }
+}
