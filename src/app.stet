@@ -245,6 +245,7 @@ pub fn App.set_priority(edit self, priority: Priority) {
 
 // A length stops when it reaches the topic's other one.
 pub fn App.adjust_ideal(edit self, step: Int) {
+  claim if step % 5 == 0 { keeps_fives(old self, self) }
   claim changes_selection(old self, self, topic => {
     Topic { ..topic, ideal: min(max(topic.ideal + step, topic.shortest), minutes_per_day) }
   })
@@ -255,6 +256,7 @@ pub fn App.adjust_ideal(edit self, step: Int) {
 }
 
 pub fn App.adjust_shortest(edit self, step: Int) {
+  claim if step % 5 == 0 { keeps_fives(old self, self) }
   claim changes_selection(old self, self, topic => {
     Topic { ..topic, shortest: min(max(topic.shortest + step, 1), topic.ideal) }
   })
@@ -414,6 +416,10 @@ spec fn is_selected(app: App, at: Int) -> Bool {
 
 spec fn changes_selection(before: App, after: App, change: fn(Topic) -> Topic) -> Bool {
   changes_topics(before, after, at => is_selected(before, at), change)
+}
+
+spec fn keeps_fives(before: App, after: App) -> Bool {
+  not timetable.is_in_fives(before.day.agenda) or timetable.is_in_fives(after.day.agenda)
 }
 
 // Every chosen topic is changed, and nothing else is.

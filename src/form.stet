@@ -71,6 +71,12 @@ pub fn Form.title(self) -> Title {
 }
 
 pub fn Form.topic(self) -> Topic {
+  // A length is off the fives only if one that was typed is.
+  claim if succeeds and @answers[:ideal].is_blank() { result.ideal % 5 == 0 }
+  claim if succeeds and @answers[:shortest].is_blank() and result.ideal % 5 == 0 {
+    result.shortest % 5 == 0
+  }
+
   ideal = if @answers[:ideal].is_blank() { usual_ideal } else { @length(:ideal) }
   shortest = if @answers[:shortest].is_blank() { ideal.ceil_div(2) } else { @length(:shortest) }
   if shortest > ideal {

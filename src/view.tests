@@ -742,3 +742,56 @@ test "a typed Shortest is kept, and [ stops at 5 and leaves less alone" {
     expect desk.items()[desk.app.selected] == topic("A", shortest, 30)
   }
 }
+
+// A key, and what to type in each field if it opens a form. The numbers are folded into range.
+data Turn { key: u8, answers: [u8?; 3] }
+type FewTurns = List<Turn> where it.size <= 40
+
+fn answer_in_fives(field: form.Field, number: Int) -> Text {
+  match field {
+    :title => "Item"
+    :priority => "{1 + number % 5}"
+    :ideal | :shortest | :length => "{5 + number % 12 * 5}"
+    :start | :end => clock.time_text(at(9) + number % 24 * 5)
+  }
+}
+
+// The keys are all those that the screen listens for, so one that's added later is tried too.
+fn expect_to_stay_in_fives(turns: [Turn]) {
+  var desk = Desk.of(
+    until(at(10, 30), three_equals() + [fixed("Call", at(9, 50), 10), topic("Close", 5, 45)])
+  )
+  _ = desk.press("")
+  for turn in turns {
+    keys = desk.terminal.active_events().filter(event => event is not :key(:char('q'), _))
+    desk.terminal.send_event(keys[Int(turn.key) % keys.size])
+    _ = desk.press("")
+    if desk.app.form?.answers.keys() is some(fields) {
+      var typed = "Item"
+      for index, field in fields[1..] {
+        typed.add("\t\x15")
+        if turn.answers[index] is some(number) { typed.add(answer_in_fives(field, number)) }
+      }
+
+      _ = desk.press("{typed}\r\x1b")  // Esc closes a form that was refused.
+    }
+
+    for asked in desk.items().filter_map(item => item.topic()) {
+      expect asked.shortest % 5 == 0 and asked.ideal % 5 == 0
+    }
+
+    for span in desk.app.day.spans {
+      if span is some(timed) { expect timed.start % 5 == 0 and timed.end % 5 == 0 }
+    }
+  }
+}
+
+test "a day in fives stays in fives after any one key, with any fields left blank" {
+  answers: [u8?; 3] = [each(none, some(0)), each(none, some(0)), none]
+  expect_to_stay_in_fives([Turn { key: u8(each(0..64)), answers }; 3])
+}
+
+test "a day in fives stays in fives, whichever keys follow each other" (turns: FewTurns) {
+  set_time_limit(120s)
+  expect_to_stay_in_fives(turns)
+}
