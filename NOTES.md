@@ -1,7 +1,7 @@
 # Notes
 
 ## Open questions
-- Should a blank Shortest be filled in with a round number? It's half the ideal, so an ideal of 25 gives 13, and `[` goes down to 1. Such a day isn't wholly in fives, and rules 2 and 4 may keep a handover off the five minutes. For now both stay, since changing them would change which topics fit.
+None.
 
 ## Rules that must always hold
 1. Lunch and my other fixed items start when I said, and last as long as I said.
@@ -20,9 +20,11 @@
 14. Rounding never changes which topics get time, or their order.
 15. A key held with Alt never closes a form or changes my agenda.
 16. When I quit after making changes, the agenda that was on my screen is in my file, or I'm told where it is.
+17. A day in fives stays on the five minutes so long as I type only fives, whatever I leave blank and whichever keys I press.
 
 ## Other rules
 - A meeting lies within one day, from 00:00 to 24:00, so a length is 1 to 1,440 minutes. There are no dates or time zones.
+- A blank Shortest is half the ideal, rounded up to a multiple of five, but never more than the ideal. `[` stops at 5, and leaves a shortest length of 5 or less alone. Lengths that are typed, or read from the file, aren't rounded.
 - No topic grows past its ideal length. What's left over is free time.
 - A session has no length or priority of its own. It lasts as long as what's in it, and its topics compete with all the others in their stretch.
 - A topic that doesn't fit gets no time, and comes back when there's room.

@@ -68,7 +68,8 @@ Only the scheduler is proved to finish without a panic. The proofs below are abo
 
 **Rounding** (src/rounding.stet and src/timetable.stet):
 
-- If the meeting's hours, the fixed items and the topics' shortest and ideal lengths are all in fives, every topic, session and fixed item starts and ends on the five minutes. The lengths that the program chooses count too, and may not be in fives: a blank Shortest is half the ideal, so 25 gives 13, and `[` goes down to 1.
+- If the meeting's hours, the fixed items and the topics' shortest and ideal lengths are all in fives, every topic, session and fixed item starts and ends on the five minutes.
+- A blank Ideal is in fives, and so is a blank Shortest if the ideal is. Changing lengths by five minutes keeps such a day in fives. That every other key does too is only tested.
 - Rounding moves a topic's start by two minutes at most, and only onto the five minutes. A stretch's first start and its last topic's end don't move.
 - The same topics get time as without rounding, in the same order.
 - If all of a stretch's handovers can be rounded within the rules above about lengths and priorities, they all are.

@@ -255,14 +255,18 @@ pub fn App.adjust_ideal(edit self, step: Int) {
   })
 }
 
+// It stops at five minutes, and a length that was entered as less is never lowered.
 pub fn App.adjust_shortest(edit self, step: Int) {
   claim if step % 5 == 0 { keeps_fives(old self, self) }
   claim changes_selection(old self, self, topic => {
-    Topic { ..topic, shortest: min(max(topic.shortest + step, 1), topic.ideal) }
+    Topic {
+      ..topic,
+      shortest: min(max(topic.shortest + step, min(topic.shortest, 5)), topic.ideal),
+    }
   })
 
   @change_topics(@selected_topics(), topic => {
-    Topic { ..topic, shortest: (topic.shortest + step).clamp(1, topic.ideal) }
+    Topic { ..topic, shortest: (topic.shortest + step).clamp(min(topic.shortest, 5), topic.ideal) }
   })
 }
 

@@ -13,7 +13,7 @@ pub table Subject | noun: Str {
 pub table Field | label: Str | hint: Str {
   title         | "Title"    | ""
   ideal         | "Ideal"    | "minutes, or as in 1h30 (30 if blank)"
-  shortest      | "Shortest" | "minutes (half the ideal if blank)"
+  shortest      | "Shortest" | "minutes (blank: half ideal, rounded up to fives)"
   priority      | "Priority" | "1 is highest, 5 lowest (3 if blank)"
   start         | "Starts"   | "as in 12:30 or 2pm"
   end           | "Ends"     | "as in 17:00 or 5pm"
@@ -78,7 +78,12 @@ pub fn Form.topic(self) -> Topic {
   }
 
   ideal = if @answers[:ideal].is_blank() { usual_ideal } else { @length(:ideal) }
-  shortest = if @answers[:shortest].is_blank() { ideal.ceil_div(2) } else { @length(:shortest) }
+  shortest = if @answers[:shortest].is_blank() {
+    min(ideal.ceil_div(2).round_up(5), ideal)
+  } else {
+    @length(:shortest)
+  }
+
   if shortest > ideal {
     fail Mistake {
       field: :shortest,

@@ -206,7 +206,7 @@ test "the lengths change by five minutes, and stop at each other" {
   _ = desk.press("----]")
   expect desk.items() == [topic("A", 12, 12)]
   _ = desk.press("[[[[")
-  expect desk.items() == [topic("A", 1, 12)]
+  expect desk.items() == [topic("A", 5, 12)]
 }
 
 test "sessions and topics are typed in, with defaults for what's left blank" {
@@ -215,9 +215,14 @@ test "sessions and topics are typed in, with defaults for what's left blank" {
   expect desk.items() == [
     session("Big plans"),
     topic("quit?", 20, 60, 1, depth: 1),
-    topic("Next", 13, 25, depth: 1),
+    topic("Next", 15, 25, depth: 1),
     topic("Last", 15, 30, depth: 1),
   ]
+}
+
+test "the form says in full what a blank Shortest gives" {
+  var desk = Desk([])
+  expect desk.press("a").text().contains("minutes (blank: half ideal, rounded up to fives)")
 }
 
 test "items are added and deleted at the selection" {
