@@ -800,3 +800,27 @@ test "a day in fives stays in fives, whichever keys follow each other" (turns: F
   set_time_limit(120s)
   expect_to_stay_in_fives(turns)
 }
+
+// T finds room for every report, and for no workshop.
+fn day_of_reports(
+  reports: Size,
+  workshops: Size,
+  name: Str = "Report from regional office",
+) -> Agenda {
+  var items: List<Item> = [topic("Keynote", 30, 30, 1)]
+  for number in 1..=reports { items.push(topic("{name} {number}", 5, 5)) }
+  items.grow_by(workshops, topic("Workshop", 900, 900))
+  until(at(20), items + [fixed("Call", at(9, 30), 30)])
+}
+
+test "T counts the topics that it moved if the screen can't name them all" {
+  var forty = Desk.of(day_of_reports(40, 1)), all_fit = Desk.of(day_of_reports(40, 0))
+  expect forty.press("T").text().contains("\n Moved 40 topics. No room for 1 topic.\n")
+  expect forty.press("").text().contains("09:00–09:30   30   Keynote")
+  expect all_fit.press("T").text().contains("\n Moved 40 topics.\n")
+
+  var twenty = Desk.of(day_of_reports(20, 1))
+  shown = twenty.press("T").text().words().list().join(" ")
+  expect shown.contains("Moved Report from regional office 1 to 10:00, ")
+  expect shown.contains("office 20 to 11:35. No room for 1 topic.")
+}
