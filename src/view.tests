@@ -824,3 +824,37 @@ test "T counts the topics that it moved if the screen can't name them all" {
   expect shown.contains("Moved Report from regional office 1 to 10:00, ")
   expect shown.contains("office 20 to 11:35. No room for 1 topic.")
 }
+
+// Whether all of this text is on the screen, wherever its lines are broken.
+fn shows(frame: tui.Frame, text: Str) -> Bool {
+  frame.text().words().list().join("").contains(text.words().list().join(""))
+}
+
+test "at any size, T's report is whole if it could be, and otherwise it's counted" {
+  set_time_limit(120s)
+  name = each("Report from regional office", "地域事務所からの報告", "W".repeat(70))
+  var desk = Desk.of(day_of_reports(4, 1, name))
+  desk.app.warning = each("", "Not saved: full", "Not saved: {"folder/".repeat(20)}day.json")
+  _ = desk.press("T")
+  moves =
+    List.filled_by(4, number => "{name} {number + 1} to {clock.time_text(at(10, 5 * number))}")
+  whole = "Moved {moves.join(", ")}. No room for 1 topic."
+
+  // These show each wording as an ordinary notice, which is cut off if it's too long.
+  var named = Desk.of(desk.app.day.agenda), counted = Desk.of(desk.app.day.agenda)
+  (named.app.notice, counted.app.notice) = (whole, "Moved 4 topics. No room for 1 topic.")
+  (named.app.warning, counted.app.warning) = (desk.app.warning, desk.app.warning)
+  for columns in [20, 39, 40, 41, 79, 80, 110, 200] {
+    for rows in 1..=24 {
+      size = (columns, rows)
+      in_full = named.resize(size)
+      expected = if shows(in_full, whole) { in_full } else { counted.resize(size) }
+      expect (size, desk.resize(size).text()) == (size, expected.text())
+    }
+  }
+}
+
+fn Desk.resize(edit self, size: (Int, Int)) -> tui.Frame {
+  @terminal.resize(size)
+  @press("")
+}
