@@ -39,7 +39,7 @@ None.
 - Any line of that list can be chosen, even one that says “doesn't fit”. A parked topic is weighed as if it weren't parked, and choosing a line brings it back. While the list is open, the board's keys do nothing.
 - In its new stretch, a topic takes a place that puts it in the fewest sessions that it wasn't in before. Of those it takes the nearest, and there it stays in as many of its own sessions as it can. Every other item keeps its order and its session, and a session that's left empty stays.
 - `T` takes the topics proposed for parking one at a time, highest priority first and the earlier of equals first, each to its best stretch as things then stand. One with no room anywhere stays, and so do parked topics. Topics that land in the same stretch and session keep their order, and the selection stays on its item.
-- `T` then names the moved topics in running order, with their new starts, and counts the rest. Whenever it would move something, the line that proposes parking begins with how many. `P` still parks those too, since a proposal only means that a topic doesn't fit in its own stretch.
+- `T` then names the moved topics in running order, with their new starts, and counts the rest. While the screen can't show all of that, below any warning, it counts the moved topics too: “Moved 40 topics. No room for 1 topic.” Whenever it would move something, the line that proposes parking begins with how many. `P` still parks those too, since a proposal only means that a topic doesn't fit in its own stretch.
 - One `u` undoes a whole `t` or `T`. If nothing moved, there's nothing to undo.
 - Free time comes at the end of its stretch.
 - A title can't hold control characters, or the invisible marks that change the direction of text: U+061C, U+200E, U+200F, U+202A to U+202E, and U+2066 to U+2069. Whatever is typed or pasted is read as if those marks weren't there, but a file whose titles hold them is refused.

@@ -18,6 +18,8 @@ pub type App {
   pub choice: Choice? = none,
   // What came of the last key.
   pub notice: Text = "",
+  // What to say in its place if it's too long for the screen.
+  pub short_notice: Text? = none,
   // Why the latest changes aren't in the file.
   pub warning: Text = "",
   past: List<Version> = [],
@@ -139,7 +141,7 @@ pub fn App.find_room(edit self) {
 
   proof room.no_topic_loses_its_place(before.day, destinations, origins, @day)
   proof room.no_room_is_missed(before.day, destinations, origins, @day)
-  var moved = List<Text>(), sentences = List<Text>()
+  var moved = List<Text>()
   for at, origin in origins {
     if destinations[origin] is none { continue }
     span = @day.spans[at] else panic("a topic only goes where it has room")
@@ -147,12 +149,11 @@ pub fn App.find_room(edit self) {
   }
 
   left = proposed - moved.size
-  if not moved.is_empty() { sentences.push("Moved {moved.join(", ")}.") }
-  if left > 0 {
-    sentences.push("No room for {left.with_noun("topic", "topics")}.")
-  }
-
-  @notice = sentences.join(" ")
+  no_room = "No room for {left.with_noun("topic", "topics")}."
+  if moved.is_empty() { return @notice.add(no_room) }
+  ending = if left > 0 { " {no_room}" } else { "" }
+  @notice = "Moved {moved.join(", ")}.{ending}"
+  @short_notice = "Moved {moved.size.with_noun("topic", "topics")}.{ending}"
 }
 
 pub fn App.remove(edit self) {

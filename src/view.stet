@@ -16,6 +16,12 @@ const minutes_step = 5
 // On a wider board, it's hard to follow a row from its title to its lengths.
 const max_board_width = 110
 
+const key_hints: List<Text> = [
+  "? help  a topic  s session  f fixed  m meeting  Enter edit  d delete  u undo",
+  "J K move  ←→ nest  1-5 priority  + - ideal  p park  v view  w write  q quit",
+  "t take to another stretch  T find room for what doesn't fit",
+]
+
 const help = """
   Each stretch between fixed items is shared among its topics. The lowest
   priorities are squeezed first, and left out if their minimums don't fit.
@@ -51,12 +57,14 @@ pub fn show(edit app: App, write_handout: fn(Str) -> Text) {
 
     // A notice lasts until the next key.
     app.notice.clear()
+    app.short_notice = none
     false
   })
 
   match app.page {
-    :board => ui.with_size((columns, _) => {
-      ui.column(width: :fixed(min(columns, max_board_width)), () => board_page(edit app))
+    :board => ui.with_size((columns, rows) => {
+      width = min(columns, max_board_width)
+      ui.column(width: :fixed(width), () => board_page(edit app, width, rows))
     })
     :handout => text_page(edit app, handout.text(app.day), "w write to a file  Esc back  q quit")
     :help => text_page(edit app, help, "Esc back  q quit")
@@ -76,7 +84,7 @@ pub fn show(edit app: App, write_handout: fn(Str) -> Text) {
   stretch_dialog(edit app)
 }
 
-fn board_page(edit app: App) {
+fn board_page(edit app: App, columns: Size, rows: Size) {
   meeting = app.day.agenda.meeting
   ui.row(gap: 2, padding: (1, 0), () => {
     ui.label(meeting.title, style: Style { bold: true }, width: :fill)
@@ -85,17 +93,11 @@ fn board_page(edit app: App) {
 
   ui.canvas((edit frame) => board.draw(edit frame, app.day, app.selected))
   ui.column(padding: (1, 0), () => {
-    messages(app)
-    if app.notice.is_empty() { outlook(app) }
-    ui.label(
-      "? help  a topic  s session  f fixed  m meeting  Enter edit  d delete  u undo",
-      style: board.muted,
-    )
-    ui.label(
-      "J K move  ←→ nest  1-5 priority  + - ideal  p park  v view  w write  q quit",
-      style: board.muted,
-    )
-    ui.label("t take to another stretch  T find room for what doesn't fit", style: board.muted)
+    // The messages can have all but the padding, the title's row and the hints.
+    notice = fitting_notice(app, max(columns - 2, 0), rows - 1 - key_hints.size)
+    messages(app.warning, notice)
+    if notice.is_empty() { outlook(app) }
+    for hint in key_hints { ui.label(hint, style: board.muted) }
   })
 
   selection_keys(edit app)
@@ -110,16 +112,27 @@ fn text_page(edit app: App, text: Str, keys: Str) {
   lines = text.lines()
   ui.column(padding: (1, 0), () => {
     ui.scroll_list(app.page.name, lines.size, at => ui.text(lines[at]))
-    messages(app)
+    messages(app.warning, app.notice)
     ui.label("↑↓ scroll  {keys}", style: board.muted)
   })
 
   if ui.is_pressed(:escape) { app.page = :board }
 }
 
-fn messages(app: App) {
-  if not app.warning.is_empty() { ui.text(app.warning, style: board.misfit) }
-  if not app.notice.is_empty() { ui.text(app.notice, style: Style { bold: true }) }
+fn messages(warning: Str, notice: Str) {
+  if not warning.is_empty() { ui.text(warning, style: board.misfit) }
+  if not notice.is_empty() { ui.text(notice, style: Style { bold: true }) }
+}
+
+// It's chosen for each frame, since a resize or a warning can change the room that there is.
+fn fitting_notice(app: App, columns: Size, rows: Int) -> Text {
+  short = app.short_notice else return app.notice
+  spare = max(rows - wrapped_height(app.warning, columns), 1)  // The hints give way to one row.
+  if wrapped_height(app.notice, columns) <= spare { app.notice } else { short }
+}
+
+fn wrapped_height(text: Str, columns: Size) -> Size {
+  if text.is_empty() { 0 } else { tui.wrap([tui.Run { text }], columns).size }
 }
 
 fn outlook(app: App) {

@@ -858,3 +858,9 @@ fn Desk.resize(edit self, size: (Int, Int)) -> tui.Frame {
   @terminal.resize(size)
   @press("")
 }
+
+test "T's count never stands in for a later notice" {
+  var desk = Desk.of(day_of_reports(1, 0), (30, 5))
+  expect desk.press("T").text().contains("\n Moved 1 topic.\n")
+  expect desk.press("d").text().contains("\n Deleted “Keynote”.")
+}

@@ -116,7 +116,7 @@ fn find_room_in_a_huge_day() {
     ("t", "00:01–00:02  gets 1 min, others lose 0"),
     ("\x1b[F", "23:59–24:00  gets 1 min, others lose 0"),
     ("\r", "23:59–24:00    1   T0 "),
-    ("T", "Moved T1 to 00:01, T2 to 00:03, "),
+    ("T", "Moved 719 topics. No room for 19,280 topics."),
     ("k", " P parks 19,280 topics"),
     ("u", "T finds room for 719. P parks 19,999 topics"),
   ])
