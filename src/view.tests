@@ -864,3 +864,13 @@ test "T's count never stands in for a later notice" {
   expect desk.press("T").text().contains("\n Moved 1 topic.\n")
   expect desk.press("d").text().contains("\n Deleted “Keynote”.")
 }
+
+test "a meeting can end at midnight, but not after it" {
+  var desk = Desk.of(Agenda.blank())
+  _ = desk.press("m\t\x156pm\t\x15{each("12am", "12:00 AM", "0:00", "24:00")}\r")
+  expect desk.sends("18:00–24:00")
+  expect desk.press("m\t\t\x1512:30am\r").text().contains("It has to end after it starts.")
+  _ = desk.press("\x1b")
+  _ = desk.press("m\t\x1512am\t\x1512am\r")
+  expect desk.sends("00:00–24:00")
+}
