@@ -60,3 +60,29 @@ test "a blank Shortest is half the ideal, rounded up to a five, and at most the 
   )
   expect filled(:topic, ["A", ideal, "", ""]).topic().shortest == shortest
 }
+
+// The ways to write what a clock shows at this time.
+fn spellings(time: Time) -> List<Text> {
+  (hour, minute) = (time / 60 % 24, (time % 60).zero_pad(2))
+  (dial, half) = ((hour + 11) % 12 + 1, if hour < 12 { "am" } else { "pm" })
+  var all: List<Text> = [
+    clock.time_text(time),
+    "{hour}:{minute}",
+    "{hour.zero_pad(2)}:{minute}",
+    " {dial}:{minute} {half.upper_ascii()}",
+  ]
+  if time % 60 == 0 { all += ["{time / 60}", "{hour}", "{dial}{half}"] }
+  all
+}
+
+test "a meeting can start or end at any minute of the day, however that's written" {
+  for start in 0..minutes_per_day {
+    for end in [start + 1, minutes_per_day] {
+      for from in spellings(start) {
+        for to in spellings(end) {
+          expect filled(:meeting, ["A", from, to]).meeting() == Meeting { title: "A", start, end }
+        }
+      }
+    }
+  }
+}
