@@ -23,7 +23,7 @@ None.
 17. A day in fives stays on the five minutes so long as I type only fives, whatever I leave blank and whichever keys I press.
 
 ## Other rules
-- A meeting lies within one day, from 00:00 to 24:00, so a length is 1 to 1,440 minutes. There are no dates or time zones.
+- A meeting lies within one day, from 00:00 to 24:00, so a length is 1 to 1,440 minutes. There are no dates or time zones. Typed as a meeting's end, midnight means 24:00, however it's written. As a start, “12am” is 00:00.
 - A blank Shortest is half the ideal, rounded up to a multiple of five, but never more than the ideal. `[` stops at 5, and leaves a shortest length of 5 or less alone. Lengths that are typed, or read from the file, aren't rounded.
 - No topic grows past its ideal length. What's left over is free time.
 - A session has no length or priority of its own. It lasts as long as what's in it, and its topics compete with all the others in their stretch.

@@ -97,7 +97,8 @@ pub fn Form.topic(self) -> Topic {
 pub fn Form.fixed(self) -> Fixed { Fixed { start: @time(:start), minutes: @length(:length) } }
 
 pub fn Form.meeting(self) -> Meeting {
-  (start, end) = (@time(:start), @time(:end))
+  (start, on_clock) = (@time(:start), @time(:end))
+  end = if on_clock == 0 { minutes_per_day } else { on_clock }
   if end <= start {
     fail Mistake { field: :end, message: "It has to end after it starts." }
   }
