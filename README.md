@@ -108,7 +108,7 @@ Each change and each file is checked before it's accepted: fixed items are in or
 - Which key calls which action, where the selection goes, and how far a session hops or an item moves as it's unnested.
 - Which stretch is the best, where in it a topic lands, the order in which `T` takes topics, and that those it moves keep their order. These are compared with a plain version.
 - How many of a stretch's handovers are rounded when they can't all be, and which. This is compared with a plain version that tries every way.
-- What the status line says before and after `T`.
+- What the status line says before and after `T`, and that a report too long for the screen is counted instead.
 - Filling in a form, reading what's typed, accepting a valid form, and putting a new item at the selection.
 - That a key held with Alt never closes a form or changes the agenda.
 - That the invisible marks that change the direction of text are dropped from what's typed or pasted, and that nothing else is.

@@ -343,6 +343,7 @@ fn App.change_topics(edit self, positions: [Size], change: fn(Topic) -> Topic) {
 }
 
 pub fn App.undo(edit self) {
+  claim @was_edited() == (old self).was_edited()
   claim if (old @past).last() is some(earlier) {
     @day.agenda == earlier.agenda.value
       and @past == (old @past)[..(old @past).size - 1]
@@ -357,6 +358,7 @@ pub fn App.undo(edit self) {
 }
 
 pub fn App.redo(edit self) {
+  claim @was_edited() == (old self).was_edited()
   claim if (old @undone).last() is some(later) {
     @day.agenda == later.agenda.value
       and @undone == (old @undone)[..(old @undone).size - 1]
@@ -377,6 +379,7 @@ fn App.rearrange(edit self, take arranged: Arranged) {
 // Makes a change that can be undone, or fails with its `agenda.Problem` and changes nothing.
 fn App.change(edit self, take meeting: Meeting, take arranged: Arranged) {
   spec items = (old arranged).items
+  claim @was_edited() == ((old self).was_edited() or @day.agenda != old @day.agenda)
   claim succeeds == (agenda.is_well_nested(items) and agenda.fixed_items_fit(old meeting, items))
   claim if succeeds {
     @day.agenda.meeting == old meeting
