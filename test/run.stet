@@ -21,6 +21,15 @@ fn converse(steps: [(Str, Str)]) { converse_with("{program()}", :default, steps)
 fn program() -> Path { settings.path("PROGRAM") else panic("PROGRAM isn't set") }
 
 fn converse_with(command: exec.Command, error: exec.Stdio, steps: [(Str, Str)]) {
+  if exit_code_after(command, error, steps, () => {}) != 0 { panic("it didn't end cleanly") }
+}
+
+fn exit_code_after(
+  command: exec.Command,
+  error: exec.Stdio,
+  steps: [(Str, Str)],
+  before_quitting: fn() fails io.Error,
+) -> Int {
   options = exec.Start {
     input: :terminal,
     output: :terminal,
@@ -39,11 +48,13 @@ fn converse_with(command: exec.Command, error: exec.Stdio, steps: [(Str, Str)]) 
     wait_for(terminal, edit screen, expected)
   }
 
+  before_quitting()
   terminal.add("q".bytes)
 
   // Read to the end, since it can't end while the terminal's buffer is full.
   while tasks.limit_waits(10s, () => terminal.next()) is not none {}
-  if not exec.wait_for_end(child) is :exited(0) { panic("it didn't end cleanly") }
+  :exited(code) = exec.wait_for_end(child) else panic("it was killed")
+  code
 }
 
 // The paths are resolved on a real disk here, where the limits don't let it read their folder.
@@ -59,6 +70,18 @@ fn write_to_a_redirected_stream() {
     ("w", "Wrote the timed agenda"),
   ])
   if not io.read_text("mail.txt").contains("Free time (480 min)") { panic("it wrote nothing") }
+}
+
+fn quit_after_a_pipe_replaces_the_file() {
+  code = exit_code_after("{program()} piped.json", :default, [("aBudget\r", "09:00–09:30")], () => {
+    while not io.exists("piped.json") { _ = tasks.sleep(50ms) }
+    io.remove("piped.json")
+    file_details.make_pipe("piped.json", 0o600)
+  })
+
+  if code != 1 or not io.read_text("agenda-unsaved.json").contains("Budget") {
+    panic("it lost Budget")
+  }
 }
 
 fn plan_a_day_in_two_sittings() {
@@ -125,6 +148,7 @@ fn find_room_in_a_huge_day() {
 fn main() {
   refuse_the_agenda_in_capitals()
   write_to_a_redirected_stream()
+  quit_after_a_pipe_replaces_the_file()
   plan_a_day_in_two_sittings()
   plan_a_huge_day()
   find_room_in_a_huge_day()
