@@ -105,7 +105,11 @@ pub fn Record.save(edit self, path: Path, plan: Agenda) {
     }
   }
 
-  claim never uses files except [file_changes.snapshot, file_changes.Snapshot.replace_if_unchanged]
+  claim never uses files except [
+    io.stat,
+    file_changes.snapshot,
+    file_changes.Snapshot.replace_if_unchanged,
+  ]
 
   // An agenda counts as saved only once it has been, so a save that fails is tried again.
   claim if succeeds { @is_current(plan) }
@@ -114,6 +118,8 @@ pub fn Record.save(edit self, path: Path, plan: Agenda) {
     file_changes.Snapshot.replace_if_unchanged returned _
   }
 
+  // Reading a pipe or a terminal could wait forever.
+  if io.stat(path)?.kind is some(:pipe | :char_device) { fail io.error(path, :not_file) }
   found = file_changes.snapshot(path)
   if @is_current(plan) and found.bytes == @contents { return }
   if found.bytes is some(bytes) and bytes != @contents and not @has_attempted(bytes) {
