@@ -43,7 +43,7 @@ None.
 - One `u` undoes a whole `t` or `T`. If nothing moved, there's nothing to undo.
 - Free time comes at the end of its stretch.
 - A title can't hold control characters, or the invisible marks that change the direction of text: U+061C, U+200E, U+200F, U+202A to U+202E, and U+2066 to U+2069. Whatever is typed or pasted is read as if those marks weren't there, but a file whose titles hold them is refused.
-- Esc itself can be the key that follows an Esc at once, and so can a direction mark. Both count as Alt keys, and do nothing. An Alt key leaves a notice on the screen.
+- Esc itself can be the key that follows an Esc at once, and so can a direction mark. Both count as Alt keys, and do nothing. No Alt key clears the notice that's on the screen.
 - Sessions nest to any depth, and may hold fixed items.
 - A topic or a fixed item that's moved steps through the sessions that it meets. A session hops over its neighbors, with all that it holds.
 - A move that would put fixed items out of time order is refused. A fixed item that's given a time out of order moves to just before or after the fixed item that it has to pass, and joins that one's session.
@@ -55,7 +55,7 @@ None.
 - `w` leaves a file that would open as an agenda when it's pressed, whatever its name, and says “Not written: may.json holds an agenda.” It also leaves a file that it can't read, or that changes while it's writing, and says why.
 - `w` asks nothing before it replaces a file that isn't an agenda, even one that was touched up by hand.
 - Undo goes back to the start of this run, and isn't saved.
-- A file that isn't a valid agenda is refused and left alone. Nor is a file overwritten if something else has changed it since it was opened.
+- A file that isn't a valid agenda is refused and left alone. Nor is a file overwritten if something else has changed it since it was opened. A save to a pipe or a terminal fails.
 - After any change, even one that was undone before it was saved, the file is looked at once more on the way out, by `q`, Ctrl-C or a signal. If it's missing, it's written again. If its bytes have changed, or it can't be read, or that write fails, it counts as a save that fails on exit. A file that still holds the agenda isn't written, so it needn't be writable. A run with no changes writes nothing.
 - A save that fails is shown and tried again. If it still fails on exit, the agenda goes to agenda-unsaved.json in the working folder, or to agenda-unsaved-2.json and so on if that exists. It's printed only if no such file can be written. The exit code is 1, unless a signal ended the program.
 - Unsaved work never goes to the home folder.
