@@ -8,9 +8,10 @@ import server/scenarios {
   CommandResult, HostProcess, becomes_true, read_file, run_command, set_disk_fault, start_command,
   wait, write_file,
 }
-import ./samples { Sketch, sketched, topic, until }
-
-const offsite: [u8] = embed "../examples/offsite.json"
+import ./keystrokes {
+  alt, backspace, ctrl_c, ctrl_u, ctrl_underscore, ctrl_w, delete, end, escape, home, left, pasted,
+}
+import ./samples { Sketch, offsite, sketched, topic, until }
 
 fn on_machine(scene: fn()) {
   scenarios.run(main, autostart: false, files: [("day.json", offsite)], scene)
@@ -59,7 +60,7 @@ test "the screen opens on the file, and Ctrl-C isn't a success" with scenarios {
   on_machine(() => {
     process = open("day.json")
     press(process, "", "Product offsite")
-    process.type_text("\x03")
+    process.type_text(ctrl_c)
     expect process.wait_for_exit(10s) == 130
     expect quit(open("")) == 0
   })
@@ -112,7 +113,7 @@ test "a change is saved in a moment, or as the program ends" with scenarios {
         scenarios.power_loss()
       }
       "quit" => process.type_text("q")
-      "Ctrl-C" => process.type_text("\x03")
+      "Ctrl-C" => process.type_text(ctrl_c)
       else => {
         wait(50ms)
         process.signal(:hup)
@@ -542,8 +543,6 @@ test "only the letters A to Z are compared without their case" with scenarios {
   })
 }
 
-fn pasted(text: Str) -> Text { "\x1b[200~{text}\x1b[201~" }
-
 test "a pasted title is taken as it looks" with scenarios {
   on_machine(() => {
     process = open("new.json")
@@ -589,8 +588,16 @@ const direction_marks =
 // Some of these share their first bytes with a direction mark.
 const answers: List<Text> = ["", " ", "2", "45", "11:30", "A  B", "ب–日\u{200d}", "Z\n"]
 
-// Tab, Enter, Backspace, Delete, Left, Home, and the keys that cut a word and undo an edit.
-const editing_keys: List<Text> = ["\t", "\r", "\x7f", "\x1b[3~", "\x1b[D", "\x1b[H", "\x17", "\x1f"]
+const editing_keys: List<Text> = [
+  "\t",
+  "\r",
+  backspace,
+  delete,
+  left,
+  home,
+  ctrl_w,
+  ctrl_underscore,
+]
 
 // An answer that's typed or pasted, and the key after it. Its numbers are folded into range.
 data Stroke { answer: u8, is_pasted: Bool, marks: List<(u8, u8)>, key: u8 }
@@ -640,15 +647,10 @@ test "a mark that arrives a byte at a time is still left out" with scenarios {
   })
 }
 
-const escape = "\x1b"
-
-// A terminal sends Alt as Esc and then the key.
-fn alt(key: Str) -> Text { "{escape}{key}" }
-
 test "Alt-Backspace in a form cuts a word, and changes nothing else" with scenarios {
   on_machine(() => {
     process = open("day.json")
-    press(process, "jjjjjj\r{alt("\x7f")}budget\r", "Hiring budget")
+    press(process, "jjjjjj\r{alt(backspace)}budget\r", "Hiring budget")
     expect quit(process) == 0
     expect saved("day.json") == storage.decode(offsite.replace("Hiring plan", "Hiring budget"))
   })
@@ -716,7 +718,7 @@ test "in a form, no Alt key closes it, leaves its field or changes the agenda" w
       expect (key, screen_after(process, key).contains("Esc cancel")) == (key, true)
 
       // End and Ctrl-U clear the field, whatever the key did to its text.
-      expect (key, screen_after(process, "\x1b[F\x15Mine").contains("Title     Mine "))
+      expect (key, screen_after(process, "{end}{ctrl_u}Mine").contains("Title     Mine "))
         == (key, true)
       expect screen(process).count("Mine") == 1
     }
@@ -827,12 +829,12 @@ test "however I leave, my changed agenda is in my file or I'm told where it is" 
       :out_of_reach => rename("drive", "unplugged")
     }
 
-    left = read_file("drive/day.json")
+    left_behind = read_file("drive/day.json")
     if work is :last_moment { process.type_text("J") }
     wait(50ms)
     match exit {
       :q => process.type_text("q")
-      :ctrl_c => process.type_text("\x03")
+      :ctrl_c => process.type_text(ctrl_c)
       :term => process.signal(:term)
       :hangup => process.signal(:hup)
     }
@@ -856,7 +858,7 @@ test "however I leave, my changed agenda is in my file or I'm told where it is" 
     }
 
     if is_rescued or work is :nothing {
-      expect read_file("drive/day.json") == left
+      expect read_file("drive/day.json") == left_behind
     } else {
       expect saved("drive/day.json") == on_screen
     }

@@ -1,9 +1,5 @@
 import random
-import ./samples { at }
-
-fn need(shortest: Minutes, ideal: Minutes, priority: Priority = 3) -> Need {
-  Need { shortest, ideal, priority }
-}
+import ./samples { at, need }
 
 // Returns the minutes in a stretch from 09:00, before rounding and after it.
 fn before_and_after(needs: [Need], room: Minutes) -> (List<Minutes>, List<Minutes>) {

@@ -1,6 +1,13 @@
 // Short ways to write an agenda in a test.
 import ./agenda { Agenda, Fixed, Item, Meeting, Priority, Title, Topic }
 import ./clock { Length, Time }
+import ./sharing { Minutes, Need }
+import ./storage
+
+// The sample day's file.
+pub const offsite: [u8] = embed "../examples/offsite.json"
+
+pub fn sample_day() -> Agenda { storage.decode(offsite) }
 
 pub fn at(hour: Int, minute: Int = 0) -> Time { hour * 60 + minute }
 
@@ -20,6 +27,10 @@ pub fn fixed(take title: Title, start: Time, minutes: Length, depth: Size = 0) -
 }
 
 pub fn session(take title: Title, depth: Size = 0) -> Item { Item { title, kind: :session, depth } }
+
+pub fn need(shortest: Minutes, ideal: Minutes, priority: Priority = 3) -> Need {
+  Need { shortest, ideal, priority }
+}
 
 // A meeting from 09:00 to 12:00.
 pub fn morning(take items: List<Item>) -> Agenda { until(at(12), items) }

@@ -1,6 +1,4 @@
-fn need(shortest: Minutes, ideal: Minutes, priority: Priority = 3) -> Need {
-  Need { shortest, ideal, priority }
-}
+import ./samples { need }
 
 test "with room to spare, nothing grows past its ideal length" {
   expect stretch_out([need(10, 20), no_need, need(5, 5)], 60) == [20, 0, 5]

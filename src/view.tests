@@ -1,14 +1,10 @@
 // A Session runs the view with no terminal.
 import ./agenda { Agenda, Item }
-import ./samples { Sketch, at, fixed, morning, session, sketched, topic, until }
-import ./storage
-
-const up = "\x1b[A"
-const down = "\x1b[B"
-const home = "\x1b[H"
-const end = "\x1b[F"
-const page_up = "\x1b[5~"
-const page_down = "\x1b[6~"
+import ./keystrokes {
+  backspace, ctrl_u, delete, down, end, escape, home, left, page_down, page_up, right, shift_down,
+  shift_tab, shift_up, up,
+}
+import ./samples { Sketch, at, fixed, morning, sample_day, session, sketched, topic, until }
 
 // An organizer at her terminal.
 type Desk { app: App, terminal: ui.Session }
@@ -80,18 +76,18 @@ test "any agenda can be drawn at any size" (sketches: List<Sketch>, columns: u8,
 test "a topic that's moved past a fixed item is timed in its new stretch" {
   var desk = Desk(crowded())
   expect ui.highlighted_text(desk.press("jjj")).contains("doesn't fit")
-  expect ui.highlighted_text(desk.press("JJ\x1b[1;2B")).contains("10:30–11:10   40   Pricing")
+  expect ui.highlighted_text(desk.press("JJ{shift_down}")).contains("10:30–11:10   40   Pricing")
 }
 
 test "each arrow and editing key does what its letter does" {
   (letter, other) = each(
     ("k", up),
     ("j", down),
-    ("K", "\x1b[1;2A"),
-    ("J", "\x1b[1;2B"),
-    ("l", "\x1b[C"),
-    ("h", "\x1b[D"),
-    ("d", "\x1b[3~"),
+    ("K", shift_up),
+    ("J", shift_down),
+    ("l", right),
+    ("h", left),
+    ("d", delete),
     ("e", "\r"),
     ("+", "="),
   )
@@ -229,7 +225,7 @@ test "items are added and deleted at the selection" {
   var desk = Desk([topic("A"), topic("B"), topic("C"), topic("D")])
   _ = desk.press("jaNew\r")
   expect desk.items().map(item => item.title) == ["A", "B", "New", "C", "D"]
-  expect ui.highlighted_text(desk.press("\x1b[3~")).contains("  C  ")
+  expect ui.highlighted_text(desk.press(delete)).contains("  C  ")
 }
 
 test "a mistake keeps the form open at its field, and Esc drops the form" {
@@ -237,8 +233,8 @@ test "a mistake keeps the form open at its field, and Esc drops the form" {
   expect desk.press("a\r").text().contains("It needs a title.")
   expect desk.press("A\t10\t11\t6\r").text().contains("more than the ideal 10")
   expect desk.terminal.focused_name() == "shortest"
-  expect desk.press("\x7f\r").text().contains("A priority is 1 to 5.")
-  expect not desk.press("\x1b").text().contains("New topic") and desk.items().is_empty()
+  expect desk.press("{backspace}\r").text().contains("A priority is 1 to 5.")
+  expect not desk.press(escape).text().contains("New topic") and desk.items().is_empty()
 }
 
 test "editing a topic leaves it nested and parked" {
@@ -259,18 +255,18 @@ test "retitling an item changes nothing else about it" {
 test "a nested fixed item keeps its session, unless its new time takes it past another" {
   items: List<Item> = [session("S"), fixed("Call", at(10), 30, depth: 1), topic("A", depth: 1)]
   var desk = Desk(items + [fixed("Lunch", at(11), 30)])
-  _ = desk.press("je\t\x159:45\r")
+  _ = desk.press("je\t{ctrl_u}9:45\r")
   expect desk.items()[1] == fixed("Call", at(9, 45), 30, depth: 1)
-  _ = desk.press("{end}e\t\x159\r")
+  _ = desk.press("{end}e\t{ctrl_u}9\r")
   expect desk.items()[1] == fixed("Lunch", at(9), 30, depth: 1) and desk.app.selected == 1
-  _ = desk.press("e\t\x1511\r")
+  _ = desk.press("e\t{ctrl_u}11\r")
   expect desk.items()[2] == fixed("Lunch", at(11), 30, depth: 1) and desk.app.selected == 2
 }
 
 test "keys in a form don't reach the board behind it" {
   var desk = Desk([topic("A"), session("S"), topic("B")])
   _ = desk.press("je")
-  _ = desk.press(each(up, down, end, home, page_up, page_down, "\x1b[3~", "\x1b[1;2B", "\x1b[C"))
+  _ = desk.press(each(up, down, end, home, page_up, page_down, delete, shift_down, right))
   expect desk.app.selected == 1 and desk.items() == [topic("A"), session("S"), topic("B")]
 }
 
@@ -287,24 +283,25 @@ test "a fixed item takes its place among the others by its time" {
   var desk = Desk([topic("A"), fixed("Call", at(10), 30), topic("B")])
   _ = desk.press("{end}fCoffee\t9:30\t10\r")
   expect desk.items().map(item => item.title) == ["A", "Coffee", "Call", "B"]
-  expect ui.highlighted_text(desk.press("e\t\x1511am\r")).contains("11:00–11:10   10   ◆ Coffee")
+  expect ui.highlighted_text(desk.press("e\t{ctrl_u}11am\r"))
+    .contains("11:00–11:10   10   ◆ Coffee")
   expect desk.items().map(item => item.title) == ["A", "Call", "Coffee", "B"]
 }
 
 test "a fixed item that clashes is refused, and can be corrected" {
   var desk = Desk([fixed("Call", at(10), 30)])
   expect desk.press("fLunch\t10:15\t2h\r").text().contains("“Lunch” would be outside")
-  expect desk.press("\x1560\r").text().contains("“Call” and “Lunch” would overlap.")
+  expect desk.press("{ctrl_u}60\r").text().contains("“Call” and “Lunch” would overlap.")
   expect desk.items().size == 1
-  _ = desk.press("\x1b[Z\x1511\r")
+  _ = desk.press("{shift_tab}{ctrl_u}11\r")
   expect desk.items() == [fixed("Call", at(10), 30), fixed("Lunch", at(11), 60)]
 }
 
 test "the meeting's hours can change, but can't leave a fixed item out" {
   var desk = Desk([fixed("Call", at(10), 30)])
-  expect desk.press("m\t\t\x159\r").text().contains("It has to end after it starts.")
-  expect desk.press("\x1510:29\r").text().contains("“Call” would be outside")
-  expect desk.press("\x1524:00\r").text().contains("10:30–24:00  810   Free time")
+  expect desk.press("m\t\t{ctrl_u}9\r").text().contains("It has to end after it starts.")
+  expect desk.press("{ctrl_u}10:29\r").text().contains("“Call” would be outside")
+  expect desk.press("{ctrl_u}24:00\r").text().contains("10:30–24:00  810   Free time")
 }
 
 test "the handout and the help can be read, and keys there don't change the agenda" {
@@ -312,7 +309,7 @@ test "the handout and the help can be read, and keys there don't change the agen
   expect desk.press("vdJ").text().contains("10:30–11:30  Hiring (60 min)")
   expect desk.press("w").text().contains("Written.")
   expect desk.press("?d").text().contains("changes are saved as you go")
-  expect desk.press("\x1b").text().contains("doesn't fit") and desk.items() == crowded()
+  expect desk.press(escape).text().contains("doesn't fit") and desk.items() == crowded()
 }
 
 test "the key that opens a page closes it again" {
@@ -358,8 +355,8 @@ const gestures: List<Text> = [
   "fEarly\t9:15\t20\r",
   "fLate\t11:30\t30\r",
   "e!\r",
-  "e\t\x1511\r",
-  "m\t\t\x1511:45\r",
+  "e\t{ctrl_u}11\r",
+  "m\t\t{ctrl_u}11:45\r",
 ]
 
 // Each key draws the screen, so these are kept short enough for the test to be quick.
@@ -375,7 +372,7 @@ test "no keys cause a panic, and undo always leads back to the start" (
   var desk = Desk(start.items)
   for choice in choices {
     _ = desk.press(gestures[Int(choice) % gestures.size])
-    _ = desk.press("\x1b")  // This closes a form that was refused.
+    _ = desk.press(escape)  // This closes a form that was refused.
     expect desk.app.selected < max(desk.items().size, 1)
   }
 
@@ -389,10 +386,6 @@ test "titles stay readable on a narrow screen, and near their lengths on a wide 
   expect narrow.press("").text().contains("60 min, but needs at least 70")
   expect wide.press("").text().lines().all(line => line.char_count() <= max_board_width)
 }
-
-const offsite: [u8] = embed "../examples/offsite.json"
-
-fn sample_day() -> Agenda { storage.decode(offsite) }
 
 fn Desk.select(edit self, title: Str) {
   position = @items().find_where(item => item.title == title) else panic("there's no {title}")
@@ -437,7 +430,7 @@ test "t can take a topic where another loses its place, and Esc changes nothing"
   desk.select("Next year's goals")
   expect listed(desk.press("t"))
     == ["13:30–15:00  gets 50 min, no time for Demos", "*15:30–17:00  gets 50 min, others lose 30"]
-  expect listed(desk.press("\x1b")).is_empty() and desk.app.day.agenda == sample_day()
+  expect listed(desk.press(escape)).is_empty() and desk.app.day.agenda == sample_day()
   expect desk.press("u").text().contains(" There's nothing to undo.\n")
 
   _ = desk.press("tk\r")
@@ -472,7 +465,7 @@ test "the best stretch spares the higher priorities" {
   expect listed(desk.press("t"))
     == ["09:00–10:00  gets 20 min, others lose 10", "*12:15–12:55  gets 30 min, others lose 30"]
 
-  _ = desk.press("\x1b")
+  _ = desk.press(escape)
   _ = desk.press("T")
   expect desk.sends("12:15–12:45  Legal (30 min)\n12:45–12:55  Social (10 min)")
   expect desk.selected_title() == "Legal"
@@ -544,7 +537,7 @@ test "a long list scrolls, and its choice stops at each end" {
 test "keys in the list don't reach the board behind it" {
   var desk = Desk(crowded())
   before = desk.press("jjt").runs()
-  expect desk.press(each("J", "d", "p", "1", "a", "t", "T", "u", "v", "?", "w", "\x1b[C")).runs()
+  expect desk.press(each("J", "d", "p", "1", "a", "t", "T", "u", "v", "?", "w", right)).runs()
     == before
 }
 
@@ -588,7 +581,7 @@ test "T serves the highest priorities first, and the topics keep their order" {
 
   expect desk.selected_title() == "Cloud"
   expect listed(desk.press("t")) == ["*11:00–12:00  doesn't fit"]
-  _ = desk.press("\x1b")
+  _ = desk.press(escape)
   expect desk.press("T").text().contains("\n No room for 1 topic.\n")
   _ = desk.press("u")
   expect desk.items() == items
@@ -646,7 +639,7 @@ test "the status line says when T would find room, after every kind of change" {
 
   // At 100 minutes it's too long for any stretch.
   desk.select("Support backlog")
-  expect desk.press("e\t\x15100\t\x15100\r").text().contains("\n {proposal}")
+  expect desk.press("e\t{ctrl_u}100\t{ctrl_u}100\r").text().contains("\n {proposal}")
   expect desk.press("u").text().contains("\n T finds room for 1. {proposal}")
   expect desk.press("r").text().contains("\n {proposal}")
 }
@@ -774,11 +767,11 @@ fn expect_to_stay_in_fives(turns: [Turn]) {
     if desk.app.form?.answers.keys() is some(fields) {
       var typed = "Item"
       for index, field in fields[1..] {
-        typed.add("\t\x15")
+        typed.add("\t{ctrl_u}")
         if turn.answers[index] is some(number) { typed.add(answer_in_fives(field, number)) }
       }
 
-      _ = desk.press("{typed}\r\x1b")  // Esc closes a form that was refused.
+      _ = desk.press("{typed}\r{escape}")  // Esc closes a form that was refused.
     }
 
     for asked in desk.items().filter_map(item => item.topic()) {
@@ -867,10 +860,10 @@ test "T's count never stands in for a later notice" {
 
 test "a meeting can end at midnight, but not after it" {
   var desk = Desk.of(Agenda.blank())
-  _ = desk.press("m\t\x156pm\t\x15{each("12am", "12:00 AM", "0:00", "24:00")}\r")
+  _ = desk.press("m\t{ctrl_u}6pm\t{ctrl_u}{each("12am", "12:00 AM", "0:00", "24:00")}\r")
   expect desk.sends("18:00–24:00")
-  expect desk.press("m\t\t\x1512:30am\r").text().contains("It has to end after it starts.")
-  _ = desk.press("\x1b")
-  _ = desk.press("m\t\x1512am\t\x1512am\r")
+  expect desk.press("m\t\t{ctrl_u}12:30am\r").text().contains("It has to end after it starts.")
+  _ = desk.press(escape)
+  _ = desk.press("m\t{ctrl_u}12am\t{ctrl_u}12am\r")
   expect desk.sends("00:00–24:00")
 }
