@@ -1,51 +1,18 @@
 // These tests run the real main on a simulated machine, where waiting takes no time.
-import file_details
-import io
 import sim
 import system
-import extra/tui
 import server/scenarios {
-  CommandResult, HostProcess, becomes_true, read_file, run_command, set_disk_fault, start_command,
-  wait, write_file,
+  CommandResult, HostProcess, read_file, run_command, set_disk_fault, start_command, wait,
+  write_file,
 }
 import ./keystrokes {
   alt, backspace, ctrl_c, ctrl_u, ctrl_underscore, ctrl_w, delete, end, escape, home, left, pasted,
 }
+import ./machine {
+  first_title, ignore_case, link, make_unreadable, on_machine, open, press, quit, remove, rename,
+  saved, screen, screen_after,
+}
 import ./samples { Sketch, offsite, sketched, topic, until }
-
-fn on_machine(scene: fn()) {
-  scenarios.run(main, autostart: false, files: [("day.json", offsite)], scene)
-}
-
-fn screen(process: HostProcess) -> Text {
-  var pane = tui.Pane.new(80, 24, 0)
-  _ = pane.push(process.terminal_output().bytes)
-  pane.frame(0).text()
-}
-
-// Types the keys, and waits for the screen to show the text.
-fn press(process: HostProcess, keys: Str, expected: Str) {
-  process.type_text(keys)
-  expect becomes_true(2s, () => screen(process).contains(expected))
-}
-
-// Types the keys, and returns the screen once any save is over.
-fn screen_after(process: HostProcess, keys: Str) -> Text {
-  process.type_text(keys)
-  wait(1s)
-  screen(process)
-}
-
-fn open(arguments: Str) -> HostProcess {
-  process = start_command(arguments, has_terminal: true)
-  press(process, "", "quit")
-  process
-}
-
-fn quit(process: HostProcess) -> Int? {
-  process.type_text("q")
-  process.wait_for_exit(10s)
-}
 
 test "--print writes the timed agenda" with scenarios {
   on_machine(() => {
@@ -89,12 +56,6 @@ test "the terminal is put back after SIGTERM" with scenarios {
     expect process.wait_for_exit(10s) == 143 and process.terminal_output().contains("\x1b[?1049l")
   })
 }
-
-fn saved(path: Str) -> Agenda {
-  storage.decode(read_file(path) else panic("{path} is missing"))
-}
-
-fn first_title(path: Str) -> Text { saved(path).items[0].title }
 
 test "looking at an agenda writes nothing" with scenarios {
   on_machine(() => {
@@ -190,12 +151,11 @@ test "unsaved work outlasts the terminal, however many rescues came before" with
 test "an undo is saved like any other change, even back to a blank agenda" with scenarios {
   on_machine(() => {
     process = open("new.json")
-    process.type_text("aFirst\r")
-    wait(1s)
+    _ = screen_after(process, "aFirst\r")
     expect first_title("new.json") == "First"
     process.type_text("u")
     expect quit(process) == 0
-    expect storage.decode(read_file("new.json") else "") == Agenda.blank()
+    expect saved("new.json") == Agenda.blank()
   })
 }
 
@@ -220,17 +180,11 @@ test "a save that fails at any point is shown, and tried again" with scenarios {
   on_machine(() => {
     process = open("day.json")
     set_disk_fault(:error_after(each(0..8)), optional: true, checks_next_run: false)
-    process.type_text("J")
-    wait(1s)
-    expect screen(process).contains("Not saved") or first_title("day.json") == "Strategy"
+    expect screen_after(process, "J").contains("Not saved") or first_title("day.json") == "Strategy"
     set_disk_fault(:ok)
     wait(1s)
     expect not screen(process).contains("Not saved") and first_title("day.json") == "Strategy"
   })
-}
-
-fn rename(from: Path, to: Path) {
-  scenarios.main_host().run_function(() => io.rename(from, to))
 }
 
 test "a file that's out of reach for a while is saved when it's back" with scenarios {
@@ -281,7 +235,7 @@ test "the board, v, w and --print round alike, and the file isn't rounded" with 
     printed = run_command("day.json --print").stdout
     expect printed.ends_with("\n\n09:00–09:25  Budget (25 min)\n09:25–09:50  Legal (25 min)\n")
     expect read_file("timed-agenda.txt") == printed
-    expect storage.decode(read_file("day.json") else "") == plan
+    expect saved("day.json") == plan
   })
 }
 
@@ -333,10 +287,6 @@ test "w says when it can't write, and never replaces the agenda's own file" with
     press(open("day.json --out nowhere/mail.txt"), "w", "Not written")
     expect first_title("day.json") == "Welcome" and read_file("new.json") is none
   })
-}
-
-fn link(at: Path, to: Path) {
-  scenarios.main_host().run_function(() => file_details.make_symlink(to, at))
 }
 
 test "w knows the agenda's file by any of its names, whether or not it exists yet" with scenarios {
@@ -438,7 +388,7 @@ test "w replaces exactly the files that don't open as an agenda" (
 test "w leaves a file that it can't read, and says why" with scenarios {
   on_machine(() => {
     write_file("may.json", offsite)
-    scenarios.main_host().run_function(() => file_details.chmod("may.json", 0o200))
+    make_unreadable("may.json")
     press(open("day.json --out may.json"), "w", `Not written: "may.json": access is denied`)
     expect scenarios.read_file_bytes("may.json") == copy offsite
   })
@@ -456,8 +406,7 @@ test "w doesn't replace an agenda that another copy saves at the same time" with
     other = open("may.json")
     other.type_text("aMay\r")
     wait(Duration.from_ms(each(190..=210)))
-    writer.type_text("w")
-    wait(1s)
+    _ = screen_after(writer, "w")
     expect first_title(if quit(other) == 0 { "may.json" } else { "agenda-unsaved.json" }) == "May"
   })
 }
@@ -472,10 +421,7 @@ test "w looks again before it replaces a file, in case an agenda was copied ther
       _ = sim.pause_at_file_operation(
         operation,
         1m,
-        () => {
-          process.type_text("w")
-          wait(1s)
-        },
+        () => { _ = screen_after(process, "w") },
         _ => write_file("timed-agenda.txt", offsite),
       )
 
@@ -487,10 +433,6 @@ test "w looks again before it replaces a file, in case an agenda was copied ther
 
     expect late_refusals > 0
   })
-}
-
-fn ignore_case(is_ignored: Bool) {
-  scenarios.main_host().edit_disk(disk => disk.ignores_case = is_ignored)
 }
 
 test "w takes NEW.json for new.json on every disk, but not NEW.txt" with scenarios {
@@ -529,9 +471,8 @@ test "w refuses exactly when the two paths lead to one place, apart from case" w
     (file, file_place) = each(spellings)
     (out, out_place) = each(spellings)
     process = open("{file} --out {out}")
-    process.type_text("w")
-    wait(1s)
-    is_refused = screen(process).contains("Not written: --out names the agenda's own file.")
+    is_refused =
+      screen_after(process, "w").contains("Not written: --out names the agenda's own file.")
     expect is_refused == (file_place == out_place)
   })
 }
@@ -569,7 +510,7 @@ test "a field with only a direction mark is blank" with scenarios {
     press(process, "a{pasted("\u{200e}")}\r", "It needs a title.")
     press(process, "Demos\t{pasted("\u{200e}")}\r", "Everything fits.")
     expect quit(process) == 0
-    expect storage.decode(read_file("new.json") else "").items == [topic("Demos", 15, 30)]
+    expect saved("new.json").items == [topic("Demos", 15, 30)]
   })
 }
 
@@ -770,8 +711,6 @@ fn open_and_save_budget(path: Str) -> HostProcess {
   process
 }
 
-fn remove(path: Path) { scenarios.main_host().run_function(() => io.remove(path)) }
-
 test "quitting writes a deleted file again, but only if I changed something" with scenarios {
   on_machine(() => {
     editor = open_and_save_budget("day.json")
@@ -823,9 +762,7 @@ test "however I leave, my changed agenda is in my file or I'm told where it is" 
       :deleted => remove("drive/day.json")
       :replaced => write_file("drive/day.json", offsite)
       :emptied => write_file("drive/day.json", "")
-      :unreadable => {
-        scenarios.main_host().run_function(() => file_details.chmod("drive/day.json", 0o200))
-      }
+      :unreadable => make_unreadable("drive/day.json")
       :out_of_reach => rename("drive", "unplugged")
     }
 

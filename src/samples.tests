@@ -40,6 +40,40 @@ pub fn until(end: Time, take items: List<Item>) -> Agenda {
   Agenda(Meeting { title: "Morning", start: at(9), end }, items)
 }
 
+// A morning of these has an item in every state: ideal, cut, shortest, left out and parked.
+pub fn crowded() -> List<Item> {
+  [
+    topic("Welcome", 5, 10, 1),
+    session("Strategy"),
+    topic("Market", 20, 60, 2, depth: 1),
+    topic("Pricing", 40, 40, 4, depth: 1),
+    topic("Questions", 5, 20, 5, depth: 1),
+    fixed("Call", at(10), 30),
+    topic("Hiring", 30, 60),
+    topic("Office", is_parked: true),
+  ]
+}
+
+// Returns an outline whose second item is a session that holds this topic at three depths.
+pub fn nested(inside: Item) -> List<Item> {
+  [
+    topic("Before"),
+    session("Outer"),
+    session("Middle", 1),
+    session("Inner", 2),
+    Item { ..inside, depth: 3 },
+    fixed("Call", at(10), 30, depth: 3),
+    Item { ..inside, depth: 2 },
+    Item { ..inside, depth: 1 },
+    session("Next"),
+    topic("After", depth: 1),
+  ]
+}
+
+pub fn three_equals() -> List<Item> {
+  [topic("Budget", 10, 30), topic("Legal", 10, 30), topic("Hiring", 10, 30)]
+}
+
 // A generated item. Its numbers are folded into ranges that make a morning crowded.
 pub data Sketch { shape: Shape, first: u8, second: u8, priority: Priority, depth: u8 }
 pub type Shape = short_topic | long_topic | parked_topic | session | fixed

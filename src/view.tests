@@ -1,43 +1,12 @@
 // A Session runs the view with no terminal.
 import ./agenda { Agenda, Item }
+import ./desk { Desk, listed }
 import ./keystrokes {
   backspace, ctrl_u, delete, down, end, escape, home, left, page_down, page_up, right, shift_down,
   shift_tab, shift_up, up,
 }
-import ./samples { Sketch, at, fixed, morning, sample_day, session, sketched, topic, until }
-
-// An organizer at her terminal.
-type Desk { app: App, terminal: ui.Session }
-
-fn Desk.new(take items: List<Item>, size: (Int, Int) = (80, 24)) -> Desk {
-  Desk.of(morning(items), size)
-}
-
-fn Desk.of(take plan: Agenda, size: (Int, Int) = (80, 24)) -> Desk {
-  Desk { app: App(plan), terminal: ui.Session.new(size) }
-}
-
-fn Desk.press(edit self, keys: Str) -> tui.Frame {
-  @terminal.send_keys(keys)
-  edit state = @app
-  @terminal.render((edit provider) => with ui.View = edit provider {
-    show(edit state, _ => "Written.")
-  })
-}
-
-fn Desk.items(self) -> List<Item> { @app.day.agenda.items }
-
-fn crowded() -> List<Item> {
-  [
-    topic("Welcome", 5, 10, 1),
-    session("Strategy"),
-    topic("Market", 20, 60, 2, depth: 1),
-    topic("Pricing", 40, 40, 4, depth: 1),
-    topic("Questions", 5, 20, 5, depth: 1),
-    fixed("Call", at(10), 30),
-    topic("Hiring", 30, 60),
-    topic("Office", is_parked: true),
-  ]
+import ./samples {
+  Sketch, at, crowded, fixed, nested, sample_day, session, sketched, three_equals, topic, until,
 }
 
 test "the board shows what each item gets, and why" {
@@ -177,22 +146,6 @@ test "on a session, the keys for topics reach into its nested sessions, and no f
     _ = desk.press(keys)
     expect desk.items() == nested(changed)
   }
-}
-
-// Returns an outline whose second item is a session that holds this topic at three depths.
-fn nested(inside: Item) -> List<Item> {
-  [
-    topic("Before"),
-    session("Outer"),
-    session("Middle", 1),
-    session("Inner", 2),
-    Item { ..inside, depth: 3 },
-    fixed("Call", at(10), 30, depth: 3),
-    Item { ..inside, depth: 2 },
-    Item { ..inside, depth: 1 },
-    session("Next"),
-    topic("After", depth: 1),
-  ]
 }
 
 test "the lengths change by five minutes, and stop at each other" {
@@ -385,26 +338,6 @@ test "titles stay readable on a narrow screen, and near their lengths on a wide 
   expect narrow.press("").text().contains(" 09:10–09:55   45     Market           cut by 15\n")
   expect narrow.press("").text().contains("60 min, but needs at least 70")
   expect wide.press("").text().lines().all(line => line.char_count() <= max_board_width)
-}
-
-fn Desk.select(edit self, title: Str) {
-  position = @items().find_where(item => item.title == title) else panic("there's no {title}")
-  _ = @press("{home}{"j".repeat(position)}")
-}
-
-fn Desk.selected_title(self) -> Text { @items()[@app.selected].title }
-
-// Whether the agenda to send around has these lines, one after another.
-fn Desk.sends(self, lines: Str) -> Bool { handout.text(@app.day).contains("\n{lines}\n") }
-
-// Returns the lines of the list that are on the screen. A star marks the one that's chosen.
-fn listed(frame: tui.Frame) -> List<Text> {
-  shown = frame.text().replace("┃", "")  // This is the scroll bar.
-  boxed = shown.lines().filter_map(line => line.split_text("│").get(1))
-  boxed.filter(line => not line.is_blank() and not line.contains("Esc cancel")).map(line => {
-    is_chosen = ui.highlighted_text(frame).contains(line.trim())
-    "{if is_chosen { "*" } else { "" }}{line.trim()}"
-  })
 }
 
 test "t weighs a parked topic as if it weren't parked, and Enter brings it back" {
@@ -652,12 +585,6 @@ test "the key hints and the help give t and T" {
   expect page.contains(" t           take a topic") and page.contains(" T           find room")
 }
 
-// Returns the board's row for this item, with one space between its columns.
-fn Desk.row(edit self, title: Str) -> Text {
-  @select(title)
-  ui.highlighted_text(@press("")).words().list().join(" ")
-}
-
 test "the board gives the rounded times, and the lengths that follow from them" {
   var desk = Desk.of(sample_day())
   desk.select("Next year's goals")
@@ -667,10 +594,6 @@ test "the board gives the rounded times, and the lengths that follow from them" 
   expect desk.row("Product") == "14:20–15:00 40 ▾ Product"
   expect desk.row("Roadmap") == "14:20–15:00 40 Roadmap P1 40 ●────── 60 shortest"
   expect desk.row(each("Demos", "Support backlog")).ends_with("doesn't fit")
-}
-
-fn three_equals() -> List<Item> {
-  [topic("Budget", 10, 30), topic("Legal", 10, 30), topic("Hiring", 10, 30)]
 }
 
 test "the times are rounded again after a change, and one u gives back those before" {
@@ -845,11 +768,6 @@ test "at any size, T's report is whole if it could be, and otherwise it's counte
       expect (size, desk.resize(size).text()) == (size, expected.text())
     }
   }
-}
-
-fn Desk.resize(edit self, size: (Int, Int)) -> tui.Frame {
-  @terminal.resize(size)
-  @press("")
 }
 
 test "T's count never stands in for a later notice" {
