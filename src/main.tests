@@ -1,20 +1,10 @@
-// These tests run the real main on a simulated machine, where waiting takes no time.
-import sim
-import server/scenarios { CommandResult, read_file, run_command, start_command, wait, write_file }
-import ./keystrokes {
-  alt, backspace, ctrl_c, ctrl_u, ctrl_underscore, ctrl_w, delete, end, escape, home, left, pasted,
-}
-import ./machine { first_title, on_machine, open, press, quit, saved, screen, screen_after }
+// The command line and the terminal. These tests run the real main on a simulated machine.
+import server/scenarios { CommandResult, read_file, run_command, start_command, write_file }
+import ./keystrokes { ctrl_c }
+import ./machine { on_machine, open, press, quit, saved }
 import ./samples { offsite, topic, until }
 
-test "--print writes the timed agenda" with scenarios {
-  on_machine(() => {
-    printed = run_command("day.json --print")
-    expect printed.exit_code == 0 and printed.stdout.contains("12:30–13:30  Lunch (60 min)\n")
-    expect run_command("--print")
-      == CommandResult { exit_code: 1, stderr: "agenda: there's no agenda in agenda.json\n" }
-  })
-}
+// Opening a file.
 
 test "the screen opens on the file, and Ctrl-C isn't a success" with scenarios {
   on_machine(() => {
@@ -35,6 +25,25 @@ test "a file that isn't an agenda is left alone" with scenarios {
   })
 }
 
+test "a file whose title has a direction mark is refused and left alone" with scenarios {
+  on_machine(() => {
+    marked = offsite.replace("Welcome", "\u{200e}Welcome")
+    write_file("day.json", marked)
+    expect start_command("day.json", has_terminal: true).wait_for_exit(10s) == 1
+    expect scenarios.read_file_bytes("day.json") == marked
+  })
+}
+
+test "a file that can't be read isn't taken for a blank agenda" with scenarios {
+  on_machine(() => {
+    write_file("plans/day.json", offsite)
+    process = start_command("plans", has_terminal: true)
+    expect process.wait_for_exit(10s) == 1 and not process.terminal_output().contains("q quit")
+  })
+}
+
+// The terminal.
+
 test "it says so if there's no terminal" with scenarios {
   on_machine(() => {
     result = run_command("day.json")
@@ -50,34 +59,18 @@ test "the terminal is put back after SIGTERM" with scenarios {
   })
 }
 
-test "a file that can't be read isn't taken for a blank agenda" with scenarios {
+// Printing.
+
+test "--print writes the timed agenda" with scenarios {
   on_machine(() => {
-    write_file("plans/day.json", offsite)
-    process = start_command("plans", has_terminal: true)
-    expect process.wait_for_exit(10s) == 1 and not process.terminal_output().contains("q quit")
+    printed = run_command("day.json --print")
+    expect printed.exit_code == 0 and printed.stdout.contains("12:30–13:30  Lunch (60 min)\n")
+    expect run_command("--print")
+      == CommandResult { exit_code: 1, stderr: "agenda: there's no agenda in agenda.json\n" }
   })
 }
 
-test "the board, v, w and --print round alike, and the file isn't rounded" with scenarios {
-  on_machine(() => {
-    (budget, legal) = (topic("Budget", 12, 33), topic("Legal", 8, 41))
-    plan = until(samples.at(9, 50), [budget, legal])
-    write_file("day.json", storage.encode(until(plan.meeting.end, [legal, budget])))
-    process = open("day.json")
-    press(process, "J", "09:00–09:25   25   Budget")
-    press(process, "", "09:25–09:50   25   Legal")
-    press(process, "v", "09:00–09:25  Budget (25 min)\n 09:25–09:50  Legal (25 min)")
-    press(process, "w", "Wrote the timed agenda")
-    expect quit(process) == 0
-
-    printed = run_command("day.json --print").stdout
-    expect printed.ends_with("\n\n09:00–09:25  Budget (25 min)\n09:25–09:50  Legal (25 min)\n")
-    expect read_file("timed-agenda.txt") == printed
-    expect saved("day.json") == plan
-  })
-}
-
-test "rounding leaves the sample day as it was" with scenarios {
+test "--print gives every line of the sample day" with scenarios {
   on_machine(() => {
     expect run_command("day.json --print").stdout == """
       Product offsite
@@ -106,220 +99,21 @@ test "rounding leaves the sample day as it was" with scenarios {
   })
 }
 
-test "a pasted title is taken as it looks" with scenarios {
+test "the board, v, w and --print round alike, and the file isn't rounded" with scenarios {
   on_machine(() => {
-    process = open("new.json")
-    press(process, "a{pasted("\u{202a}Q3 \u{200e} budget\u{202c}")}\r", "Everything fits.")
-    expect quit(process) == 0 and first_title("new.json") == "Q3 budget"
-    expect run_command("new.json --print").stdout.contains("\n09:00–09:30  Q3 budget (30 min)\n")
-  })
-}
-
-test "a time and a length are taken as they look" with scenarios {
-  on_machine(() => {
-    process = open("new.json")
-    (start, length) = ("\u{200e}12:30\u{200e}", "6\u{200f}0")
-    entered = each("{start}\t{length}", "{pasted(start)}\t{pasted(length)}")
-    press(process, "fLunch\t{entered}\r", "Everything fits.")
+    (budget, legal) = (topic("Budget", 12, 33), topic("Legal", 8, 41))
+    plan = until(samples.at(9, 50), [budget, legal])
+    write_file("day.json", storage.encode(until(plan.meeting.end, [legal, budget])))
+    process = open("day.json")
+    press(process, "J", "09:00–09:25   25   Budget")
+    press(process, "", "09:25–09:50   25   Legal")
+    press(process, "v", "09:00–09:25  Budget (25 min)\n 09:25–09:50  Legal (25 min)")
+    press(process, "w", "Wrote the timed agenda")
     expect quit(process) == 0
-    expect run_command("new.json --print").stdout.contains("\n12:30–13:30  Lunch (60 min)\n")
-  })
-}
 
-test "a field with only a direction mark is blank" with scenarios {
-  on_machine(() => {
-    process = open("new.json")
-    press(process, "a{pasted("\u{200e}")}\r", "It needs a title.")
-    press(process, "Demos\t{pasted("\u{200e}")}\r", "Everything fits.")
-    expect quit(process) == 0
-    expect saved("new.json").items == [topic("Demos", 15, 30)]
-  })
-}
-
-test "a file whose title has a direction mark is refused and left alone" with scenarios {
-  on_machine(() => {
-    marked = offsite.replace("Welcome", "\u{200e}Welcome")
-    write_file("day.json", marked)
-    expect start_command("day.json", has_terminal: true).wait_for_exit(10s) == 1
-    expect scenarios.read_file_bytes("day.json") == marked
-  })
-}
-
-const direction_marks =
-  "\u{61c}\u{200e}\u{200f}\u{202a}\u{202b}\u{202c}\u{202d}\u{202e}\u{2066}\u{2067}\u{2068}\u{2069}"
-
-// Some of these share their first bytes with a direction mark.
-const answers: List<Text> = ["", " ", "2", "45", "11:30", "A  B", "ب–日\u{200d}", "Z\n"]
-
-const editing_keys: List<Text> = [
-  "\t",
-  "\r",
-  backspace,
-  delete,
-  left,
-  home,
-  ctrl_w,
-  ctrl_underscore,
-]
-
-// An answer that's typed or pasted, and the key after it. Its numbers are folded into range.
-data Stroke { answer: u8, is_pasted: Bool, marks: List<(u8, u8)>, key: u8 }
-type FewStrokes = List<Stroke> where it.size <= 12
-
-fn Stroke.keys(self, has_marks: Bool) -> Text {
-  var chars = answers[Int(@answer) % answers.size].char_list()
-  marks = direction_marks.char_list()
-  if has_marks {
-    for (at, mark) in @marks {
-      chars.insert(Int(at) % (chars.size + 1), marks[Int(mark) % marks.size])
-    }
-  }
-
-  text = Text.from_chars(chars)
-  (if @is_pasted { pasted(text) } else { text }) + editing_keys[Int(@key) % editing_keys.size]
-}
-
-test "any form gives the same result with direction marks as without them" (
-  form_choice: u8,
-  strokes: FewStrokes,
-) with scenarios {
-  set_time_limit(120s)
-  opening = ["a", "s", "f", "m", "e"][Int(form_choice) % 5]
-  on_machine(() => {
-    write_file("marked.json", offsite)
-    (plain, marked) = (open("day.json"), open("marked.json"))
-    plain.type_text(opening + strokes.map(stroke => stroke.keys(false)).join(""))
-    marked.type_text(opening + strokes.map(stroke => stroke.keys(true)).join(""))
-    for keys in ["", "\r"] {
-      for process in [plain, marked] { process.type_text(keys) }
-      wait(1s)
-      expect screen(marked) == screen(plain) and read_file("marked.json") == read_file("day.json")
-    }
-  })
-}
-
-test "a mark that arrives a byte at a time is still left out" with scenarios {
-  on_machine(() => {
-    process = open("new.json")
-    for byte in "aQ\u{200e}3–\r".bytes {
-      process.type_bytes([byte])
-      wait(300ms)
-    }
-
-    expect quit(process) == 0 and first_title("new.json") == "Q3–"
-  })
-}
-
-test "Alt-Backspace in a form cuts a word, and changes nothing else" with scenarios {
-  on_machine(() => {
-    process = open("day.json")
-    press(process, "jjjjjj\r{alt(backspace)}budget\r", "Hiring budget")
-    expect quit(process) == 0
-    expect saved("day.json") == storage.decode(offsite.replace("Hiring plan", "Hiring budget"))
-  })
-}
-
-test "Alt keys leave a form open with its text, and Esc alone closes it" with scenarios {
-  on_machine(() => {
-    process = open("day.json")
-    board = screen(process)
-    form = screen_after(process, "aBudget review")
-    expect form.contains("Budget review")
-    for key in ["b", "f", "\r"] { expect screen_after(process, alt(key)) == form }
-    expect screen_after(process, escape) == board
-  })
-}
-
-test "Alt-D deletes nothing on the board, in the list of t or in a form" with scenarios {
-  on_machine(() => {
-    process = open("day.json")
-    before = screen_after(process, each("", "t", "\r"))
-    expect screen_after(process, alt("d")) == before
-    expect scenarios.read_file_bytes("day.json") == copy offsite
-  })
-}
-
-// Every key that's one byte, Esc among them, some that are longer, and the named keys in both of
-// the ways that terminals send them with Alt.
-fn alt_keys() -> List<Text> {
-  var keys = List.filled_by(128, code => "{Char(u8(code))}") + ["é", "日", "\u{200e}"]
-  var modified = List<Text>()
-  for letter in "ABCDFHZ".chars {
-    keys += ["\x1b[{letter}", "\x1b[1;2{letter}"]
-    modified += ["\x1b[1;3{letter}", "\x1b[1;4{letter}"]
-  }
-
-  for letter in "ABCDFHMP".chars { keys.push("\x1bO{letter}") }
-  for number in 1..=8 {
-    keys.push("\x1b[{number}~")
-    modified.push("\x1b[{number};3~")
-  }
-
-  keys.map(key => alt(key)) + modified
-}
-
-test "outside a form, no Alt key does anything" with scenarios {
-  set_time_limit(120s)
-  on_machine(() => {
-    // The long title lets the page of v scroll.
-    write_file("day.json", offsite.replace("Welcome", "Welcome, all! ".repeat(20).trim()))
-    process = open("day.json")
-    file = read_file("day.json")
-    before = screen_after(process, each("jjju", "jjjt", "jjjtk", "v", "?"))
-    for key in alt_keys() { expect (key, screen_after(process, key)) == (key, before) }
-    expect read_file("day.json") == file and read_file("timed-agenda.txt") is none
-    expect screen_after(process, escape) != before
-  })
-}
-
-test "in a form, no Alt key closes it, leaves its field or changes the agenda" with scenarios {
-  set_time_limit(120s)
-  on_machine(() => {
-    process = open("day.json")
-    process.type_text(each("a", "s", "f", "m", "e"))
-    for key in alt_keys() {
-      expect (key, screen_after(process, key).contains("Esc cancel")) == (key, true)
-
-      // End and Ctrl-U clear the field, whatever the key did to its text.
-      expect (key, screen_after(process, "{end}{ctrl_u}Mine").contains("Title     Mine "))
-        == (key, true)
-      expect screen(process).count("Mine") == 1
-    }
-
-    expect scenarios.read_file_bytes("day.json") == copy offsite
-  })
-}
-
-test "an Esc counts as Alt only if the next key follows within 50 ms" with scenarios {
-  on_machine(() => {
-    process = open("day.json")
-    press(process, "Je", "Edit topic")
-    wait(each(0ms, 170ms, 1s))  // The save that's due may come between the two.
-    gap = each(1ms, 45ms, 55ms)
-    process.type_text(escape)
-    wait(gap)
-    next = each("k", escape, alt("k"), "\u{200e}")
-    expect screen_after(process, next).contains("Edit topic") == (gap < 50ms)
-  })
-}
-
-test "an Esc and a key that both come during a slow save never save the form" with scenarios {
-  on_machine(() => {
-    process = open("day.json")
-    (_, paused) = sim.pause_at_file_operation(
-      1,
-      1m,
-      () => { _ = screen_after(process, "JaUnwanted") },
-      _ => {
-        for key in [escape, "\r"] {
-          process.type_text(key)
-          wait(200ms)
-        }
-      },
-    )
-
-    wait(1s)
-    expect paused is not none
-    expect not saved("day.json").items.any(item => item.title == "Unwanted")
+    printed = run_command("day.json --print").stdout
+    expect printed.ends_with("\n\n09:00–09:25  Budget (25 min)\n09:25–09:50  Legal (25 min)\n")
+    expect read_file("timed-agenda.txt") == printed
+    expect saved("day.json") == plan
   })
 }
