@@ -18,7 +18,7 @@ test "the meeting's form reads back as that meeting" (first: Time, second: Time)
   expect of_meeting(meeting).meeting() == meeting
 }
 
-test "a topic may have no slack, and half of an odd ideal length is rounded up" {
+test "a topic may have no slack, whether its Shortest is typed or blank" {
   expect filled(:topic, ["A", "20", "20", "5"]).topic()
     == Topic { shortest: 20, ideal: 20, priority: 5 }
   expect filled(:topic, ["A", "1", " ", " "]).topic()
