@@ -1,11 +1,14 @@
-// A Session runs the view with no terminal.
-import ./agenda { Agenda, Item }
+// The board, the other pages and the keys that act at once. entering.tests has the forms,
+// lengths.tests the lengths, and finding_room.tests t and T.
+import ./agenda { Item }
 import ./desk { Desk }
 import ./keystrokes {
-  backspace, ctrl_u, delete, down, end, escape, home, left, page_down, page_up, right, shift_down,
-  shift_tab, shift_up, up,
+  ctrl_u, delete, down, end, escape, home, left, page_down, page_up, right, shift_down, shift_up,
+  up,
 }
 import ./samples { Sketch, at, crowded, fixed, nested, session, sketched, topic }
+
+// The board.
 
 test "the board shows what each item gets, and why" {
   var desk = Desk(crowded())
@@ -25,6 +28,24 @@ test "the board shows what each item gets, and why" {
     """)
 }
 
+test "a blank agenda says how to begin" {
+  var desk = Desk([])
+  expect desk.press("").text().contains("Press a to add a topic")
+}
+
+test "titles stay readable on a narrow screen, and near their lengths on a wide one" {
+  var narrow = Desk(crowded(), (50, 20)), wide = Desk(crowded(), (200, 20))
+  expect narrow.press("").text().contains(" 09:10–09:55   45     Market           cut by 15\n")
+  expect narrow.press("").text().contains("60 min, but needs at least 70")
+  expect wide.press("").text().lines().all(line => line.char_count() <= max_board_width)
+}
+
+test "any agenda can be drawn at any size" (sketches: List<Sketch>, columns: u8, rows: u8) {
+  var desk = Desk(sketched(sketches).items, (Int(columns), Int(rows) % 40))
+  _ = desk.press("j")
+  _ = desk.press("tj")
+}
+
 test "the selection stays in the list, and on the screen" {
   var desk = Desk(List.filled_by(40, number => topic("Topic {number}.", 1, 2)), (80, 12))
   expect ui.highlighted_text(desk.press(up)).contains("Topic 0.")
@@ -34,17 +55,24 @@ test "the selection stays in the list, and on the screen" {
   expect ui.highlighted_text(desk.press("{home}{page_down}")).contains("Topic 10.")
 }
 
-test "any agenda can be drawn at any size" (sketches: List<Sketch>, columns: u8, rows: u8) {
-  var desk = Desk(sketched(sketches).items, (Int(columns), Int(rows) % 40))
-  _ = desk.press("j")
-  _ = desk.press("tj")
+// The other pages.
+
+test "the handout and the help can be read, and keys there don't change the agenda" {
+  var desk = Desk(crowded())
+  expect desk.press("vdJ").text().contains("10:30–11:30  Hiring (60 min)")
+  expect desk.press("w").text().contains("Written.")
+  expect desk.press("?d").text().contains("changes are saved as you go")
+  expect desk.press(escape).text().contains("doesn't fit") and desk.items() == crowded()
 }
 
-test "a topic that's moved past a fixed item is timed in its new stretch" {
+test "the key that opens a page closes it again" {
   var desk = Desk(crowded())
-  expect ui.highlighted_text(desk.press("jjj")).contains("doesn't fit")
-  expect ui.highlighted_text(desk.press("JJ{shift_down}")).contains("10:30–11:10   40   Pricing")
+  key = each("v", "?")
+  before = desk.press("").runs()
+  expect desk.press(key).runs() != before and desk.press(key).runs() == before
 }
+
+// Moving, adding and deleting.
 
 test "each arrow and editing key does what its letter does" {
   (letter, other) = each(
@@ -66,12 +94,10 @@ test "each arrow and editing key does what its letter does" {
   expect after != before and second.press("jj{other}").runs() == after
 }
 
-test "→ nests an item, and ← takes it out" {
-  var desk = Desk([session("S"), topic("A"), topic("B")])
-  _ = desk.press("jljl")
-  expect desk.items() == [session("S"), topic("A", depth: 1), topic("B", depth: 1)]
-  _ = desk.press("kh")
-  expect desk.items() == [session("S"), topic("B", depth: 1), topic("A")]
+test "a topic that's moved past a fixed item is timed in its new stretch" {
+  var desk = Desk(crowded())
+  expect ui.highlighted_text(desk.press("jjj")).contains("doesn't fit")
+  expect ui.highlighted_text(desk.press("JJ{shift_down}")).contains("10:30–11:10   40   Pricing")
 }
 
 test "a topic can be moved past its twin" {
@@ -89,15 +115,22 @@ test "fixed items can't pass each other, and the reason is shown until the next 
   expect desk.press("l").text().contains("There's no session above “Lunch”")
 }
 
-test "changes are undone and redone in order, until a new one is made" {
-  var desk = Desk([topic("A"), topic("B"), topic("C")])
-  _ = desk.press("JJu")
-  expect desk.items() == [topic("B"), topic("A"), topic("C")] and desk.app.selected == 1
-  expect desk.press("uu").text().contains("nothing to undo")
-  _ = desk.press("rr")
-  expect desk.items() == [topic("B"), topic("C"), topic("A")] and desk.app.selected == 2
-  expect desk.press("uKr").text().contains("nothing to redo")
+test "→ nests an item, and ← takes it out" {
+  var desk = Desk([session("S"), topic("A"), topic("B")])
+  _ = desk.press("jljl")
+  expect desk.items() == [session("S"), topic("A", depth: 1), topic("B", depth: 1)]
+  _ = desk.press("kh")
+  expect desk.items() == [session("S"), topic("B", depth: 1), topic("A")]
 }
+
+test "items are added and deleted at the selection" {
+  var desk = Desk([topic("A"), topic("B"), topic("C"), topic("D")])
+  _ = desk.press("jaNew\r")
+  expect desk.items().map(item => item.title) == ["A", "B", "New", "C", "D"]
+  expect ui.highlighted_text(desk.press(delete)).contains("  C  ")
+}
+
+// Priorities and parking.
 
 test "a higher priority changes which topic is proposed" {
   var desk = Desk(crowded())
@@ -146,64 +179,16 @@ test "on a session, the keys for topics reach into its nested sessions, and no f
   }
 }
 
-test "sessions and topics are typed in, with defaults for what's left blank" {
-  var desk = Desk([])
-  _ = desk.press("s  Big   plans \raquit?\t1h\t20\t1\raNext\t25\raLast\r")
-  expect desk.items() == [
-    session("Big plans"),
-    topic("quit?", 20, 60, 1, depth: 1),
-    topic("Next", 15, 25, depth: 1),
-    topic("Last", 15, 30, depth: 1),
-  ]
-}
+// Undo.
 
-test "items are added and deleted at the selection" {
-  var desk = Desk([topic("A"), topic("B"), topic("C"), topic("D")])
-  _ = desk.press("jaNew\r")
-  expect desk.items().map(item => item.title) == ["A", "B", "New", "C", "D"]
-  expect ui.highlighted_text(desk.press(delete)).contains("  C  ")
-}
-
-test "a mistake keeps the form open at its field, and Esc drops the form" {
-  var desk = Desk([])
-  expect desk.press("a\r").text().contains("It needs a title.")
-  expect desk.press("A\t10\t11\t6\r").text().contains("more than the ideal 10")
-  expect desk.terminal.focused_name() == "shortest"
-  expect desk.press("{backspace}\r").text().contains("A priority is 1 to 5.")
-  expect not desk.press(escape).text().contains("New topic") and desk.items().is_empty()
-}
-
-test "editing a topic leaves it nested and parked" {
-  var desk = Desk([session("S"), topic("A", depth: 1, is_parked: true)])
-  _ = desk.press("j\rB\t0\r")
-  expect desk.items() == [session("S"), topic("AB", 10, 200, depth: 1, is_parked: true)]
-}
-
-test "retitling an item changes nothing else about it" {
-  items = nested(topic("Inside", 7, 95, 1))
-  position = each(0..items.size)
-  var desk = Desk(items), expected = copy items
-  expected[position].title = "{items[position].title}!"
-  _ = desk.press("{"j".repeat(position)}e!\r")
-  expect desk.items() == expected and desk.app.form is none
-}
-
-test "a nested fixed item keeps its session, unless its new time takes it past another" {
-  items: List<Item> = [session("S"), fixed("Call", at(10), 30, depth: 1), topic("A", depth: 1)]
-  var desk = Desk(items + [fixed("Lunch", at(11), 30)])
-  _ = desk.press("je\t{ctrl_u}9:45\r")
-  expect desk.items()[1] == fixed("Call", at(9, 45), 30, depth: 1)
-  _ = desk.press("{end}e\t{ctrl_u}9\r")
-  expect desk.items()[1] == fixed("Lunch", at(9), 30, depth: 1) and desk.app.selected == 1
-  _ = desk.press("e\t{ctrl_u}11\r")
-  expect desk.items()[2] == fixed("Lunch", at(11), 30, depth: 1) and desk.app.selected == 2
-}
-
-test "keys in a form don't reach the board behind it" {
-  var desk = Desk([topic("A"), session("S"), topic("B")])
-  _ = desk.press("je")
-  _ = desk.press(each(up, down, end, home, page_up, page_down, delete, shift_down, right))
-  expect desk.app.selected == 1 and desk.items() == [topic("A"), session("S"), topic("B")]
+test "changes are undone and redone in order, until a new one is made" {
+  var desk = Desk([topic("A"), topic("B"), topic("C")])
+  _ = desk.press("JJu")
+  expect desk.items() == [topic("B"), topic("A"), topic("C")] and desk.app.selected == 1
+  expect desk.press("uu").text().contains("nothing to undo")
+  _ = desk.press("rr")
+  expect desk.items() == [topic("B"), topic("C"), topic("A")] and desk.app.selected == 2
+  expect desk.press("uKr").text().contains("nothing to redo")
 }
 
 test "a deletion can be undone" {
@@ -213,51 +198,6 @@ test "a deletion can be undone" {
   expect desk.items().is_empty()
   _ = desk.press("uu")
   expect desk.items() == [topic("A"), topic("B")]
-}
-
-test "a fixed item takes its place among the others by its time" {
-  var desk = Desk([topic("A"), fixed("Call", at(10), 30), topic("B")])
-  _ = desk.press("{end}fCoffee\t9:30\t10\r")
-  expect desk.items().map(item => item.title) == ["A", "Coffee", "Call", "B"]
-  expect ui.highlighted_text(desk.press("e\t{ctrl_u}11am\r"))
-    .contains("11:00–11:10   10   ◆ Coffee")
-  expect desk.items().map(item => item.title) == ["A", "Call", "Coffee", "B"]
-}
-
-test "a fixed item that clashes is refused, and can be corrected" {
-  var desk = Desk([fixed("Call", at(10), 30)])
-  expect desk.press("fLunch\t10:15\t2h\r").text().contains("“Lunch” would be outside")
-  expect desk.press("{ctrl_u}60\r").text().contains("“Call” and “Lunch” would overlap.")
-  expect desk.items().size == 1
-  _ = desk.press("{shift_tab}{ctrl_u}11\r")
-  expect desk.items() == [fixed("Call", at(10), 30), fixed("Lunch", at(11), 60)]
-}
-
-test "the meeting's hours can change, but can't leave a fixed item out" {
-  var desk = Desk([fixed("Call", at(10), 30)])
-  expect desk.press("m\t\t{ctrl_u}9\r").text().contains("It has to end after it starts.")
-  expect desk.press("{ctrl_u}10:29\r").text().contains("“Call” would be outside")
-  expect desk.press("{ctrl_u}24:00\r").text().contains("10:30–24:00  810   Free time")
-}
-
-test "the handout and the help can be read, and keys there don't change the agenda" {
-  var desk = Desk(crowded())
-  expect desk.press("vdJ").text().contains("10:30–11:30  Hiring (60 min)")
-  expect desk.press("w").text().contains("Written.")
-  expect desk.press("?d").text().contains("changes are saved as you go")
-  expect desk.press(escape).text().contains("doesn't fit") and desk.items() == crowded()
-}
-
-test "the key that opens a page closes it again" {
-  var desk = Desk(crowded())
-  key = each("v", "?")
-  before = desk.press("").runs()
-  expect desk.press(key).runs() != before and desk.press(key).runs() == before
-}
-
-test "a blank agenda says how to begin" {
-  var desk = Desk([])
-  expect desk.press("").text().contains("Press a to add a topic")
 }
 
 // What can be pressed on the board, with whole forms among the single keys.
@@ -314,21 +254,4 @@ test "no keys cause a panic, and undo always leads back to the start" (
 
   _ = desk.press("u".repeat(choices.size))
   expect desk.app.day.agenda == start
-}
-
-test "titles stay readable on a narrow screen, and near their lengths on a wide one" {
-  var narrow = Desk(crowded(), (50, 20)), wide = Desk(crowded(), (200, 20))
-  expect narrow.press("").text().contains(" 09:10–09:55   45     Market           cut by 15\n")
-  expect narrow.press("").text().contains("60 min, but needs at least 70")
-  expect wide.press("").text().lines().all(line => line.char_count() <= max_board_width)
-}
-
-test "a meeting can end at midnight, but not after it" {
-  var desk = Desk.of(Agenda.blank())
-  _ = desk.press("m\t{ctrl_u}6pm\t{ctrl_u}{each("12am", "12:00 AM", "0:00", "24:00")}\r")
-  expect desk.sends("18:00–24:00")
-  expect desk.press("m\t\t{ctrl_u}12:30am\r").text().contains("It has to end after it starts.")
-  _ = desk.press(escape)
-  _ = desk.press("m\t{ctrl_u}12am\t{ctrl_u}12am\r")
-  expect desk.sends("00:00–24:00")
 }
