@@ -123,10 +123,10 @@ fn as_in_handout(line: Str) -> Text? {
 }
 
 // With more items, the nesting could be deeper than a board has room to indent.
-type FewSketches = List<Sketch> where it.size <= 14
+type ShallowSketches = List<Sketch> where it.size <= 14
 
 test "any board has the same times and nesting as the agenda to send around" (
-  sketches: FewSketches,
+  sketches: ShallowSketches,
 ) {
   day = Timetable(sketched(sketches))
   expect drawn(day).filter_map(line => as_in_handout(line))

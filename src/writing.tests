@@ -109,7 +109,7 @@ test "only the letters A to Z are compared without their case" with scenarios {
 }
 
 // Ways to name a file, each with where it leads, in small letters. There's no folder named gone.
-const spellings: List<(Text, Text)> = [
+const path_spellings: List<(Text, Text)> = [
   ("plans/new.json", "plans/new.json"),
   ("/here/plans/NEW.json", "plans/new.json"),
   ("./PLANS//New.json", "plans/new.json"),
@@ -130,8 +130,8 @@ test "w refuses exactly when the two paths lead to one place, apart from case" w
     link("link", to: "folder/nEw.json")
     if each(false, true) { write_file("plans/new.json", offsite) }
 
-    (file, file_place) = each(spellings)
-    (out, out_place) = each(spellings)
+    (file, file_place) = each(path_spellings)
+    (out, out_place) = each(path_spellings)
     process = open("{file} --out {out}")
     is_refused =
       screen_after(process, "w").contains("Not written: --out names the agenda's own file.")
