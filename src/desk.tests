@@ -44,8 +44,10 @@ pub fn Desk.selected_title(self) -> Text { @items()[@app.selected].title }
 // Returns the board's row for this item, with one space between its columns.
 pub fn Desk.row(edit self, title: Str) -> Text {
   @select(title)
-  ui.highlighted_text(@press("")).words().list().join(" ")
+  single_spaced(ui.highlighted_text(@press("")))
 }
+
+pub fn single_spaced(text: Str) -> Text { text.words().list().join(" ") }
 
 // Whether the agenda to send around has these lines, one after another.
 pub fn Desk.sends(self, lines: Str) -> Bool { handout.text(@app.day).contains("\n{lines}\n") }

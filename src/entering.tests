@@ -1,6 +1,6 @@
 // Filling in the forms on the screen. form.tests has how their answers are read.
 import extra/term_ui as ui
-import ./agenda { Agenda, Item }
+import ./agenda { Agenda, Item, Meeting }
 import ./desk { Desk }
 import ./keystrokes {
   backspace, ctrl_u, delete, down, end, escape, home, page_down, page_up, right, shift_down,
@@ -81,6 +81,15 @@ test "a fixed item that clashes is refused, and can be corrected" {
   expect desk.items().size == 1
   _ = desk.press("{shift_tab}{ctrl_u}11\r")
   expect desk.items() == [fixed("Call", at(10), 30), fixed("Lunch", at(11), 60)]
+}
+
+test "as a fixed item's start, 12am is the midnight that begins the day" {
+  var desk = Desk.of(Agenda(Meeting { title: "Party", start: at(18), end: at(24) }, []))
+  refused = desk.press("fToast\t12am\t1h\r").text()
+  expect refused.contains("“Toast” would be outside the meeting's hours.")
+  expect refused.contains("New fixed item") and desk.items().is_empty()
+  _ = desk.press("{shift_tab}{ctrl_u}11pm\r")
+  expect desk.row("Toast") == "23:00–24:00 60 ◆ Toast fixed"
 }
 
 // The meeting's hours.

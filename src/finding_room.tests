@@ -2,7 +2,7 @@
 import extra/tui
 import ./agenda { Agenda, Item }
 import ./clock
-import ./desk { Desk, listed }
+import ./desk { Desk, listed, single_spaced }
 import ./handout
 import ./keystrokes { ctrl_u, down, end, escape, right, up }
 import ./samples { at, crowded, fixed, sample_day, session, three_equals, topic, until }
@@ -298,7 +298,7 @@ test "T counts the topics that it moved if the screen can't name them all" {
   expect all_fit.press("T").text().contains("\n Moved 40 topics.\n")
 
   var twenty = Desk.of(day_of_reports(20, 1))
-  shown = twenty.press("T").text().words().list().join(" ")
+  shown = single_spaced(twenty.press("T").text())
   expect shown.contains("Moved Report from regional office 1 to 10:00, ")
   expect shown.contains("office 20 to 11:35. No room for 1 topic.")
 }

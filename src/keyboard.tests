@@ -139,6 +139,14 @@ test "Alt-Backspace in a form cuts a word, and changes nothing else" with scenar
   })
 }
 
+test "in a form, Alt-B and Alt-F move by a word, and Alt-D cuts one" with scenarios {
+  on_machine(() => {
+    process = open("new.json")
+    press(process, "aBudget review{alt("b")}{alt("d")}plan{home}{alt("f")}s\r", "Everything fits.")
+    expect quit(process) == 0 and saved("new.json").items == [topic("Budgets plan", 15, 30)]
+  })
+}
+
 test "Alt keys leave a form open with its text, and Esc alone closes it" with scenarios {
   on_machine(() => {
     process = open("day.json")

@@ -1,7 +1,7 @@
 // The lengths that the keys and the forms give a topic, and the rounded times that follow.
-import ./agenda { Item }
+import ./agenda { Agenda, Item, Meeting }
 import ./clock
-import ./desk { Desk }
+import ./desk { Desk, single_spaced }
 import ./form
 import ./keystrokes { ctrl_u, escape }
 import ./samples { at, fixed, sample_day, three_equals, topic, until }
@@ -16,6 +16,15 @@ test "the lengths change by five minutes, and stop at each other" {
   expect desk.items() == [topic("A", 12, 12)]
   _ = desk.press("[[[[")
   expect desk.items() == [topic("A", 5, 12)]
+}
+
+test "+ stops at a whole day, and one u undoes the step that got there" {
+  whole_day = Meeting { title: "Marathon", start: at(0), end: at(24) }
+  var desk = Desk.of(Agenda(whole_day, [topic("Workshop", 60, 1438, 3)]))
+  _ = desk.press("++")
+  expect desk.row("Workshop") == "00:00–24:00 1440 Workshop P3 60 ━━━━━━● 1440 ideal"
+  board = desk.press("u").text().cut_text("\n\n").0
+  expect single_spaced(board.cut_last('\n').1 else "") == "23:58–24:00 2 Free time"
 }
 
 test "a typed Shortest is kept, and [ stops at 5 and leaves less alone" {

@@ -99,6 +99,22 @@ test "--print gives every line of the sample day" with scenarios {
   })
 }
 
+test "--print refuses a file whose fixed items are out of order, and says which" with scenarios {
+  on_machine(() => {
+    write_file("day.json", concat([
+      `{"meeting": {"title": "Day", "start": 540, "end": 1020}, "items": [`,
+      `{"title": "Lunch", "kind": {"fixed": {"start": 750, "minutes": 60}}},`,
+      `{"title": "Call", "kind": {"fixed": {"start": 600, "minutes": 30}}}]}`,
+    ]))
+
+    reason = "“Lunch” can't come before “Call”, which starts earlier."
+    expect run_command("day.json --print") == CommandResult {
+      exit_code: 1,
+      stderr: "agenda: \"day.json\" isn't a valid agenda: {reason}\n",
+    }
+  })
+}
+
 test "the board, v, w and --print round alike, and the file isn't rounded" with scenarios {
   on_machine(() => {
     (budget, legal) = (topic("Budget", 12, 33), topic("Legal", 8, 41))

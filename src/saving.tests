@@ -7,7 +7,7 @@ import ./machine {
   first_title, make_unreadable, on_machine, open, press, quit, remove, rename, saved, screen,
   screen_after,
 }
-import ./samples { offsite, topic }
+import ./samples { offsite, sample_day, topic }
 import ./storage
 
 fn has_budget(path: Str) -> Bool { saved(path).items.any(item => item.title == "Budget") }
@@ -135,6 +135,17 @@ test "someone else's edit is never overwritten, and nor is an earlier rescue" wi
   })
 }
 
+test "undoing an unsaved change ends the warning, but quitting rescues the agenda" with scenarios {
+  on_machine(() => {
+    process = open("day.json")
+    write_file("day.json", "theirs")
+    expect screen_after(process, "1").contains("Not saved")
+    expect not screen_after(process, "u").contains("Not saved")
+    expect quit(process) == 1 and read_file("day.json") == "theirs"
+    expect saved("agenda-unsaved.json") == sample_day()
+  })
+}
+
 // Quitting, and rescuing work that can't go in its own file.
 
 test "quitting writes a deleted file again, but only if I changed something" with scenarios {
@@ -147,6 +158,16 @@ test "quitting writes a deleted file again, but only if I changed something" wit
     remove("day.json")
     expect quit(reader) == 0 and read_file("day.json") is none
     expect read_file("agenda-unsaved.json") is none
+  })
+}
+
+test "Ctrl-C in a form saves the changes before it, and not what's in the form" with scenarios {
+  on_machine(() => {
+    process = open("day.json")
+    process.type_text("1aBudget{ctrl_c}")
+    expect process.wait_for_exit(10s) == 130
+    expect first_title("day.json") == "Welcome" and not has_budget("day.json")
+    expect saved("day.json").items[0].topic()?.priority == 1
   })
 }
 

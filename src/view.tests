@@ -6,7 +6,7 @@ import ./keystrokes {
   ctrl_u, delete, down, end, escape, home, left, page_down, page_up, right, shift_down, shift_up,
   up,
 }
-import ./samples { Sketch, at, crowded, fixed, nested, session, sketched, topic }
+import ./samples { Sketch, at, crowded, fixed, nested, sample_day, session, sketched, topic }
 
 // The board.
 
@@ -38,6 +38,12 @@ test "titles stay readable on a narrow screen, and near their lengths on a wide 
   expect narrow.press("").text().contains(" 09:10–09:55   45     Market           cut by 15\n")
   expect narrow.press("").text().contains("60 min, but needs at least 70")
   expect wide.press("").text().lines().all(line => line.char_count() <= max_board_width)
+}
+
+test "a row gives its priority and lengths only on a screen of 72 columns or more" {
+  var wide = Desk.of(sample_day(), (72, 24)), narrow = Desk.of(sample_day(), (71, 24))
+  expect wide.row("Hiring plan") == "12:05–12:30 25 Hiring plan P4 20 ━●───── 45 cut by 20"
+  expect narrow.row("Hiring plan") == "12:05–12:30 25 Hiring plan cut by 20"
 }
 
 test "any agenda can be drawn at any size" (sketches: List<Sketch>, columns: u8, rows: u8) {
@@ -189,6 +195,16 @@ test "changes are undone and redone in order, until a new one is made" {
   _ = desk.press("rr")
   expect desk.items() == [topic("B"), topic("C"), topic("A")] and desk.app.selected == 2
   expect desk.press("uKr").text().contains("nothing to redo")
+}
+
+test "a key that changes nothing adds nothing to undo, and leaves what can be redone" {
+  var desk = Desk.of(sample_day())
+  expect desk.row("Welcome").contains(" P2 ")
+  _ = desk.press("1u2r")
+  expect desk.row("Welcome").contains(" P1 ")
+  _ = desk.press("u")
+  expect desk.row("Welcome").contains(" P2 ")
+  expect desk.press("u").text().contains(" There's nothing to undo.\n")
 }
 
 test "a deletion can be undone" {
