@@ -1,6 +1,10 @@
-// The timed agenda to send around, as plain text.
+// The timed agenda to send around, as plain text, and which files it may be written over.
+import file_changes
+import io
 import ./agenda { Item, parent_of }
 import ./clock
+import ./file_paths { lead_to_one_file }
+import ./storage
 import ./timetable { Span, Timetable }
 
 pub fn text(day: Timetable) -> Text {
@@ -46,6 +50,63 @@ fn untimed_line(items: [Item], at: Size) -> Text {
   "- {items[at].title} ({items[parent].title})\n"
 }
 
+// Writes the page to `out`, unless that's the agenda's own file or holds another agenda. Returns
+// what to tell the organizer.
+pub fn write(agenda_path: Path, out: Path, page: Str) -> Text {
+  claim before save_unless_agenda(target, _) {
+    lead_to_one_file(target, agenda_path) returned false
+  }
+
+  claim never uses files except [files.read, save_unless_agenda]
+
+  {
+    if lead_to_one_file(out, agenda_path) {
+      return "Not written: --out names the agenda's own file."
+    }
+
+    if not save_unless_agenda(out, page) { return "Not written: {out.display()} holds an agenda." }
+  } catch e {
+    return "Not written: {e}"
+  }
+
+  "Wrote the timed agenda to {out.display()}."
+}
+
+// Returns false if the file holds an agenda. Fails with `changed` if it changes after that look.
+fn save_unless_agenda(out: Path, page: Str) -> Bool {
+  // No file is replaced unless it was just read, and wouldn't open as an agenda.
+  claim before file_changes.Snapshot.replace_if_unchanged(seen, target, _, _) {
+    target == out and last file_changes.snapshot(target, _) returned seen and not would_open(seen)
+  }
+
+  claim before io.save(target, _, _) {
+    target == out
+      and ((last file_changes.snapshot(target, _) returned seen and not would_open(seen))
+        or (last io.stat(target) returned some(stat) and stat.kind is not :file))
+  }
+
+  claim never uses files except [files.read, file_changes.Snapshot.replace_if_unchanged, io.save]
+
+  // A device such as /dev/tty has no contents to lose, and reading it could wait forever.
+  if io.stat(out) is some(stat) and stat.kind is not :file {
+    io.save(out, page)
+    return true
+  }
+
+  found = file_changes.snapshot(out)
+  if found.bytes is some(bytes) and storage.is_agenda(bytes) { return false }
+
+  // A file that's reached through /dev, as by a redirected /dev/stderr, can only be written
+  // directly.
+  found.replace_if_unchanged(out, page) catch io.Error { reason: :invalid, .. } {
+    io.save(out, page)
+  }
+
+  true
+}
+
+// The rest of this file states the rules that the text and its writing are proved to follow.
+
 spec fn is_mentioned(day: Timetable, at: Int, timed: [u8], untimed: [u8]) -> Bool {
   item = day.agenda.items.get(at) else return false
   if day.spans[at] is some(span) {
@@ -53,4 +114,8 @@ spec fn is_mentioned(day: Timetable, at: Int, timed: [u8], untimed: [u8]) -> Boo
   }
 
   item.kind is :session or untimed.contains("- {item.title}")
+}
+
+spec fn would_open(file: file_changes.Snapshot) -> Bool {
+  file.bytes is some(bytes) and storage.decode(bytes) returns _
 }

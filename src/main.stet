@@ -3,12 +3,10 @@
 // Plans the running order of a meeting on the terminal, or prints it with its times.
 import cli
 import file_changes
-import file_details
 import io
 import screen_io { ScreenIo }
-import system { Disk }
+import system
 import terminal
-import unix { FileInfo }
 import extra/term_ui as ui
 import ./agenda { Agenda }
 import ./app { App }
@@ -29,7 +27,7 @@ data Options {
 Options is cli.Cli { file as "FILE", out as "-o --out", print as "-p --print" }
 
 // Only these can write a file, and each has its own claim about when it does.
-claim never uses files except [files.read, storage.Record.save, write_handout, save_at_exit]
+claim never uses files except [files.read, storage.Record.save, handout.write, save_at_exit]
 
 // How long the program has to finish after a signal such as SIGTERM.
 const time_to_stop = 5s
@@ -56,104 +54,6 @@ fn load(path: Path) -> storage.Record {
 fn print_handout(path: Path) {
   loaded = load(path).agenda else fail Failure { message: "there's no agenda in {path.display()}" }
   io.write_stdout(handout.text(Timetable(loaded))) catch e { fail Failure { message: "{e}" } }
-}
-
-// Whether saving to either path would replace the same file, on this disk or one that ignores case.
-// That file may not exist yet, so the paths are also compared, once their links have been resolved.
-fn lead_to_one_file(first: Path, second: Path) -> Bool {
-  claim if succeeds and not result {
-    io.is_same_file(first, second) returned false
-      and any io.is_within(left, right) returned is_within {
-        not is_within and destination(first) returned left and destination(second) returned right
-      }
-  }
-
-  if io.is_same_file(first, second) { return true }
-  (one, other) = (destination(first), destination(second))
-  io.is_within(one, other) or full_path(one).equals_no_case_ascii(full_path(other))
-}
-
-// Returns the file that a save would replace. A link that's denied is one that it wouldn't follow.
-fn destination(path: Path) -> Path {
-  file_details.resolve_link(path) catch io.Error { reason: :denied, .. } { path }
-}
-
-// Returns the absolute path, with its folders' links resolved as far down as they can be opened.
-// `io.real_path` won't do, since the file may be missing and the limits don't list its folder.
-fn full_path(path: Path) -> Text {
-  written = path.display()
-  for end in reverse 0..written.size {
-    if end > 0 and written[end] != '/' { continue }
-    folder = match Disk.open_above(:path(path), end) {
-      :ok(opened) => opened
-      :failed(:missing | :not_folder | :denied | :invalid) => continue
-      :failed(reason) => fail io.error(path, reason)
-    }
-
-    return match FileInfo.real_path_of(folder) {
-      :ok(real) => without_dots("{real}/{written[end..]}")
-      :failed(reason) => fail io.error(path, reason)
-    }
-  }
-
-  without_dots(written)
-}
-
-// Spells /a//b and /a/./b as /a/b.
-fn without_dots(path: Str) -> Text {
-  "/" + path.split('/').filter(name => name is not "" | ".").join("/")
-}
-
-// Returns what to tell the organizer.
-fn write_handout(path: Path, out: Path, text: Str) -> Text {
-  claim before save_unless_agenda(target, _) { lead_to_one_file(target, path) returned false }
-  claim never uses files except [files.read, save_unless_agenda]
-
-  {
-    if lead_to_one_file(out, path) { return "Not written: --out names the agenda's own file." }
-    if not save_unless_agenda(out, text) { return "Not written: {out.display()} holds an agenda." }
-  } catch e {
-    return "Not written: {e}"
-  }
-
-  "Wrote the timed agenda to {out.display()}."
-}
-
-// Returns false if the file holds an agenda. Fails with `changed` if it changes after that look.
-fn save_unless_agenda(out: Path, text: Str) -> Bool {
-  // No file is replaced unless it was just read, and wouldn't open as an agenda.
-  claim before file_changes.Snapshot.replace_if_unchanged(seen, target, _, _) {
-    target == out and last file_changes.snapshot(target, _) returned seen and not would_open(seen)
-  }
-
-  claim before io.save(target, _, _) {
-    target == out
-      and ((last file_changes.snapshot(target, _) returned seen and not would_open(seen))
-        or (last io.stat(target) returned some(stat) and stat.kind is not :file))
-  }
-
-  claim never uses files except [files.read, file_changes.Snapshot.replace_if_unchanged, io.save]
-
-  // A device such as /dev/tty has no contents to lose, and reading it could wait forever.
-  if io.stat(out) is some(stat) and stat.kind is not :file {
-    io.save(out, text)
-    return true
-  }
-
-  found = file_changes.snapshot(out)
-  if found.bytes is some(bytes) and storage.is_agenda(bytes) { return false }
-
-  // A file that's reached through /dev, as by a redirected /dev/stderr, can only be written
-  // directly.
-  found.replace_if_unchanged(out, text) catch io.Error { reason: :invalid, .. } {
-    io.save(out, text)
-  }
-
-  true
-}
-
-spec fn would_open(file: file_changes.Snapshot) -> Bool {
-  file.bytes is some(bytes) and storage.decode(bytes) returns _
 }
 
 // A failure doesn't stop the work. It's shown, and the save is tried again.
@@ -238,7 +138,7 @@ fn edit_on_screen(path: Path, out: Path) -> ui.Ending {
       with ScreenIo = keyboard.WithoutMarks {} {
         ui.run(edit state, options, (edit draft, edit provider) => with ui.View = edit provider {
           escapes.ignore_unless_alone()
-          view.show(edit draft.app, text => write_handout(path, out, text))
+          view.show(edit draft.app, text => handout.write(path, out, text))
           autosave(path, edit draft)
         })
       }
