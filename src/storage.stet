@@ -1,8 +1,13 @@
-// Reads and writes the agenda's file.
+// Keeps the agenda in its file: the format, saving as the organizer goes, and rescuing her work
+// when it can't be saved there.
 import file_changes
 import io
 import json { Json }
+import extra/term_ui as ui
 import ./agenda { Agenda, Item, Meeting }
+import ./app { App }
+
+const save_delay = 200ms
 
 data Saved { meeting: Meeting, items: List<Item> }
 Saved is Json { is_saved = true }
@@ -134,4 +139,76 @@ pub fn Record.save(edit self, path: Path, plan: Agenda) {
 
 fn Record.has_attempted(self, bytes: [u8]) -> Bool {
   @attempts.any(attempt => attempt.value == bytes)
+}
+
+// Call this in every pass of the view. A failure doesn't stop the work. It's put in `warning`, and
+// the save is tried again.
+pub fn Record.autosave(edit self, path: Path, plan: Agenda, edit warning: Text) {
+  is_saved = @is_current(plan)
+
+  // An undo can take back the change that couldn't be saved. There's then nothing to write, but the
+  // timer has to run once more, to take the warning down.
+  if is_saved and warning.is_empty() { return }
+  if not ui.every("save", save_delay) { return }
+  warning.clear()
+  if is_saved { return }
+  @save(path, plan) catch e { warning = "Not saved: {e}" }
+}
+
+// The agenda couldn't go in its own file. The message says why, and where it is instead.
+pub data Rescued { message: LogLine }
+
+// Even work that's been saved is looked for, since something else may have removed it since.
+// Work that can't go in its own file goes in a new one, or failing that, to standard output.
+pub fn Record.save_at_exit(edit self, path: Path, app: App) {
+  // After any change, it succeeds only once it has found the agenda in the file, or put it there.
+  spec plan = app.day.agenda
+  claim if succeeds and app.was_edited() {
+    (last file_changes.snapshot(path, _) returned seen and opens_as(seen.bytes, plan))
+      or any file_changes.Snapshot.replace_if_unchanged(_, target, written, _) returned _ {
+        target == path and stands_for(written, plan)
+      }
+  }
+
+  claim if not app.was_edited() {
+    succeeds and Record.save never called and io.save_new never called
+  }
+
+  claim if fails { Record.save failed _ }
+  claim if fails { io.save_new returned _ or Console.print called }
+  claim never uses files except [Record.save, io.save_new]
+
+  // What's rescued is the agenda with all its changes.
+  claim before io.save_new(_, written, _) { stands_for(written, plan) }
+  claim before Console.print(printed) { stands_for(printed, plan) }
+
+  // The terminal may be gone, so printing is only for when the disk has refused a new file.
+  claim before Console.print(_) {
+    any io.save_new(_, _, _) failed refusal { refusal.reason is not :exists }
+  }
+
+  if not app.was_edited() { return }
+  @save(path, app.day.agenda) catch e {
+    unsaved = encode(app.day.agenda)
+    rescue = save_under_new_name(unsaved) catch _ {
+      Console.print(unsaved)
+      fail Rescued { message: "can't save the agenda, so it's printed above: {e}" }
+    }
+
+    fail Rescued { message: "can't save the agenda, so it's in {rescue.display()}: {e}" }
+  }
+}
+
+// Returns the name that it used. The files of earlier rescues are left alone.
+fn save_under_new_name(unsaved: Str) -> Path {
+  var name: Path = "agenda-unsaved.json", number = 1
+  loop {
+    io.save_new(name, unsaved) catch io.Error { reason: :exists, .. } {
+      number += 1
+      name = "agenda-unsaved-{number}.json"
+      continue
+    }
+
+    return name
+  }
 }
