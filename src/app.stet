@@ -16,10 +16,7 @@ pub type App {
   pub page: Page = :board,
   pub form: Form? = none,
   pub choice: Choice? = none,
-  // What came of the last key.
-  pub notice: Text = "",
-  // What to say in its place if it's too long for the screen.
-  pub short_notice: Text? = none,
+  pub readonly notice: Notice = Notice {},
   // Why the latest changes aren't in the file.
   pub warning: Text = "",
   past: List<Version> = [],
@@ -28,8 +25,8 @@ pub type App {
   claim @destinations.value == room.destinations(@day)
   claim room.is_room_found(@day, @destinations)
   claim @selected < max(@day.agenda.items.size, 1)
-  // Whatever changes the agenda can be undone. `show` is only the last step of a change.
-  claim every method except [undo, redo, show] {
+  // Whatever changes the agenda can be undone. `set_agenda` is only the last step of a change.
+  claim every method except [undo, redo, set_agenda] {
     if @day.agenda == old @day.agenda {
       @past == old @past and @undone == old @undone
     } else {
@@ -38,6 +35,9 @@ pub type App {
   }
 
 pub type Page = board | handout | help
+
+// What came of the last key. `short` stands in for `text` if that's too long for the screen.
+pub data Notice { text: Text = "", short: Text? = none }
 
 // The stretches that the selected topic could go to, and the line that's chosen so far.
 pub data Choice { offers: Frozen<List<Offer>>, line: Size }
@@ -53,6 +53,13 @@ pub fn App.new(take plan: Agenda) -> App {
 
 // Whether the agenda was ever changed in this run, even if that has been undone.
 pub fn App.was_edited(self) -> Bool { not @past.is_empty() or not @undone.is_empty() }
+
+// Replaces any earlier notice.
+pub fn App.notify(edit self, take text: Text, take short: Text? = none) {
+  @notice = Notice { text, short }
+}
+
+pub fn App.clear_notice(edit self) { @notify("") }
 
 // Selects the nearest item to this position.
 pub fn App.select(edit self, at: Int) {
@@ -77,7 +84,7 @@ pub fn App.move(edit self, direction: Direction) {
   if items.is_empty() { return }
   moved = outline.move(items, @selected, direction) else {
     if direction is :inward {
-      @notice = agenda.Problem.no_session(items[@selected].title).message()
+      @notify(agenda.Problem.no_session(items[@selected].title).message())
     }
 
     return
@@ -93,12 +100,10 @@ pub fn App.offer_stretches(edit self) {
     choice.offers.value == room.offers(@day, @selected)
   }
 
-  if @day.agenda.items.get(@selected)?.topic() is none {
-    return @notice.add("Select a topic to move.")
-  }
+  if @day.agenda.items.get(@selected)?.topic() is none { return @notify("Select a topic to move.") }
 
   offers = room.offers(@day, @selected)
-  if offers.is_empty() { return @notice.add("There's no other stretch.") }
+  if offers.is_empty() { return @notify("There's no other stretch.") }
   best = room.best_stretch(@day, @selected)
   line = offers.find_where(offer => offer.stretch == best) else 0
   @choice = Choice { offers: Frozen.of(offers), line }
@@ -130,7 +135,7 @@ pub fn App.find_room(edit self) {
   claim room.has_no_room_for_proposals(@day)
 
   proposed = @day.proposals().size
-  if proposed == 0 { return @notice.add("Everything fits.") }
+  if proposed == 0 { return @notify("Everything fits.") }
 
   destinations = @destinations
   Reordered { items, origins } = room.take_all(@day, destinations)
@@ -141,19 +146,29 @@ pub fn App.find_room(edit self) {
 
   proof room.no_topic_loses_its_place(before.day, destinations, origins, @day)
   proof room.no_room_is_missed(before.day, destinations, origins, @day)
-  var moved = List<Text>()
+  var moved = List<Size>()
   for at, origin in origins {
-    if destinations[origin] is none { continue }
-    span = @day.spans[at] else panic("a topic only goes where it has room")
-    moved.push("{@day.agenda.items[at].title} to {clock.time_text(span.start)}")
+    if destinations[origin] is not none { moved.push(at) }
   }
 
-  left = proposed - moved.size
+  @report_moves(moved, left: proposed - moved.size)
+}
+
+// Names the topics that are now at these positions, and counts those that were left with no room.
+fn App.report_moves(edit self, moved: [Size], left: Int) {
   no_room = "No room for {left.with_noun("topic", "topics")}."
-  if moved.is_empty() { return @notice.add(no_room) }
+  if moved.is_empty() { return @notify(no_room) }
+
+  moves = moved.map(at => {
+    span = @day.spans[at] else panic("a topic only goes where it has room")
+    "{@day.agenda.items[at].title} to {clock.time_text(span.start)}"
+  })
+
   ending = if left > 0 { " {no_room}" } else { "" }
-  @notice = "Moved {moved.join(", ")}.{ending}"
-  @short_notice = "Moved {moved.size.with_noun("topic", "topics")}.{ending}"
+  @notify(
+    "Moved {moves.join(", ")}.{ending}",
+    short: "Moved {moved.size.with_noun("topic", "topics")}.{ending}",
+  )
 }
 
 pub fn App.remove(edit self) {
@@ -166,7 +181,7 @@ pub fn App.remove(edit self) {
   }
 
   title = @day.agenda.items.get(@selected)?.title else return
-  @notice = "Deleted “{title}”. Press u to undo."
+  @notify("Deleted “{title}”. Press u to undo.")
   @rearrange(outline.remove(@day.agenda.items, @selected))
 }
 
@@ -298,11 +313,11 @@ pub fn App.park_proposals(edit self) {
 
   proposed = @day.proposals()
   if proposed.is_empty() {
-    return @notice.add("Everything fits, so there's nothing to park.")
+    return @notify("Everything fits, so there's nothing to park.")
   }
 
   @change_topics(proposed, topic => Topic { ..topic, is_parked: true })
-  @notice = "Parked {proposed.size.with_noun("topic", "topics")}."
+  @notify("Parked {proposed.size.with_noun("topic", "topics")}.")
 }
 
 // Returns the position of the selected topic, or of each one in the selected session.
@@ -328,7 +343,7 @@ fn App.change_topics(edit self, positions: [Size], change: fn(Topic) -> Topic) {
   claim changes_topics(old self, self, at => positions.has(at), change)
 
   if positions.is_empty() {
-    return @notice.add("That key is for a topic, or a session's topics.")
+    return @notify("That key is for a topic, or a session's topics.")
   }
 
   var items = @day.agenda.items
@@ -352,9 +367,9 @@ pub fn App.undo(edit self) {
     @day.agenda == old @day.agenda and @past == old @past and @undone == old @undone
   }
 
-  earlier = @past.pop() else return @notice.add("There's nothing to undo.")
+  earlier = @past.pop() else return @notify("There's nothing to undo.")
   @undone.push(@version())
-  @show(earlier.agenda.value, earlier.selected)
+  @set_agenda(earlier.agenda.value, earlier.selected)
 }
 
 pub fn App.redo(edit self) {
@@ -367,13 +382,13 @@ pub fn App.redo(edit self) {
     @day.agenda == old @day.agenda and @past == old @past and @undone == old @undone
   }
 
-  later = @undone.pop() else return @notice.add("There's nothing to redo.")
+  later = @undone.pop() else return @notify("There's nothing to redo.")
   @past.push(@version())
-  @show(later.agenda.value, later.selected)
+  @set_agenda(later.agenda.value, later.selected)
 }
 
 fn App.rearrange(edit self, take arranged: Arranged) {
-  @change(@day.agenda.meeting, arranged) catch problem { @notice = problem.message() }
+  @change(@day.agenda.meeting, arranged) catch problem { @notify(problem.message()) }
 }
 
 // Makes a change that can be undone, or fails with its `agenda.Problem` and changes nothing.
@@ -395,14 +410,15 @@ fn App.change(edit self, take meeting: Meeting, take arranged: Arranged) {
   if changed == @day.agenda { return @select(arranged.at) }
   @past.push(@version())
   @undone.clear()
-  @show(changed, arranged.at)
+  @set_agenda(changed, arranged.at)
 }
 
 fn App.version(self) -> Version {
   Version { agenda: Frozen.of(@day.agenda), selected: @selected }
 }
 
-fn App.show(edit self, take plan: Agenda, selected: Size) {
+// Works out again all that follows from the agenda. It leaves the undo history to its caller.
+fn App.set_agenda(edit self, take plan: Agenda, selected: Size) {
   @selected = 0  // The old position may be past the end of the new agenda.
   @day = Frozen.of(Timetable(plan))
   @destinations = Frozen.of(room.destinations(@day))

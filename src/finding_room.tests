@@ -320,7 +320,8 @@ test "at any size, T's report is whole if it could be, and otherwise it's counte
 
   // These show each wording as an ordinary notice, which is cut off if it's too long.
   var named = Desk.of(desk.app.day.agenda), counted = Desk.of(desk.app.day.agenda)
-  (named.app.notice, counted.app.notice) = (whole, "Moved 4 topics. No room for 1 topic.")
+  named.app.notify(whole)
+  counted.app.notify("Moved 4 topics. No room for 1 topic.")
   (named.app.warning, counted.app.warning) = (desk.app.warning, desk.app.warning)
   for columns in [20, 39, 40, 41, 79, 80, 110, 200] {
     for rows in 1..=24 {

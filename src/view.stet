@@ -56,8 +56,7 @@ pub fn show(edit app: App, write_handout: fn(Str) -> Text) {
     if event is :key(_, mods) and mods.has_alt { return app.form is none }
 
     // A notice lasts until the next key.
-    app.notice.clear()
-    app.short_notice = none
+    app.clear_notice()
     false
   })
 
@@ -78,7 +77,7 @@ pub fn show(edit app: App, write_handout: fn(Str) -> Text) {
     app.page = if app.page is :help { :board } else { :help }
   }
 
-  if is_typed('w') { app.notice = write_handout(handout.text(app.day)) }
+  if is_typed('w') { app.notify(write_handout(handout.text(app.day))) }
   if is_typed('q') { ui.quit() }
   form_dialog(edit app)
   stretch_dialog(edit app)
@@ -112,7 +111,7 @@ fn text_page(edit app: App, text: Str, keys: Str) {
   lines = text.lines()
   ui.column(padding: (1, 0), () => {
     ui.scroll_list(app.page.name, lines.size, at => ui.text(lines[at]))
-    messages(app.warning, app.notice)
+    messages(app.warning, app.notice.text)
     ui.label("↑↓ scroll  {keys}", style: board.muted)
   })
 
@@ -126,9 +125,9 @@ fn messages(warning: Str, notice: Str) {
 
 // It's chosen for each frame, since a resize or a warning can change the room that there is.
 fn fitting_notice(app: App, columns: Size, rows: Int) -> Text {
-  short = app.short_notice else return app.notice
+  short = app.notice.short else return app.notice.text
   spare = max(rows - wrapped_height(app.warning, columns), 1)  // The hints give way to one row.
-  if wrapped_height(app.notice, columns) <= spare { app.notice } else { short }
+  if wrapped_height(app.notice.text, columns) <= spare { app.notice.text } else { short }
 }
 
 fn wrapped_height(text: Str, columns: Size) -> Size {
