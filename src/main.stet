@@ -9,7 +9,6 @@ import terminal
 import extra/term_ui as ui
 import ./agenda { Agenda }
 import ./app { App }
-import ./escapes
 import ./handout
 import ./keyboard
 import ./storage
@@ -67,14 +66,12 @@ fn edit_on_screen(path: Path, out: Path) -> ui.Ending {
   var state = State { app: App(file.agenda else Agenda.blank()), file }
   options = ui.Options { uses_mouse: false }
   outcome = terminal.full_screen(time_to_stop, screen => with ScreenIo = screen.io() {
-    with ScreenIo = escapes.Watched {} {
-      with ScreenIo = keyboard.WithoutMarks {} {
-        ui.run(edit state, options, (edit draft, edit provider) => with ui.View = edit provider {
-          escapes.ignore_unless_alone()
-          view.show(edit draft.app, text => handout.write(path, out, text))
-          draft.file.autosave(path, draft.app.day.agenda, edit draft.app.warning)
-        })
-      }
+    with ScreenIo = keyboard.Filtered {} {
+      ui.run(edit state, options, (edit draft, edit provider) => with ui.View = edit provider {
+        keyboard.drop_alt_keys(is_form_open: draft.app.form is not none)
+        view.show(edit draft.app, text => handout.write(path, out, text))
+        draft.file.autosave(path, draft.app.day.agenda, edit draft.app.warning)
+      })
     }
   }) catch e {
     state.file.save_at_exit(path, state.app)

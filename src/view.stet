@@ -51,11 +51,8 @@ const help = """
 // This runs again after every key, so the state changes only inside `if ui.is_pressed(…)`.
 // `write_handout` saves the text that it's given, and returns what to tell the organizer.
 pub fn show(edit app: App, write_handout: fn(Str) -> Text) {
-  ui.intercept_keys(event => {
-    // Only a form's fields have a use for Alt.
-    if event is :key(_, mods) and mods.has_alt { return app.form is none }
-
-    // A notice lasts until the next key.
+  // A notice lasts until the next key.
+  ui.intercept_keys(_ => {
     app.clear_notice()
     false
   })
