@@ -1,6 +1,6 @@
 // The state of the interface, and what the organizer can do to it. It knows nothing of the screen.
 import ./agenda { Agenda, Item, Kind, Meeting, Priority, Topic, end_of }
-import ./clock { minutes_per_day }
+import ./clock { minutes_per_day, minutes_step }
 import ./form { Form }
 import ./outline { Arranged, Direction, Reordered }
 import ./room { Offer }
@@ -271,7 +271,7 @@ pub fn App.adjust_ideal(edit self, step: Int) {
   })
 }
 
-// It stops at five minutes, and a length that was entered as less is never lowered.
+// It stops at `minutes_step`, and a length that was entered as less is never lowered.
 pub fn App.adjust_shortest(edit self, step: Int) {
   claim if step % 5 == 0 { keeps_fives(old self, self) }
   claim changes_selection(old self, self, topic => {
@@ -282,7 +282,8 @@ pub fn App.adjust_shortest(edit self, step: Int) {
   })
 
   @change_topics(@selected_topics(), topic => {
-    Topic { ..topic, shortest: (topic.shortest + step).clamp(min(topic.shortest, 5), topic.ideal) }
+    least = min(topic.shortest, minutes_step)
+    Topic { ..topic, shortest: (topic.shortest + step).clamp(least, topic.ideal) }
   })
 }
 

@@ -2,11 +2,24 @@
 
 pub const minutes_per_day = 24 * 60
 
+// People read a running order in fives, so handovers are rounded to a multiple of this. A length
+// that's off the fives can prevent that, so the ones that the program chooses go by it too: a blank
+// Shortest, the step of the keys that change a length, and where `[` stops.
+pub const minutes_step = 5
+
 // Minutes since midnight. The midnight that ends the day is 24:00.
 pub type Time = Int where 0 <= it <= minutes_per_day
 
 // How long a topic or a fixed item lasts.
 pub type Length = Int where 1 <= it <= minutes_per_day
+
+// Rounds a time to the nearest multiple of `minutes_step`.
+pub fn nearest_step(time: Int) -> Int {
+  halfway = time + minutes_step / 2
+  halfway - halfway % minutes_step
+}
+
+expect [60, 62, 63, 67].map(nearest_step) == [60, 60, 65, 65]
 
 pub fn time_text(time: Time) -> Text { "{(time / 60).zero_pad(2)}:{(time % 60).zero_pad(2)}" }
 

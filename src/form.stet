@@ -1,7 +1,7 @@
 // What the organizer types to describe an item or the meeting, and how it's read.
 import unicode
 import ./agenda { Fixed, Item, Meeting, Priority, Title, Topic, lowest_priority }
-import ./clock { Length, Time, minutes_per_day }
+import ./clock { Length, Time, minutes_per_day, minutes_step }
 
 pub table Subject | noun: Str {
   topic           | "topic"
@@ -79,7 +79,7 @@ pub fn Form.topic(self) -> Topic {
 
   ideal = if @answers[:ideal].is_blank() { usual_ideal } else { @length(:ideal) }
   shortest = if @answers[:shortest].is_blank() {
-    min(ideal.ceil_div(2).round_up(5), ideal)
+    min(ideal.ceil_div(2).round_up(minutes_step), ideal)
   } else {
     @length(:shortest)
   }
@@ -98,6 +98,9 @@ pub fn Form.fixed(self) -> Fixed { Fixed { start: @time(:start), minutes: @lengt
 
 pub fn Form.meeting(self) -> Meeting {
   (start, on_clock) = (@time(:start), @time(:end))
+
+  // "12am" and "0:00" are read as the midnight that starts the day. No meeting can end then, so as
+  // an end they mean the one that closes it.
   end = if on_clock == 0 { minutes_per_day } else { on_clock }
   if end <= start {
     fail Mistake { field: :end, message: "It has to end after it starts." }

@@ -3,11 +3,14 @@
 part proofs/rounding
 
 import ./agenda { Priority }
-import ./clock { Time, minutes_per_day }
+import ./clock { Time, minutes_per_day, minutes_step }
 import ./sharing { Minutes, Need }
 
+// No moment is further than this from the nearest step.
+const max_shift = minutes_step / 2
+
 // How many minutes later a moment becomes.
-type Shift = Int where -2 <= it <= 2
+type Shift = Int where -max_shift <= it <= max_shift
 
 // How much a topic's length may change.
 data Leeway { shorter: Minutes, longer: Minutes }
@@ -96,7 +99,7 @@ fn wanted_shifts(exact: [Minutes], start: Time) -> List<Shift> {
     }
 
     now += minutes
-    wanted.push(if start < now < end { 2 - (now + 2) % 5 } else { 0 })
+    wanted.push(if start < now < end { clock.nearest_step(now) - now } else { 0 })
   }
 
   wanted

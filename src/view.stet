@@ -4,14 +4,13 @@ import extra/tui { Style }
 import ./agenda { Item }
 import ./app { App }
 import ./board
-import ./clock
+import ./clock { minutes_step }
 import ./form
 import ./handout
 import ./room { Offer, Outcome }
 import ./schedule { Stretch }
 
 const page_step = 10
-const minutes_step = 5
 
 // On a wider board, it's hard to follow a row from its title to its lengths.
 const max_board_width = 110
@@ -37,7 +36,7 @@ const help = """
   m           change the meeting's title and hours
 
   1 to 5      set the priority, where 1 is highest
-  + -         lengthen or shorten the ideal length by 5 minutes
+  + -         lengthen or shorten the ideal length by {minutes_step} minutes
   ] [         the same for the shortest length
   p           park it, or bring it back
               On a session, these four apply to every topic in it.
