@@ -46,21 +46,21 @@ pub fn offers(day: Timetable, at: Size) -> List<Offer> {
 // Ties go to the earlier topic, so the stretch is shared out with this one just where it would
 // land.
 fn outcome_in(day: Timetable, at: Size, stretch: Stretch) -> Outcome {
-  proved require outline.is_another_stretch(day.agenda.items, at, stretch.first, stretch.after)
+  proved require outline.is_another_stretch(day.agenda.items, at, stretch.first, stretch.past_last)
   proved require stretch.start <= stretch.end
 
   claim is_foreseen(day, at, stretch, result)
 
-  Stretch { first, after, start, end, .. } = stretch
-  offset = outline.landing(day.agenda.items, at, first, after).0 - first
-  var needs = day.agenda.items[first..after].map(item => schedule.need_of(item))
+  Stretch { first, past_last, start, end, .. } = stretch
+  offset = outline.landing(day.agenda.items, at, first, past_last).0 - first
+  var needs = day.agenda.items[first..past_last].map(item => schedule.need_of(item))
   needs.insert(offset, need_at(day, at))
   prove needs == needs_with(day.agenda.items, at, stretch, offset)
   var given = rounding.share(needs, start, end)
   gets = given.remove(offset)
   if gets == 0 { return :does_not_fit }
 
-  had = day.planned.slots[first..after]
+  had = day.planned.slots[first..past_last]
   var displaced = List<Size>()
   for i, slot in had {
     invariant displaced == losers(day, first, first + i, given)
@@ -83,18 +83,18 @@ pub fn take_to(day: Timetable, at: Size, number: Size) -> Arranged {
 
   proof is_apart(day, at, number)
   stretch = day.planned.stretches[number]
-  var moved = outline.land(day.agenda.items, at, stretch.first, stretch.after)
+  var moved = outline.land(day.agenda.items, at, stretch.first, stretch.past_last)
   moved.items[moved.at].kind = :topic(Topic { ..topic_at(day, at), is_parked: false })
   moved
 }
 
 fn stretch_of(day: Timetable, at: Size) -> Size {
   claim if at < day.agenda.items.size {
-    day.planned.stretches.get(result) is some(stretch) and stretch.first <= at <= stretch.after
+    day.planned.stretches.get(result) is some(stretch) and stretch.first <= at <= stretch.past_last
   }
 
   proof schedule.stretches_cover_the_day(day.agenda)
-  day.planned.stretches.partition_point(stretch => stretch.after < at)
+  day.planned.stretches.partition_point(stretch => stretch.past_last < at)
 }
 
 fn is_topic(day: Timetable, at: Size) -> Bool { day.agenda.items.get(at)?.topic() is not none }
@@ -153,7 +153,7 @@ pub fn take_all(day: Timetable, numbers: [Size?]) -> Reordered {
   items = day.agenda.items
   places: List<Place?> = List.filled_by(items.size, at => {
     stretch = day.planned.stretches[try numbers[at]]
-    outline.landing(items, at, stretch.first, stretch.after)
+    outline.landing(items, at, stretch.first, stretch.past_last)
   })
 
   outline.land_all(items, places)
@@ -200,7 +200,7 @@ fn loads_of(day: Timetable) -> List<Load> {
 
   day.planned.stretches.map(stretch => {
     var load = Load { unclaimed: stretch.end - stretch.start }
-    for at in stretch.first..stretch.after {
+    for at in stretch.first..stretch.past_last {
       invariant load.unclaimed
         == stretch.end
           - stretch.start
@@ -255,15 +255,15 @@ pub proof fn offers_are_kept(
 
   spec offered = before.planned.stretches[offer.stretch]
   spec reached = after.planned.stretches[stretch_of(after, moved.at)]
-  spec minutes = schedule.minutes_of(after.planned.slots[reached.first..reached.after])
+  spec minutes = schedule.minutes_of(after.planned.slots[reached.first..reached.past_last])
   spec offset = moved.at - reached.first
   claim reached.start == offered.start and reached.end == offered.end
-  claim after.agenda.items[reached.first..reached.after].without(offset)
-    == before.agenda.items[offered.first..offered.after]
+  claim after.agenda.items[reached.first..reached.past_last].without(offset)
+    == before.agenda.items[offered.first..offered.past_last]
   claim describes(offer.outcome, before, offered, minutes[offset], minutes.without(offset))
 
   is_reached(before, at, offer.stretch, moved, after)
-  prove after.agenda.items[reached.first..reached.after].map(item => schedule.need_of(item))
+  prove after.agenda.items[reached.first..reached.past_last].map(item => schedule.need_of(item))
     == needs_with(before.agenda.items, at, offered, offset)
 }
 
@@ -337,12 +337,12 @@ pub spec fn has_no_room_for_proposals(day: Timetable) -> Bool {
 
 // Whether this is another stretch, in which the topic would get time and cost no other its place.
 pub spec fn has_room_for(day: Timetable, at: Size, stretch: Stretch) -> Bool {
-  Stretch { first, after, start, end, .. } = stretch
+  Stretch { first, past_last, start, end, .. } = stretch
   items = day.agenda.items
-  if not (outline.is_another_stretch(items, at, first, after) and start <= end) { return false }
-  offset = outline.landing(items, at, first, after).0 - first
+  if not (outline.is_another_stretch(items, at, first, past_last) and start <= end) { return false }
+  offset = outline.landing(items, at, first, past_last).0 - first
   given = rounding.share(needs_with(items, at, stretch, offset), start, end)
-  given[offset] > 0 and losers(day, first, after, given.without(offset)).is_empty()
+  given[offset] > 0 and losers(day, first, past_last, given.without(offset)).is_empty()
 }
 
 // Whether this is the outcome if the topic `gets` this much, and the stretch's items are `given`
@@ -354,10 +354,13 @@ pub spec fn describes(
   gets: Int,
   given: [Minutes],
 ) -> Bool {
-  Stretch { first, after, .. } = stretch
-  if not (first <= after <= day.planned.slots.size and given.size == after - first) { return false }
-  had = day.planned.slots[first..after]
-  left_out = losers(day, first, after, given)
+  Stretch { first, past_last, .. } = stretch
+  if not (first <= past_last <= day.planned.slots.size and given.size == past_last - first) {
+    return false
+  }
+
+  had = day.planned.slots[first..past_last]
+  left_out = losers(day, first, past_last, given)
   match outcome {
     :has_room(minutes, others_lose) => 0 < minutes == gets
       and left_out.is_empty()
@@ -369,8 +372,8 @@ pub spec fn describes(
 }
 
 // The positions of the topics that have time, and would be given none.
-pub spec fn losers(day: Timetable, first: Int, after: Int, given: [Minutes]) -> [Int] {
-  range_list(first, after).filter(i => has_time(day, i) and given.get(i - first) == 0)
+pub spec fn losers(day: Timetable, first: Int, past_last: Int, given: [Minutes]) -> [Int] {
+  range_list(first, past_last).filter(i => has_time(day, i) and given.get(i - first) == 0)
 }
 
 pub spec fn has_time(day: Timetable, at: Int) -> Bool {
@@ -393,7 +396,7 @@ pub spec fn are_for_proposals(day: Timetable, numbers: [Size?]) -> Bool {
     if entry is some(number) {
       is_proposed(day, at)
         and day.planned.stretches.get(number) is some(stretch)
-        and not (stretch.first <= at <= stretch.after)
+        and not (stretch.first <= at <= stretch.past_last)
     }
   }
 }

@@ -9,8 +9,9 @@ pub data Slot { start: Time, minutes: Minutes }
 
 pub fn Slot.end(self) -> Int { @start + @minutes }
 
-// The time between two fixed points. It holds the items in `first..after`, and then `free` minutes.
-pub data Stretch { first: Size, after: Size, start: Time, end: Time, free: Minutes }
+// The time between two fixed points. It holds the items in `first..past_last`, and then `free`
+// minutes. So `past_last` is the position of the fixed item that closes it, if there is one.
+pub data Stretch { first: Size, past_last: Size, start: Time, end: Time, free: Minutes }
 
 // There's a slot for each item, and a stretch before each fixed item and after the last.
 pub data Schedule { slots: List<Slot>, stretches: List<Stretch> }
@@ -22,7 +23,7 @@ pub fn plan(agenda: Agenda) -> Schedule {
   claim fixed_items_keep_their_times(agenda.items, result.slots)
   claim are_cut_at_fixed_items(agenda, result.stretches)
   claim result.stretches.last() is some(last)
-    and last.after == agenda.items.size
+    and last.past_last == agenda.items.size
     and last.end == agenda.meeting.end
 
   claim every stretch in result.stretches { follows_the_rules(agenda.items, result.slots, stretch) }
@@ -45,18 +46,18 @@ pub fn plan(agenda: Agenda) -> Schedule {
     invariant never_overlap(slots, agenda.meeting.start, start)
 
     first = slots.size
-    after = next_fixed_item(items, first)
-    closing = if after < items.size { items[after].fixed() } else { none }
+    past_last = next_fixed_item(items, first)
+    closing = if past_last < items.size { items[past_last].fixed() } else { none }
     end = closing?.start else agenda.meeting.end
 
-    (laid_out, free) = lay_out(items[first..after], start, end)
+    (laid_out, free) = lay_out(items[first..past_last], start, end)
     slots.extend(laid_out)
     if closing is some(fixed) {
       slots.push(Slot { start: fixed.start, minutes: fixed.minutes })
     }
 
-    prove slots[first..after] == laid_out
-    stretches.push(Stretch { first, after, start, end, free })
+    prove slots[first..past_last] == laid_out
+    stretches.push(Stretch { first, past_last, start, end, free })
 
     start = closing?.end() else return Schedule { slots, stretches }
   }
@@ -118,30 +119,30 @@ pub proof fn stretches_cover_the_day(agenda: Agenda) {
 // These are all the day's stretches, in order.
 pub spec fn are_the_stretches(agenda: Agenda, stretches: [Stretch]) -> Bool {
   stretches.first()?.first == 0
-    and stretches.last()?.after == agenda.items.size
+    and stretches.last()?.past_last == agenda.items.size
     and every k, stretch in stretches {
       is_a_stretch(agenda, stretch)
-        and (k == 0 or stretch.first == stretches[k - 1].after + 1)
-        and every j in 0..k { stretches[j].after < stretch.first }
+        and (k == 0 or stretch.first == stretches[k - 1].past_last + 1)
+        and every j in 0..k { stretches[j].past_last < stretch.first }
     }
 }
 
 // It runs from one fixed item, or the start of the meeting, to the next one, or the end.
 pub spec fn is_a_stretch(agenda: Agenda, stretch: Stretch) -> Bool {
-  Stretch { first, after, start, end, .. } = stretch
+  Stretch { first, past_last, start, end, .. } = stretch
   items = agenda.items
-  first <= after <= items.size
+  first <= past_last <= items.size
     and start <= end
-    and (every i in first..after { items[i].kind is not :fixed(_) })
+    and (every i in first..past_last { items[i].kind is not :fixed(_) })
     and (if first == 0 {
       start == agenda.meeting.start
     } else {
       items[first - 1].kind is :fixed(fixed) and start == fixed.start + fixed.minutes
     })
-    and if after == items.size {
+    and if past_last == items.size {
       end == agenda.meeting.end
     } else {
-      items[after].kind is :fixed(fixed) and end == fixed.start
+      items[past_last].kind is :fixed(fixed) and end == fixed.start
     }
 }
 
@@ -184,27 +185,27 @@ spec fn are_cut_at_fixed_items(agenda: Agenda, stretches: [Stretch]) -> Bool {
 // A stretch opens the meeting, or else one fixed item fills the gap since the stretch before it.
 spec fn comes_next(agenda: Agenda, previous: Stretch?, first: Int, start: Int) -> Bool {
   before = previous else return first == 0 and start == agenda.meeting.start
-  first == before.after + 1
+  first == before.past_last + 1
     and first <= agenda.items.size
-    and agenda.items[before.after].kind is :fixed(fixed)
+    and agenda.items[before.past_last].kind is :fixed(fixed)
     and fixed.start == before.end
     and fixed.start + fixed.minutes == start
 }
 
 spec fn follows_the_rules(items: [Item], slots: [Slot], stretch: Stretch) -> Bool {
-  Stretch { first, after, start, end, free } = stretch
-  first <= after <= min(items.size, slots.size)
-    and items[first..after].all(item => item.kind is not :fixed(_))
-    and is_well_planned(items[first..after], slots[first..after], start, end, free)
+  Stretch { first, past_last, start, end, free } = stretch
+  first <= past_last <= min(items.size, slots.size)
+    and items[first..past_last].all(item => item.kind is not :fixed(_))
+    and is_well_planned(items[first..past_last], slots[first..past_last], start, end, free)
 }
 
 // What a stretch's topics get depends on nothing outside it.
 pub spec fn is_shared_by_itself(agenda: Agenda, slots: [Slot], stretch: Stretch) -> Bool {
-  Stretch { first, after, start, end, .. } = stretch
-  first <= after <= min(agenda.items.size, slots.size)
+  Stretch { first, past_last, start, end, .. } = stretch
+  first <= past_last <= min(agenda.items.size, slots.size)
     and start <= end
-    and minutes_of(slots[first..after])
-      == rounding.share(agenda.items[first..after].map(item => need_of(item)), start, end)
+    and minutes_of(slots[first..past_last])
+      == rounding.share(agenda.items[first..past_last].map(item => need_of(item)), start, end)
 }
 
 pub spec fn minutes_of(slots: [Slot]) -> [Minutes] { slots.map(slot => slot.minutes) }

@@ -126,26 +126,26 @@ fn rows_of(
 ) -> List<Row> {
   proved require is_lined_up(items, slots, spans, stretch)
 
-  claim listed_items(result) == range_list(stretch.first, min(stretch.after + 1, items.size))
+  claim listed_items(result) == range_list(stretch.first, min(stretch.past_last + 1, items.size))
   claim every row in result {
     if row is :stretch(summary) { sums_up(items, stretch, summary) }
   }
 
   claim time_after(items, spans, result, stretch.start) == next_start(spans, stretch)
 
-  Stretch { first, after, start, end, free } = stretch
+  Stretch { first, past_last, start, end, free } = stretch
   summary = summary_of(items, stretch)
   var rows = List<Row>()
   if start < end or summary.shortest > 0 { rows.push(:stretch(summary)) }
 
   // A session that opens with the closing fixed item starts after the free time.
-  opening = spans[first..after].find_where(span => span is some(timed) and timed.start == end)
-  free_at = if opening is some(offset) { first + offset } else { after }
+  opening = spans[first..past_last].find_where(span => span is some(timed) and timed.start == end)
+  free_at = if opening is some(offset) { first + offset } else { past_last }
 
-  for at in first..after + 1 {
+  for at in first..past_last + 1 {
     invariant listed_items(rows) == range_list(first, min(at, items.size))
     invariant time_after(items, spans, rows, start)
-      == if at > after {
+      == if at > past_last {
         next_start(spans, stretch)
       } else if at > free_at {
         end
@@ -165,11 +165,11 @@ fn rows_of(
 }
 
 fn summary_of(items: [Item], stretch: Stretch) -> Summary {
-  require stretch.first <= stretch.after <= items.size
+  require stretch.first <= stretch.past_last <= items.size
 
   claim sums_up(items, stretch, result)
 
-  needs = items[stretch.first..stretch.after].map(item => schedule.need_of(item))
+  needs = items[stretch.first..stretch.past_last].map(item => schedule.need_of(item))
   Summary {
     span: Span { start: stretch.start, end: stretch.end },
     shortest: needs.sum(need => Int(need.shortest)),
@@ -183,8 +183,8 @@ fn summary_of(items: [Item], stretch: Stretch) -> Summary {
 pub proof fn headings_are_true(agenda: Agenda, stretch: Stretch, summary: Summary) {
   require schedule.plan(agenda).stretches.has(stretch), sums_up(agenda.items, stretch, summary)
 
-  spec items = agenda.items[stretch.first..stretch.after]
-  spec slots = schedule.plan(agenda).slots[stretch.first..stretch.after]
+  spec items = agenda.items[stretch.first..stretch.past_last]
+  spec slots = schedule.plan(agenda).slots[stretch.first..stretch.past_last]
   claim (summary.fit() is :too_full(_))
     == any i in 0..items.size { is_left_out(items[i], slots[i]) }
   claim match summary.fit() {
@@ -198,10 +198,11 @@ pub proof fn headings_are_true(agenda: Agenda, stretch: Stretch, summary: Summar
 
 // Rounding doesn't change whether a topic has time, or move its start by more than two minutes.
 pub proof fn rounding_only_nudges(day: Timetable, stretch: Stretch, at: Size) {
-  require day.planned.stretches.has(stretch), stretch.first <= at < stretch.after
+  require day.planned.stretches.has(stretch), stretch.first <= at < stretch.past_last
   require day.agenda.items.get(at)?.kind is some(:topic(_))
 
-  spec needs = day.agenda.items[stretch.first..stretch.after].map(item => schedule.need_of(item))
+  spec needs =
+    day.agenda.items[stretch.first..stretch.past_last].map(item => schedule.need_of(item))
   spec exact = sharing.share(needs, stretch.end - stretch.start)
   spec offset = at - stretch.first
   claim (day.spans[at] is not none) == (exact[offset] > 0)
@@ -328,9 +329,9 @@ spec fn time_after(items: [Item], spans: [Span?], rows: [Row], start: Int) -> In
 }
 
 spec fn sums_up(items: [Item], stretch: Stretch, summary: Summary) -> Bool {
-  stretch.first <= stretch.after <= items.size
+  stretch.first <= stretch.past_last <= items.size
     and summary.span.start == stretch.start
     and summary.span.end == stretch.end
-    and summary.shortest == items[stretch.first..stretch.after].sum(item => shortest_of(item))
-    and summary.ideal == items[stretch.first..stretch.after].sum(item => ideal_of(item))
+    and summary.shortest == items[stretch.first..stretch.past_last].sum(item => shortest_of(item))
+    and summary.ideal == items[stretch.first..stretch.past_last].sum(item => ideal_of(item))
 }

@@ -5,7 +5,7 @@ proof fn is_apart(day: Timetable, at: Size, number: Size) {
   require is_topic(day, at), number < day.planned.stretches.size, number != stretch_of(day, at)
 
   spec stretch = day.planned.stretches[number]
-  claim outline.is_another_stretch(day.agenda.items, at, stretch.first, stretch.after)
+  claim outline.is_another_stretch(day.agenda.items, at, stretch.first, stretch.past_last)
 
   schedule.stretches_cover_the_day(day.agenda)
 }
@@ -16,19 +16,19 @@ spec fn is_offered(day: Timetable, at: Size, offer: Offer) -> Bool {
 }
 
 spec fn is_foreseen(day: Timetable, at: Size, stretch: Stretch, outcome: Outcome) -> Bool {
-  Stretch { first, after, start, end, .. } = stretch
+  Stretch { first, past_last, start, end, .. } = stretch
   items = day.agenda.items
-  if not (outline.is_another_stretch(items, at, first, after) and start <= end) { return false }
-  offset = outline.landing(items, at, first, after).0 - first
+  if not (outline.is_another_stretch(items, at, first, past_last) and start <= end) { return false }
+  offset = outline.landing(items, at, first, past_last).0 - first
   given = rounding.share(needs_with(items, at, stretch, offset), start, end)
   describes(outcome, day, stretch, given[offset], given.without(offset))
 }
 
 // What a stretch would be asked for, with the topic from `at` put in at this offset.
 spec fn needs_with(items: [Item], at: Int, stretch: Stretch, offset: Int) -> [Need] {
-  Stretch { first, after, .. } = stretch
-  if not (0 <= offset <= after - first and after <= items.size) { return [] }
-  needs = items[first..after].map(item => schedule.need_of(item))
+  Stretch { first, past_last, .. } = stretch
+  if not (0 <= offset <= past_last - first and past_last <= items.size) { return [] }
+  needs = items[first..past_last].map(item => schedule.need_of(item))
   needs[..offset] + [asked_for(items, at)] + needs[offset..]
 }
 
@@ -46,14 +46,14 @@ spec fn has_taken_in(
   reached: Stretch,
 ) -> Bool {
   items = before.agenda.items
-  if not outline.is_another_stretch(items, at, offered.first, offered.after) { return false }
-  offset = outline.landing(items, at, offered.first, offered.after).0 - offered.first
+  if not outline.is_another_stretch(items, at, offered.first, offered.past_last) { return false }
+  offset = outline.landing(items, at, offered.first, offered.past_last).0 - offered.first
   reached.start == offered.start
     and reached.end == offered.end
-    and reached.after - reached.first == offered.after - offered.first + 1
-    and reached.after <= after.agenda.items.size
-    and after.agenda.items[reached.first..reached.after].without(offset)
-      == items[offered.first..offered.after]
+    and reached.past_last - reached.first == offered.past_last - offered.first + 1
+    and reached.past_last <= after.agenda.items.size
+    and after.agenda.items[reached.first..reached.past_last].without(offset)
+      == items[offered.first..offered.past_last]
     and schedule.need_of(after.agenda.items[reached.first + offset]) == asked_for(items, at)
 }
 
@@ -68,7 +68,7 @@ proof fn is_reached(before: Timetable, at: Size, number: Size, moved: Arranged, 
   spec reached = after.planned.stretches[stretch_of(after, moved.at)]
   claim has_taken_in(before, at, offered, after, reached)
   claim moved.at - reached.first
-    == outline.landing(before.agenda.items, at, offered.first, offered.after).0 - offered.first
+    == outline.landing(before.agenda.items, at, offered.first, offered.past_last).0 - offered.first
 
   is_apart(before, at, number)
   schedule.stretches_cover_the_day(before.agenda)
@@ -77,7 +77,7 @@ proof fn is_reached(before: Timetable, at: Size, number: Size, moved: Arranged, 
   prove schedule.is_a_stretch(before.agenda, offered)
     and schedule.is_a_stretch(after.agenda, reached)
   prove reached.first == offered.first - shift
-  prove reached.after == offered.after - shift + 1
+  prove reached.past_last == offered.past_last - shift + 1
 }
 
 spec fn need_in(day: Timetable, at: Int) -> Need {
@@ -93,7 +93,7 @@ spec fn kept_minimum(day: Timetable, at: Int) -> Int {
 spec fn unclaimed(day: Timetable, stretch: Stretch) -> Int {
   stretch.end
     - stretch.start
-    - range_list(stretch.first, stretch.after).sum(at => kept_minimum(day, at))
+    - range_list(stretch.first, stretch.past_last).sum(at => kept_minimum(day, at))
 }
 
 // The shortest lengths of the topics that are sent to the stretch with this number.
@@ -111,7 +111,7 @@ pub spec fn is_room_found(day: Timetable, numbers: [Size?]) -> Bool {
   are_for_proposals(day, numbers) and every number, stretch in day.planned.stretches {
     left = unclaimed(day, stretch) - arriving(day, numbers, number)
     left >= 0 and every at, entry in numbers {
-      if entry is none and is_proposed(day, at) and not (stretch.first <= at <= stretch.after) {
+      if entry is none and is_proposed(day, at) and not (stretch.first <= at <= stretch.past_last) {
         need_in(day, at).shortest > left
       }
     }
@@ -135,7 +135,7 @@ spec fn is_weighed_up_to(
         and every at, entry in numbers {
           if entry is none
               and is_proposed(day, at)
-              and not (stretch.first <= at <= stretch.after)
+              and not (stretch.first <= at <= stretch.past_last)
               and sharing.goes_ahead(need_in(day, at), at, priority, done) {
             need_in(day, at).shortest > loads[number].unclaimed
           }
@@ -190,11 +190,11 @@ proof fn arrivals_add_up(day: Timetable, numbers: [Size?], at: Size, to: Size) {
 }
 
 spec fn needs_in(day: Timetable, stretch: Stretch) -> [Need] {
-  range_list(stretch.first, stretch.after).map(at => need_in(day, at))
+  range_list(stretch.first, stretch.past_last).map(at => need_in(day, at))
 }
 
 spec fn timed_in(day: Timetable, stretch: Stretch) -> [Bool] {
-  range_list(stretch.first, stretch.after).map(at => has_time(day, at))
+  range_list(stretch.first, stretch.past_last).map(at => has_time(day, at))
 }
 
 proof fn is_admitted_by_itself(day: Timetable, stretch: Stretch) {
@@ -205,10 +205,11 @@ proof fn is_admitted_by_itself(day: Timetable, stretch: Stretch) {
   claim unclaimed(day, stretch)
     == stretch.end - stretch.start - sharing.minimums_ahead(needs, timed, lowest_priority + 1, 0)
 
-  Stretch { first, after, .. } = stretch
+  Stretch { first, past_last, .. } = stretch
   prove schedule.is_shared_by_itself(day.agenda, day.planned.slots, stretch)
-  prove needs == day.agenda.items[first..after].map(item => schedule.need_of(item))
-  prove timed == schedule.minutes_of(day.planned.slots[first..after]).map(minutes => minutes > 0)
+  prove needs == day.agenda.items[first..past_last].map(item => schedule.need_of(item))
+  prove timed
+    == schedule.minutes_of(day.planned.slots[first..past_last]).map(minutes => minutes > 0)
 }
 
 proof fn minimums_fit(day: Timetable) {
@@ -223,7 +224,7 @@ spec fn are_between_their_fixed_items(day: Timetable, numbers: [Size?], origins:
       if numbers.get(origin) is some(some(number))
           and day.planned.stretches.get(number) is some(stretch)
           and numbers.get(other) == some(none) {
-        (other >= stretch.first or other_at < at) and (other < stretch.after or at < other_at)
+        (other >= stretch.first or other_at < at) and (other < stretch.past_last or at < other_at)
       }
     }
   }
@@ -251,7 +252,11 @@ spec fn will_have_time(day: Timetable, numbers: [Size?], at: Int) -> Bool {
 
 spec fn will_be_in(day: Timetable, numbers: [Size?], at: Int, number: Int) -> Bool {
   stretch = day.planned.stretches.get(number) else return false
-  if numbers.get(at) is some(some(to)) { to == number } else { stretch.first <= at < stretch.after }
+  if numbers.get(at) is some(some(to)) {
+    to == number
+  } else {
+    stretch.first <= at < stretch.past_last
+  }
 }
 
 // The stretch with this number keeps its hours, and holds what stayed in it or was sent there.
@@ -266,10 +271,10 @@ spec fn corresponds(
   now = after.planned.stretches.get(number) else return false
   now.start == was.start
     and now.end == was.end
-    and now.first <= now.after <= origins.size
-    and (origins.get(now.after) else origins.size) == was.after
+    and now.first <= now.past_last <= origins.size
+    and (origins.get(now.past_last) else origins.size) == was.past_last
     and every at, origin in origins {
-      (now.first <= at < now.after) == will_be_in(before, numbers, origin, number)
+      (now.first <= at < now.past_last) == will_be_in(before, numbers, origin, number)
     }
 }
 
@@ -301,16 +306,16 @@ proof fn stretches_correspond(
   }
 
   // The fixed item that closed it is still the next one.
-  closing = origins.find(was.after) else origins.size
-  if was.after < origins.size { has_a_position(origins, was.after) }
-  prove (origins.get(closing) else origins.size) == was.after
+  closing = origins.find(was.past_last) else origins.size
+  if was.past_last < origins.size { has_a_position(origins, was.past_last) }
+  prove (origins.get(closing) else origins.size) == was.past_last
   prove now.first <= closing
   prove every at, origin in origins {
     (now.first <= at < closing) == will_be_in(before, numbers, origin, number)
   }
 
   prove every at in now.first..closing { after.agenda.items[at].kind is not :fixed(_) }
-  prove now.after == closing
+  prove now.past_last == closing
 }
 
 spec fn is_an_order(origins: [Size]) -> Bool {
@@ -326,27 +331,27 @@ proof fn has_a_position(origins: [Size], origin: Size) {
 }
 
 // A total over the items can be taken in their new order, over just the part where they count.
-proof fn is_gathered(origins: [Size], first: Int, after: Int, weights: [Int]) {
-  require is_an_order(origins), 0 <= first <= after <= origins.size == weights.size
+proof fn is_gathered(origins: [Size], first: Int, past_last: Int, weights: [Int]) {
+  require is_an_order(origins), 0 <= first <= past_last <= origins.size == weights.size
   require every at, origin in origins {
-    origin < weights.size and (first <= at < after or weights[origin] == 0)
+    origin < weights.size and (first <= at < past_last or weights[origin] == 0)
   }
 
-  claim range_list(0, after - first).sum(i => weights[origins[first + i]]) == weights.sum()
+  claim range_list(0, past_last - first).sum(i => weights[origins[first + i]]) == weights.sum()
 
   order = origins.map(origin => Int(origin))
 
   // Reordering the items doesn't change their total.
   permutation_sum(order, range_list(0, origins.size), at => weights.get(at) else 0)
   gathered = order.map(at => weights.get(at) else 0)
-  only_a_part_counts(gathered, first, after)
+  only_a_part_counts(gathered, first, past_last)
 }
 
-proof fn only_a_part_counts(weights: [Int], first: Int, after: Int) {
-  require 0 <= first <= after <= weights.size
-  require every at, weight in weights { first <= at < after or weight == 0 }
+proof fn only_a_part_counts(weights: [Int], first: Int, past_last: Int) {
+  require 0 <= first <= past_last <= weights.size
+  require every at, weight in weights { first <= at < past_last or weight == 0 }
 
-  claim weights.sum() == range_list(0, after - first).sum(i => weights[first + i])
+  claim weights.sum() == range_list(0, past_last - first).sum(i => weights[first + i])
 }
 
 spec fn will_be_timed(
@@ -355,7 +360,7 @@ spec fn will_be_timed(
   origins: [Size],
   now: Stretch,
 ) -> [Bool] {
-  range_list(now.first, now.after)
+  range_list(now.first, now.past_last)
     .map(at => origins.get(at) is some(origin) and will_have_time(before, numbers, origin))
 }
 
@@ -416,7 +421,8 @@ proof fn asks_for_time(
 
   spec now = after.planned.stretches[number]
 
-  require 0 <= offset < now.after - now.first, will_be_timed(before, numbers, origins, now)[offset]
+  require 0 <= offset < now.past_last - now.first,
+    will_be_timed(before, numbers, origins, now)[offset]
 
   claim needs_in(after, now)[offset].shortest > 0
 
@@ -445,13 +451,13 @@ proof fn minimums_add_up(
   schedule.stretches_cover_the_day(before.agenda)
   positions = range_list(0, origins.size)
   weights = positions.map(at => minimum_in(before, numbers, at, number))
-  is_gathered(origins, now.first, now.after, weights)
+  is_gathered(origins, now.first, now.past_last, weights)
   prove every at in 0..origins.size { numbers[at] is none or not has_time(before, at) }
   stayed =
-    positions.map(at => if was.first <= at < was.after { kept_minimum(before, at) } else { 0 })
+    positions.map(at => if was.first <= at < was.past_last { kept_minimum(before, at) } else { 0 })
   prove weights.sum() == stayed.sum() + arriving(before, numbers, number)
-  only_a_part_counts(stayed, was.first, was.after)
-  prove stayed.sum() == range_list(was.first, was.after).sum(at => kept_minimum(before, at))
+  only_a_part_counts(stayed, was.first, was.past_last)
+  prove stayed.sum() == range_list(was.first, was.past_last).sum(at => kept_minimum(before, at))
   (needs, timed) = (needs_in(after, now), will_be_timed(before, numbers, origins, now))
   prove every i in 0..needs.size {
     weights[origins[now.first + i]] == if timed[i] { needs[i].shortest } else { 0 }
@@ -483,7 +489,7 @@ proof fn is_still_left_out(
   spec (was, now) = (before.planned.stretches[number], after.planned.stretches[number])
   spec (needs, timed) = (needs_in(after, now), will_be_timed(before, numbers, origins, now))
 
-  require 0 <= offset < now.after - now.first, not timed[offset], needs[offset].shortest > 0
+  require 0 <= offset < now.past_last - now.first, not timed[offset], needs[offset].shortest > 0
 
   claim needs[offset].shortest
       + sharing.minimums_ahead(needs, timed, needs[offset].priority, offset)
@@ -491,7 +497,7 @@ proof fn is_still_left_out(
 
   origin = origins[now.first + offset]
   need = need_in(before, origin)
-  prove need == needs[offset] and was.first <= origin < was.after <= origins.size
+  prove need == needs[offset] and was.first <= origin < was.past_last <= origins.size
   prove every at in 0..origins.size { numbers[at] is none or not has_time(before, at) }
   is_admitted_by_itself(before, was)
   ahead = sharing.minimums_ahead(
@@ -502,11 +508,11 @@ proof fn is_still_left_out(
   )
   prove need.shortest + ahead > now.end - now.start
   prove ahead
-    == range_list(was.first, was.after).sum(at => minimum_ahead_of(before, was, origin, at))
+    == range_list(was.first, was.past_last).sum(at => minimum_ahead_of(before, was, origin, at))
   weights = range_list(0, origins.size).map(at => minimum_ahead_of(before, was, origin, at))
-  only_a_part_counts(weights, was.first, was.after)
+  only_a_part_counts(weights, was.first, was.past_last)
   prove ahead == weights.sum()
-  is_gathered(origins, now.first, now.after, weights)
+  is_gathered(origins, now.first, now.past_last, weights)
   prove every i in 0..needs.size {
     weights[origins[now.first + i]]
       <= if timed[i] and sharing.goes_ahead(needs[i], i, need.priority, offset) {
@@ -519,7 +525,7 @@ proof fn is_still_left_out(
 
 spec fn minimum_ahead_of(day: Timetable, stretch: Stretch, topic: Int, at: Int) -> Int {
   is_ahead = sharing.goes_ahead(need_in(day, at), at, need_in(day, topic).priority, topic)
-  if stretch.first <= at < stretch.after and is_ahead { kept_minimum(day, at) } else { 0 }
+  if stretch.first <= at < stretch.past_last and is_ahead { kept_minimum(day, at) } else { 0 }
 }
 
 proof fn topic_is_settled(
@@ -558,7 +564,7 @@ proof fn is_still_too_long(
   require is_proposed(after, at), number < after.planned.stretches.size
 
   spec stretch = after.planned.stretches[number]
-  claim stretch.first <= at <= stretch.after
+  claim stretch.first <= at <= stretch.past_last
     or need_in(after, at).shortest > unclaimed(after, stretch)
 
   schedule.stretches_cover_the_day(before.agenda)
@@ -579,12 +585,12 @@ proof fn room_takes_unclaimed_minutes(day: Timetable, at: Size, stretch: Stretch
 
   claim need_in(day, at).shortest <= unclaimed(day, stretch)
 
-  Stretch { first, after, start, end, .. } = stretch
-  offset = outline.landing(day.agenda.items, at, first, after).0 - first
+  Stretch { first, past_last, start, end, .. } = stretch
+  offset = outline.landing(day.agenda.items, at, first, past_last).0 - first
   needs = needs_with(day.agenda.items, at, stretch, offset)
   given = rounding.share(needs, start, end)
   others = given.without(offset)
-  prove every i in 0..after - first { needs.without(offset)[i] == need_in(day, first + i) }
-  prove every i in 0..after - first { kept_minimum(day, first + i) <= others[i] }
-  prove range_list(first, after).sum(i => kept_minimum(day, i)) <= others.sum()
+  prove every i in 0..past_last - first { needs.without(offset)[i] == need_in(day, first + i) }
+  prove every i in 0..past_last - first { kept_minimum(day, first + i) <= others[i] }
+  prove range_list(first, past_last).sum(i => kept_minimum(day, i)) <= others.sum()
 }

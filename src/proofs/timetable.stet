@@ -3,7 +3,7 @@ part of timetable
 
 // When the items of a stretch that come before this position are over.
 spec fn start_of(slots: [Slot], stretch: Stretch, at: Int) -> Int {
-  if at < stretch.after and slots.get(at) is some(slot) {
+  if at < stretch.past_last and slots.get(at) is some(slot) {
     slot.start
   } else {
     stretch.end - stretch.free
@@ -12,18 +12,19 @@ spec fn start_of(slots: [Slot], stretch: Stretch, at: Int) -> Int {
 
 // When a stretch is over, along with the fixed item that closes it.
 spec fn next_start(spans: [Span?], stretch: Stretch) -> Int {
-  if spans.get(stretch.after) is some(some(closing)) { closing.end } else { stretch.end }
+  if spans.get(stretch.past_last) is some(some(closing)) { closing.end } else { stretch.end }
 }
 
 // What `rows_of` needs to know. An item starts when those before it are over, unless it's a session
 // that opens with the closing fixed item.
 spec fn is_lined_up(items: [Item], slots: [Slot], spans: [Span?], stretch: Stretch) -> Bool {
-  Stretch { first, after, start, end, free } = stretch
-  first <= after <= items.size
+  Stretch { first, past_last, start, end, free } = stretch
+  first <= past_last <= items.size
     and items.size == slots.size == spans.size
     and start_of(slots, stretch, first) == start <= end - free
-    and (after == items.size or (items[after].kind is :fixed(_) and spans[after]?.start == end))
-    and every i in first..after {
+    and (past_last == items.size
+      or (items[past_last].kind is :fixed(_) and spans[past_last]?.start == end))
+    and every i in first..past_last {
       slots[i].start + slots[i].minutes == start_of(slots, stretch, i + 1) <= end - free
         and if items[i].kind is :session {
           slots[i].minutes == 0
@@ -40,32 +41,33 @@ proof fn lines_up(items: [Item], slots: [Slot], spans: [Span?], stretch: Stretch
   require are_the_planned_times(items, slots, spans)
   require schedule.are_within_limits(items, slots)
   require schedule.never_overlap(slots, 0, clock.minutes_per_day)
-  require stretch.first <= stretch.after <= items.size
+  require stretch.first <= stretch.past_last <= items.size
   require schedule.run_back_to_back(
-    slots[stretch.first..stretch.after],
+    slots[stretch.first..stretch.past_last],
     stretch.start,
     stretch.end - stretch.free,
   )
-  require stretch.after == items.size
-    or (items[stretch.after].kind is :fixed(_) and slots[stretch.after].start == stretch.end)
+  require stretch.past_last == items.size
+    or (items[stretch.past_last].kind is :fixed(_)
+      and slots[stretch.past_last].start == stretch.end)
   require every at, item in items {
     if item.kind is :session { lasts_as_long_as_its_contents(items, spans, at) }
   }
 
   claim is_lined_up(items, slots, spans, stretch)
 
-  Stretch { first, after, start, end, free } = stretch
-  prove every i in first..after {
+  Stretch { first, past_last, start, end, free } = stretch
+  prove every i in first..past_last {
     slots[i].start + slots[i].minutes == start_of(slots, stretch, i + 1) <= end - free
   }
 
-  prove every i in first..after {
+  prove every i in first..past_last {
     if items[i].kind is :session and spans[i] is some(span) {
       span.start == if slots[i].start < end - free { slots[i].start } else { end }
     }
   } by {
     next = next_with_time(slots, stretch, i)
-    prove if next < after { start_of(slots, stretch, next) == slots[i].start }
+    prove if next < past_last { start_of(slots, stretch, next) == slots[i].start }
     prove holds(items, i, next)
     prove time_within(items, spans, i, next) is not none
   }
@@ -73,21 +75,21 @@ proof fn lines_up(items: [Item], slots: [Slot], spans: [Span?], stretch: Stretch
 
 // The first item from this position on that has minutes, or else the end of the stretch.
 spec fn next_with_time(slots: [Slot], stretch: Stretch, at: Int) -> Int {
-  decreases stretch.after - at
+  decreases stretch.past_last - at
 
-  claim if 0 <= at <= stretch.after <= slots.size {
-    at <= result <= stretch.after
-      and (result == stretch.after or slots[result].minutes > 0)
+  claim if 0 <= at <= stretch.past_last <= slots.size {
+    at <= result <= stretch.past_last
+      and (result == stretch.past_last or slots[result].minutes > 0)
       and every i in at..result { slots[i].minutes == 0 }
   }
 
-  claim if 0 <= at <= stretch.after <= slots.size and every i in at..stretch.after {
+  claim if 0 <= at <= stretch.past_last <= slots.size and every i in at..stretch.past_last {
     slots[i].start + slots[i].minutes == start_of(slots, stretch, i + 1)
   } {
     start_of(slots, stretch, result) == start_of(slots, stretch, at)
   }
 
-  if at < stretch.after and slots.get(at)?.minutes == 0 {
+  if at < stretch.past_last and slots.get(at)?.minutes == 0 {
     next_with_time(slots, stretch, at + 1)
   } else {
     at
@@ -139,9 +141,10 @@ proof fn kept_are_fewer(items: [Item], slots: [Slot], left_out: Int, priority: I
 }
 
 proof fn is_timed_by_its_share(day: Timetable, stretch: Stretch, at: Size) {
-  require day.planned.stretches.has(stretch), stretch.first <= at < stretch.after
+  require day.planned.stretches.has(stretch), stretch.first <= at < stretch.past_last
 
-  spec needs = day.agenda.items[stretch.first..stretch.after].map(item => schedule.need_of(item))
+  spec needs =
+    day.agenda.items[stretch.first..stretch.past_last].map(item => schedule.need_of(item))
   spec given = rounding.share(needs, stretch.start, stretch.end)
   spec slot = day.planned.slots[at]
   claim slot.minutes == given[at - stretch.first]
@@ -149,7 +152,7 @@ proof fn is_timed_by_its_share(day: Timetable, stretch: Stretch, at: Size) {
   claim slot.start + slot.minutes == rounding.start_of(given, stretch.start, at - stretch.first + 1)
 
   prove schedule.is_shared_by_itself(day.agenda, day.planned.slots, stretch)
-  slots = day.planned.slots[stretch.first..stretch.after]
+  slots = day.planned.slots[stretch.first..stretch.past_last]
   starts_add_up(slots, stretch.start, stretch.end - stretch.free, at - stretch.first)
 }
 
@@ -167,10 +170,10 @@ proof fn topic_is_on_the_fives(day: Timetable, at: Size) {
 
   claim is_on_the_fives(day.spans[at])
 
-  number = day.planned.stretches.partition_point(each => each.after < at)
+  number = day.planned.stretches.partition_point(each => each.past_last < at)
   stretch = day.planned.stretches[number]
-  prove schedule.is_a_stretch(day.agenda, stretch) and stretch.first <= at < stretch.after
+  prove schedule.is_a_stretch(day.agenda, stretch) and stretch.first <= at < stretch.past_last
   is_timed_by_its_share(day, stretch, at)
-  needs = day.agenda.items[stretch.first..stretch.after].map(item => schedule.need_of(item))
+  needs = day.agenda.items[stretch.first..stretch.past_last].map(item => schedule.need_of(item))
   rounding.fives_stay_fives(needs, stretch.start, stretch.end)
 }
