@@ -22,7 +22,7 @@ pub type App {
   past: List<Version> = [],
   undone: List<Version> = [],
 }
-  claim @destinations.value == room.destinations(@day)
+  claim @destinations.value == room.find_destinations(@day)
   claim room.is_room_found(@day, @destinations)
   claim @selected < max(@day.agenda.items.size, 1)
   // Whatever changes the agenda can be undone. `set_agenda` is only the last step of a change.
@@ -48,7 +48,7 @@ pub fn App.new(take plan: Agenda) -> App {
   claim result.day.agenda == old plan and not result.was_edited()
 
   day = Timetable(plan)
-  App { destinations: Frozen.of(room.destinations(day)), day: Frozen.of(day) }
+  App { destinations: Frozen.of(room.find_destinations(day)), day: Frozen.of(day) }
 }
 
 // Whether the agenda was ever changed in this run, even if that has been undone.
@@ -121,16 +121,16 @@ pub fn App.take_to(edit self, stretch: Size) {
 
 pub fn App.find_room(edit self) {
   spec before = old self
-  spec found = room.take_all(before.day, before.destinations)
+  spec reordered = room.take_all(before.day, before.destinations)
   claim @day.agenda.meeting == before.day.agenda.meeting
   claim if before.day.proposals().is_empty() {
     @day.agenda == before.day.agenda and @selected == before.selected
   } else {
-    @day.agenda.items == found.items and found.origins.get(@selected) == before.selected
+    @day.agenda.items == reordered.items and reordered.origins.get(@selected) == before.selected
   }
 
   claim before.day.proposals().is_empty()
-    or room.keeps_places(before.day, before.destinations, found.origins, @day)
+    or room.keeps_places(before.day, before.destinations, reordered.origins, @day)
 
   claim room.has_no_room_for_proposals(@day)
 
@@ -422,7 +422,7 @@ fn App.version(self) -> Version {
 fn App.set_agenda(edit self, take plan: Agenda, selected: Size) {
   @selected = 0  // The old position may be past the end of the new agenda.
   @day = Frozen.of(Timetable(plan))
-  @destinations = Frozen.of(room.destinations(@day))
+  @destinations = Frozen.of(room.find_destinations(@day))
   @select(selected)
 }
 

@@ -32,15 +32,15 @@ pub fn offers(day: Timetable, at: Size) -> List<Offer> {
   }
 
   home = stretch_of(day, at)
-  var found = List<Offer>()
+  var listed = List<Offer>()
   for number, stretch in day.planned.stretches {
     if number != home and stretch.start < stretch.end {
       proof is_apart(day, at, number)
-      found.push(Offer { stretch: number, outcome: outcome_in(day, at, stretch) })
+      listed.push(Offer { stretch: number, outcome: outcome_in(day, at, stretch) })
     }
   }
 
-  found
+  listed
 }
 
 // Ties go to the earlier topic, so the stretch is shared out with this one just where it would
@@ -54,7 +54,7 @@ fn outcome_in(day: Timetable, at: Size, stretch: Stretch) -> Outcome {
   Stretch { first, past_last, start, end, .. } = stretch
   offset = outline.landing(day.agenda.items, at, first, past_last).0 - first
   var needs = day.agenda.items[first..past_last].map(item => schedule.need_of(item))
-  needs.insert(offset, need_at(day, at))
+  needs.insert(offset, need_even_if_parked(day, at))
   prove needs == needs_with(day.agenda.items, at, stretch, offset)
   var given = rounding.share(needs, start, end)
   gets = given.remove(offset)
@@ -104,55 +104,59 @@ fn topic_at(day: Timetable, at: Size) -> Topic {
 }
 
 // A parked topic is weighed as if it weren't parked.
-fn need_at(day: Timetable, at: Size) -> Need {
+fn need_even_if_parked(day: Timetable, at: Size) -> Need {
   Topic { shortest, ideal, priority, .. } = topic_at(day, at)
   Need { shortest, ideal, priority }
 }
 
 // Returns none if no other stretch has room for this topic.
 pub fn best_stretch(day: Timetable, at: Size) -> Size? {
-  best_of(loads_of(day), stretch_of(day, at), need_at(day, at))
+  best_of(loads_of(day), stretch_of(day, at), need_even_if_parked(day, at))
 }
 
-// Finds room for the topics that are proposed for parking. Returns an entry for each item, which is
-// the number of the stretch that it should go to, or none if it stays.
-pub fn destinations(day: Timetable) -> List<Size?> {
+// Finds room for the topics that are proposed for parking. Returns each item's destination, which
+// is the number of the stretch that it should go to, or none if it stays.
+pub fn find_destinations(day: Timetable) -> List<Size?> {
   claim is_room_found(day, result)
 
-  var loads = loads_of(day), found = List<Size?>.filled(day.agenda.items.size, none)
+  var loads = loads_of(day), destinations = List<Size?>.filled(day.agenda.items.size, none)
   proof minimums_fit(day)
   for priority in 1..lowest_priority + 1 {
-    invariant is_weighed_up_to(day, loads, found, priority, 0)
+    invariant is_weighed_up_to(day, loads, destinations, priority, 0)
 
-    for at in 0..found.size {
-      invariant is_weighed_up_to(day, loads, found, priority, at)
+    for at in 0..destinations.size {
+      invariant is_weighed_up_to(day, loads, destinations, priority, at)
 
       if not day.is_proposed(at) or topic_at(day, at).priority != priority { continue }
 
       // The topic had no time, so its own stretch is the same without it.
-      need = need_at(day, at)
+      need = need_even_if_parked(day, at)
       best = best_of(loads, stretch_of(day, at), need) else continue
       spec before = loads
       loads[best].add(need)
-      proof one_more_arrives(day, before, found, at, best, loads[best])
-      found[at] = best
+      proof one_more_arrives(day, before, destinations, at, best, loads[best])
+      destinations[at] = best
     }
   }
 
-  found
+  destinations
 }
 
 // A topic's place depends on the sessions around it, and not on which other topics come and go. So
 // they can all be placed in the running order as it stands.
-pub fn take_all(day: Timetable, numbers: [Size?]) -> Reordered {
-  proved require are_for_proposals(day, numbers)
+pub fn take_all(day: Timetable, destinations: [Size?]) -> Reordered {
+  proved require are_for_proposals(day, destinations)
 
-  claim outline.are_only_reordered(day.agenda.items, result, at => numbers.get(at) is some(some(_)))
-  claim are_between_their_fixed_items(day, numbers, result.origins)
+  claim outline.are_only_reordered(
+    day.agenda.items,
+    result,
+    at => destinations.get(at) is some(some(_)),
+  )
+  claim are_between_their_fixed_items(day, destinations, result.origins)
 
   items = day.agenda.items
   places: List<Place?> = List.filled_by(items.size, at => {
-    stretch = day.planned.stretches[try numbers[at]]
+    stretch = day.planned.stretches[try destinations[at]]
     outline.landing(items, at, stretch.first, stretch.past_last)
   })
 
@@ -206,7 +210,7 @@ fn loads_of(day: Timetable) -> List<Load> {
           - stretch.start
           - range_list(stretch.first, at).sum(i => kept_minimum(day, i))
 
-      if day.planned.slots[at].minutes > 0 { load.add(need_at(day, at)) }
+      if day.planned.slots[at].minutes > 0 { load.add(need_even_if_parked(day, at)) }
     }
 
     load
@@ -271,33 +275,33 @@ pub proof fn offers_are_kept(
 // in the stretch that it was sent to, or else where it was.
 pub proof fn no_topic_loses_its_place(
   before: Timetable,
-  numbers: [Size?],
+  destinations: [Size?],
   origins: List<Size>,
   after: Timetable,
 ) {
-  require is_room_found(before, numbers), is_carried_out(before, numbers, origins, after)
+  require is_room_found(before, destinations), is_carried_out(before, destinations, origins, after)
 
-  claim keeps_places(before, numbers, origins, after)
+  claim keeps_places(before, destinations, origins, after)
 
   prove every at, origin in origins {
     if after.agenda.items[at].kind is :topic(_) {
-      has_time(after, at) == will_have_time(before, numbers, origin)
-        and stretch_of(after, at) == (numbers[origin] else stretch_of(before, origin))
+      has_time(after, at) == will_have_time(before, destinations, origin)
+        and stretch_of(after, at) == (destinations[origin] else stretch_of(before, origin))
     }
   } by {
-    topic_is_settled(before, numbers, origins, after, at)
+    topic_is_settled(before, destinations, origins, after, at)
   }
 }
 
 pub spec fn keeps_places(
   before: Timetable,
-  numbers: [Size?],
+  destinations: [Size?],
   origins: [Size],
   after: Timetable,
 ) -> Bool {
   every at, origin in origins {
     if after.agenda.items.get(at)?.kind is some(:topic(_)) {
-      if numbers.get(origin) is some(some(number)) {
+      if destinations.get(origin) is some(some(number)) {
         not has_time(before, origin) and has_time(after, at) and stretch_of(after, at) == number
       } else {
         has_time(after, at) == has_time(before, origin)
@@ -309,11 +313,11 @@ pub spec fn keeps_places(
 
 pub proof fn no_room_is_missed(
   before: Timetable,
-  numbers: [Size?],
+  destinations: [Size?],
   origins: List<Size>,
   after: Timetable,
 ) {
-  require is_room_found(before, numbers), is_carried_out(before, numbers, origins, after)
+  require is_room_found(before, destinations), is_carried_out(before, destinations, origins, after)
 
   claim has_no_room_for_proposals(after)
 
@@ -322,7 +326,7 @@ pub proof fn no_room_is_missed(
       if is_proposed(after, at) and has_room_for(after, at, stretch) { false }
     }
   } by {
-    is_still_too_long(before, numbers, origins, after, at, number)
+    is_still_too_long(before, destinations, origins, after, at, number)
     room_takes_unclaimed_minutes(after, at, stretch)
   }
 }
@@ -391,9 +395,9 @@ pub spec fn is_taken(items: [Item], from: Int, moved: Arranged) -> Bool {
 }
 
 // Only a topic that's proposed for parking is sent anywhere, and that's to another stretch.
-pub spec fn are_for_proposals(day: Timetable, numbers: [Size?]) -> Bool {
-  numbers.size == day.agenda.items.size and every at, entry in numbers {
-    if entry is some(number) {
+pub spec fn are_for_proposals(day: Timetable, destinations: [Size?]) -> Bool {
+  destinations.size == day.agenda.items.size and every at, destination in destinations {
+    if destination is some(number) {
       is_proposed(day, at)
         and day.planned.stretches.get(number) is some(stretch)
         and not (stretch.first <= at <= stretch.past_last)

@@ -29,10 +29,11 @@ spec fn needs_with(items: [Item], at: Int, stretch: Stretch, offset: Int) -> [Ne
   Stretch { first, past_last, .. } = stretch
   if not (0 <= offset <= past_last - first and past_last <= items.size) { return [] }
   needs = items[first..past_last].map(item => schedule.need_of(item))
-  needs[..offset] + [asked_for(items, at)] + needs[offset..]
+  needs[..offset] + [asked_even_if_parked(items, at)] + needs[offset..]
 }
 
-spec fn asked_for(items: [Item], at: Int) -> Need {
+// The claims' own version of `need_even_if_parked`, so that one slip can't change both.
+spec fn asked_even_if_parked(items: [Item], at: Int) -> Need {
   some(:topic(topic)) = items.get(at)?.kind else return sharing.no_need
   Need { shortest: topic.shortest, ideal: topic.ideal, priority: topic.priority }
 }
@@ -54,7 +55,8 @@ spec fn has_taken_in(
     and reached.past_last <= after.agenda.items.size
     and after.agenda.items[reached.first..reached.past_last].without(offset)
       == items[offered.first..offered.past_last]
-    and schedule.need_of(after.agenda.items[reached.first + offset]) == asked_for(items, at)
+    and schedule.need_of(after.agenda.items[reached.first + offset])
+      == asked_even_if_parked(items, at)
 }
 
 proof fn is_reached(before: Timetable, at: Size, number: Size, moved: Arranged, after: Timetable) {
@@ -80,13 +82,14 @@ proof fn is_reached(before: Timetable, at: Size, number: Size, moved: Arranged, 
   prove reached.past_last == offered.past_last - shift + 1
 }
 
-spec fn need_in(day: Timetable, at: Int) -> Need {
+// What the scheduler takes this item to need, which for a parked topic is nothing.
+spec fn need_unless_parked(day: Timetable, at: Int) -> Need {
   item = day.agenda.items.get(at) else return sharing.no_need
   schedule.need_of(item)
 }
 
 spec fn kept_minimum(day: Timetable, at: Int) -> Int {
-  if has_time(day, at) { need_in(day, at).shortest } else { 0 }
+  if has_time(day, at) { need_unless_parked(day, at).shortest } else { 0 }
 }
 
 // The minutes that a stretch would have left, with the topics that have time at their shortest.
@@ -97,22 +100,28 @@ spec fn unclaimed(day: Timetable, stretch: Stretch) -> Int {
 }
 
 // The shortest lengths of the topics that are sent to the stretch with this number.
-spec fn arriving(day: Timetable, numbers: [Size?], number: Int) -> Int {
-  range_list(0, numbers.size).sum(at => minimum_sent(day, numbers, at, number))
+spec fn arriving(day: Timetable, destinations: [Size?], number: Int) -> Int {
+  range_list(0, destinations.size).sum(at => minimum_sent(day, destinations, at, number))
 }
 
-spec fn minimum_sent(day: Timetable, numbers: [Size?], at: Int, number: Int) -> Int {
-  if numbers.get(at) is some(some(to)) and to == number { need_in(day, at).shortest } else { 0 }
+spec fn minimum_sent(day: Timetable, destinations: [Size?], at: Int, number: Int) -> Int {
+  if destinations.get(at) is some(some(to)) and to == number {
+    need_unless_parked(day, at).shortest
+  } else {
+    0
+  }
 }
 
 // What's sent to each stretch fits in its unclaimed minutes, and a proposal that stays doesn't fit
 // in what's left of any other's.
-pub spec fn is_room_found(day: Timetable, numbers: [Size?]) -> Bool {
-  are_for_proposals(day, numbers) and every number, stretch in day.planned.stretches {
-    left = unclaimed(day, stretch) - arriving(day, numbers, number)
-    left >= 0 and every at, entry in numbers {
-      if entry is none and is_proposed(day, at) and not (stretch.first <= at <= stretch.past_last) {
-        need_in(day, at).shortest > left
+pub spec fn is_room_found(day: Timetable, destinations: [Size?]) -> Bool {
+  are_for_proposals(day, destinations) and every number, stretch in day.planned.stretches {
+    left = unclaimed(day, stretch) - arriving(day, destinations, number)
+    left >= 0 and every at, destination in destinations {
+      if destination is none
+          and is_proposed(day, at)
+          and not (stretch.first <= at <= stretch.past_last) {
+        need_unless_parked(day, at).shortest > left
       }
     }
   }
@@ -121,23 +130,23 @@ pub spec fn is_room_found(day: Timetable, numbers: [Size?]) -> Bool {
 spec fn is_weighed_up_to(
   day: Timetable,
   loads: [Load],
-  numbers: [Size?],
+  destinations: [Size?],
   priority: Int,
   done: Int,
 ) -> Bool {
-  are_for_proposals(day, numbers)
+  are_for_proposals(day, destinations)
     and loads.size == day.planned.stretches.size
-    and (every at, entry in numbers {
-      entry is none or sharing.goes_ahead(need_in(day, at), at, priority, done)
+    and (every at, destination in destinations {
+      destination is none or sharing.goes_ahead(need_unless_parked(day, at), at, priority, done)
     })
     and every number, stretch in day.planned.stretches {
-      0 <= loads[number].unclaimed == unclaimed(day, stretch) - arriving(day, numbers, number)
-        and every at, entry in numbers {
-          if entry is none
+      0 <= loads[number].unclaimed == unclaimed(day, stretch) - arriving(day, destinations, number)
+        and every at, destination in destinations {
+          if destination is none
               and is_proposed(day, at)
               and not (stretch.first <= at <= stretch.past_last)
-              and sharing.goes_ahead(need_in(day, at), at, priority, done) {
-            need_in(day, at).shortest > loads[number].unclaimed
+              and sharing.goes_ahead(need_unless_parked(day, at), at, priority, done) {
+            need_unless_parked(day, at).shortest > loads[number].unclaimed
           }
         }
     }
@@ -147,50 +156,51 @@ spec fn is_weighed_up_to(
 proof fn one_more_arrives(
   day: Timetable,
   loads: [Load],
-  numbers: [Size?],
+  destinations: [Size?],
   at: Size,
   to: Size,
   joined: Load,
 ) {
-  spec need = need_in(day, at)
+  spec need = need_unless_parked(day, at)
 
-  require is_weighed_up_to(day, loads, numbers, need.priority, at), is_proposed(day, at)
+  require is_weighed_up_to(day, loads, destinations, need.priority, at), is_proposed(day, at)
   require to < loads.size, to != stretch_of(day, at)
   require 0 <= joined.unclaimed == loads[to].unclaimed - need.shortest
 
   claim is_weighed_up_to(
     day,
     loads.with_item_at(to, joined),
-    numbers.with_item_at(at, to),
+    destinations.with_item_at(at, to),
     need.priority,
     at + 1,
   )
 
   schedule.stretches_cover_the_day(day.agenda)
-  prove numbers[at] is none
-  prove are_for_proposals(day, numbers.with_item_at(at, to))
-  arrivals_add_up(day, numbers, at, to)
+  prove destinations[at] is none
+  prove are_for_proposals(day, destinations.with_item_at(at, to))
+  arrivals_add_up(day, destinations, at, to)
 }
 
-proof fn arrivals_add_up(day: Timetable, numbers: [Size?], at: Size, to: Size) {
-  require at < numbers.size, numbers[at] is none
+proof fn arrivals_add_up(day: Timetable, destinations: [Size?], at: Size, to: Size) {
+  require at < destinations.size, destinations[at] is none
 
   claim every number in 0..day.planned.stretches.size {
-    arriving(day, numbers.with_item_at(at, to), number)
-      == arriving(day, numbers, number) + if number == to { need_in(day, at).shortest } else { 0 }
+    arriving(day, destinations.with_item_at(at, to), number)
+      == arriving(day, destinations, number)
+        + if number == to { need_unless_parked(day, at).shortest } else { 0 }
   } by {
     // Only one term of the sum changes.
     sum_differs_at(
-      range_list(0, numbers.size),
+      range_list(0, destinations.size),
       at,
-      i => minimum_sent(day, numbers, i, number),
-      i => minimum_sent(day, numbers.with_item_at(at, to), i, number),
+      i => minimum_sent(day, destinations, i, number),
+      i => minimum_sent(day, destinations.with_item_at(at, to), i, number),
     )
   }
 }
 
 spec fn needs_in(day: Timetable, stretch: Stretch) -> [Need] {
-  range_list(stretch.first, stretch.past_last).map(at => need_in(day, at))
+  range_list(stretch.first, stretch.past_last).map(at => need_unless_parked(day, at))
 }
 
 spec fn timed_in(day: Timetable, stretch: Stretch) -> [Bool] {
@@ -218,22 +228,26 @@ proof fn minimums_fit(day: Timetable) {
   }
 }
 
-spec fn are_between_their_fixed_items(day: Timetable, numbers: [Size?], origins: [Size]) -> Bool {
+spec fn are_between_their_fixed_items(
+  day: Timetable,
+  destinations: [Size?],
+  origins: [Size],
+) -> Bool {
   every at, origin in origins {
     every other_at, other in origins {
-      if numbers.get(origin) is some(some(number))
+      if destinations.get(origin) is some(some(number))
           and day.planned.stretches.get(number) is some(stretch)
-          and numbers.get(other) == some(none) {
+          and destinations.get(other) == some(none) {
         (other >= stretch.first or other_at < at) and (other < stretch.past_last or at < other_at)
       }
     }
   }
 }
 
-// Whether `after` is the day that `take_all` makes of these numbers.
+// Whether `after` is the day that `take_all` makes of these destinations.
 pub spec fn is_carried_out(
   before: Timetable,
-  numbers: [Size?],
+  destinations: [Size?],
   origins: List<Size>,
   after: Timetable,
 ) -> Bool {
@@ -241,18 +255,18 @@ pub spec fn is_carried_out(
     and outline.are_only_reordered(
       before.agenda.items,
       Reordered { items: after.agenda.items, origins },
-      at => numbers.get(at) is some(some(_)),
+      at => destinations.get(at) is some(some(_)),
     )
-    and are_between_their_fixed_items(before, numbers, origins)
+    and are_between_their_fixed_items(before, destinations, origins)
 }
 
-spec fn will_have_time(day: Timetable, numbers: [Size?], at: Int) -> Bool {
-  has_time(day, at) or numbers.get(at) is some(some(_))
+spec fn will_have_time(day: Timetable, destinations: [Size?], at: Int) -> Bool {
+  has_time(day, at) or destinations.get(at) is some(some(_))
 }
 
-spec fn will_be_in(day: Timetable, numbers: [Size?], at: Int, number: Int) -> Bool {
+spec fn will_be_in(day: Timetable, destinations: [Size?], at: Int, number: Int) -> Bool {
   stretch = day.planned.stretches.get(number) else return false
-  if numbers.get(at) is some(some(to)) {
+  if destinations.get(at) is some(some(to)) {
     to == number
   } else {
     stretch.first <= at < stretch.past_last
@@ -262,7 +276,7 @@ spec fn will_be_in(day: Timetable, numbers: [Size?], at: Int, number: Int) -> Bo
 // The stretch with this number keeps its hours, and holds what stayed in it or was sent there.
 spec fn corresponds(
   before: Timetable,
-  numbers: [Size?],
+  destinations: [Size?],
   origins: [Size],
   after: Timetable,
   number: Int,
@@ -274,27 +288,28 @@ spec fn corresponds(
     and now.first <= now.past_last <= origins.size
     and (origins.get(now.past_last) else origins.size) == was.past_last
     and every at, origin in origins {
-      (now.first <= at < now.past_last) == will_be_in(before, numbers, origin, number)
+      (now.first <= at < now.past_last) == will_be_in(before, destinations, origin, number)
     }
 }
 
 proof fn stretches_correspond(
   before: Timetable,
-  numbers: [Size?],
+  destinations: [Size?],
   origins: List<Size>,
   after: Timetable,
   number: Int,
 ) {
-  require are_for_proposals(before, numbers), is_carried_out(before, numbers, origins, after)
+  require are_for_proposals(before, destinations),
+    is_carried_out(before, destinations, origins, after)
   require 0 <= number < before.planned.stretches.size
   decreases number
 
-  claim corresponds(before, numbers, origins, after, number)
+  claim corresponds(before, destinations, origins, after, number)
 
   schedule.stretches_cover_the_day(before.agenda)
   schedule.stretches_cover_the_day(after.agenda)
   if number > 0 {
-    stretches_correspond(before, numbers, origins, after, number - 1)
+    stretches_correspond(before, destinations, origins, after, number - 1)
   }
 
   (was, now) = (before.planned.stretches[number], after.planned.stretches[number])
@@ -311,7 +326,7 @@ proof fn stretches_correspond(
   prove (origins.get(closing) else origins.size) == was.past_last
   prove now.first <= closing
   prove every at, origin in origins {
-    (now.first <= at < closing) == will_be_in(before, numbers, origin, number)
+    (now.first <= at < closing) == will_be_in(before, destinations, origin, number)
   }
 
   prove every at in now.first..closing { after.agenda.items[at].kind is not :fixed(_) }
@@ -356,31 +371,31 @@ proof fn only_a_part_counts(weights: [Int], first: Int, past_last: Int) {
 
 spec fn will_be_timed(
   before: Timetable,
-  numbers: [Size?],
+  destinations: [Size?],
   origins: [Size],
   now: Stretch,
 ) -> [Bool] {
   range_list(now.first, now.past_last)
-    .map(at => origins.get(at) is some(origin) and will_have_time(before, numbers, origin))
+    .map(at => origins.get(at) is some(origin) and will_have_time(before, destinations, origin))
 }
 
 // The topics that had time in a stretch and those that were sent there are just the ones that fit.
 proof fn stretch_is_settled(
   before: Timetable,
-  numbers: [Size?],
+  destinations: [Size?],
   origins: List<Size>,
   after: Timetable,
   number: Int,
 ) {
-  require is_room_found(before, numbers), is_carried_out(before, numbers, origins, after)
-  require corresponds(before, numbers, origins, after, number)
+  require is_room_found(before, destinations), is_carried_out(before, destinations, origins, after)
+  require corresponds(before, destinations, origins, after, number)
 
   spec (was, now) = (before.planned.stretches[number], after.planned.stretches[number])
-  claim timed_in(after, now) == will_be_timed(before, numbers, origins, now)
-  claim unclaimed(after, now) == unclaimed(before, was) - arriving(before, numbers, number)
+  claim timed_in(after, now) == will_be_timed(before, destinations, origins, now)
+  claim unclaimed(after, now) == unclaimed(before, was) - arriving(before, destinations, number)
 
-  (needs, timed) = (needs_in(after, now), will_be_timed(before, numbers, origins, now))
-  minimums_add_up(before, numbers, origins, after, number)
+  (needs, timed) = (needs_in(after, now), will_be_timed(before, destinations, origins, now))
+  minimums_add_up(before, destinations, origins, after, number)
   prove every i, need in needs {
     if timed[i] {
       need.shortest > 0
@@ -391,10 +406,12 @@ proof fn stretch_is_settled(
     }
   } by {
     if not timed[i] and need.shortest > 0 {
-      is_still_left_out(before, numbers, origins, after, number, i)
+      is_still_left_out(before, destinations, origins, after, number, i)
     }
 
-    if timed[i] { asks_for_time(before, numbers, origins, after, number, i) }
+    if timed[i] {
+      asks_for_time(before, destinations, origins, after, number, i)
+    }
   }
 
   is_admitted_by_itself(after, now)
@@ -410,19 +427,20 @@ proof fn stretch_is_settled(
 
 proof fn asks_for_time(
   before: Timetable,
-  numbers: [Size?],
+  destinations: [Size?],
   origins: List<Size>,
   after: Timetable,
   number: Int,
   offset: Int,
 ) {
-  require are_for_proposals(before, numbers), is_carried_out(before, numbers, origins, after)
-  require corresponds(before, numbers, origins, after, number)
+  require are_for_proposals(before, destinations),
+    is_carried_out(before, destinations, origins, after)
+  require corresponds(before, destinations, origins, after, number)
 
   spec now = after.planned.stretches[number]
 
   require 0 <= offset < now.past_last - now.first,
-    will_be_timed(before, numbers, origins, now)[offset]
+    will_be_timed(before, destinations, origins, now)[offset]
 
   claim needs_in(after, now)[offset].shortest > 0
 
@@ -432,33 +450,34 @@ proof fn asks_for_time(
 
 proof fn minimums_add_up(
   before: Timetable,
-  numbers: [Size?],
+  destinations: [Size?],
   origins: List<Size>,
   after: Timetable,
   number: Int,
 ) {
-  require are_for_proposals(before, numbers), is_carried_out(before, numbers, origins, after)
-  require corresponds(before, numbers, origins, after, number)
+  require are_for_proposals(before, destinations),
+    is_carried_out(before, destinations, origins, after)
+  require corresponds(before, destinations, origins, after, number)
 
   spec (was, now) = (before.planned.stretches[number], after.planned.stretches[number])
   claim sharing.minimums_ahead(
     needs_in(after, now),
-    will_be_timed(before, numbers, origins, now),
+    will_be_timed(before, destinations, origins, now),
     lowest_priority + 1,
     0,
-  ) == was.end - was.start - unclaimed(before, was) + arriving(before, numbers, number)
+  ) == was.end - was.start - unclaimed(before, was) + arriving(before, destinations, number)
 
   schedule.stretches_cover_the_day(before.agenda)
   positions = range_list(0, origins.size)
-  weights = positions.map(at => minimum_in(before, numbers, at, number))
+  weights = positions.map(at => minimum_in(before, destinations, at, number))
   is_gathered(origins, now.first, now.past_last, weights)
-  prove every at in 0..origins.size { numbers[at] is none or not has_time(before, at) }
+  prove every at in 0..origins.size { destinations[at] is none or not has_time(before, at) }
   stayed =
     positions.map(at => if was.first <= at < was.past_last { kept_minimum(before, at) } else { 0 })
-  prove weights.sum() == stayed.sum() + arriving(before, numbers, number)
+  prove weights.sum() == stayed.sum() + arriving(before, destinations, number)
   only_a_part_counts(stayed, was.first, was.past_last)
   prove stayed.sum() == range_list(was.first, was.past_last).sum(at => kept_minimum(before, at))
-  (needs, timed) = (needs_in(after, now), will_be_timed(before, numbers, origins, now))
+  (needs, timed) = (needs_in(after, now), will_be_timed(before, destinations, origins, now))
   prove every i in 0..needs.size {
     weights[origins[now.first + i]] == if timed[i] { needs[i].shortest } else { 0 }
   }
@@ -466,9 +485,9 @@ proof fn minimums_add_up(
   prove sharing.minimums_ahead(needs, timed, lowest_priority + 1, 0) == weights.sum()
 }
 
-spec fn minimum_in(day: Timetable, numbers: [Size?], at: Int, number: Int) -> Int {
-  if will_be_in(day, numbers, at, number) and will_have_time(day, numbers, at) {
-    need_in(day, at).shortest
+spec fn minimum_in(day: Timetable, destinations: [Size?], at: Int, number: Int) -> Int {
+  if will_be_in(day, destinations, at, number) and will_have_time(day, destinations, at) {
+    need_unless_parked(day, at).shortest
   } else {
     0
   }
@@ -477,17 +496,18 @@ spec fn minimum_in(day: Timetable, numbers: [Size?], at: Int, number: Int) -> In
 // The topics that kept it out are still there, and still ahead of it.
 proof fn is_still_left_out(
   before: Timetable,
-  numbers: [Size?],
+  destinations: [Size?],
   origins: List<Size>,
   after: Timetable,
   number: Int,
   offset: Int,
 ) {
-  require are_for_proposals(before, numbers), is_carried_out(before, numbers, origins, after)
-  require corresponds(before, numbers, origins, after, number)
+  require are_for_proposals(before, destinations),
+    is_carried_out(before, destinations, origins, after)
+  require corresponds(before, destinations, origins, after, number)
 
   spec (was, now) = (before.planned.stretches[number], after.planned.stretches[number])
-  spec (needs, timed) = (needs_in(after, now), will_be_timed(before, numbers, origins, now))
+  spec (needs, timed) = (needs_in(after, now), will_be_timed(before, destinations, origins, now))
 
   require 0 <= offset < now.past_last - now.first, not timed[offset], needs[offset].shortest > 0
 
@@ -496,9 +516,9 @@ proof fn is_still_left_out(
     > now.end - now.start
 
   origin = origins[now.first + offset]
-  need = need_in(before, origin)
+  need = need_unless_parked(before, origin)
   prove need == needs[offset] and was.first <= origin < was.past_last <= origins.size
-  prove every at in 0..origins.size { numbers[at] is none or not has_time(before, at) }
+  prove every at in 0..origins.size { destinations[at] is none or not has_time(before, at) }
   is_admitted_by_itself(before, was)
   ahead = sharing.minimums_ahead(
     needs_in(before, was),
@@ -524,73 +544,81 @@ proof fn is_still_left_out(
 }
 
 spec fn minimum_ahead_of(day: Timetable, stretch: Stretch, topic: Int, at: Int) -> Int {
-  is_ahead = sharing.goes_ahead(need_in(day, at), at, need_in(day, topic).priority, topic)
+  is_ahead = sharing.goes_ahead(
+    need_unless_parked(day, at),
+    at,
+    need_unless_parked(day, topic).priority,
+    topic,
+  )
   if stretch.first <= at < stretch.past_last and is_ahead { kept_minimum(day, at) } else { 0 }
 }
 
 proof fn topic_is_settled(
   before: Timetable,
-  numbers: [Size?],
+  destinations: [Size?],
   origins: List<Size>,
   after: Timetable,
   at: Size,
 ) {
-  require is_room_found(before, numbers), is_carried_out(before, numbers, origins, after)
+  require is_room_found(before, destinations), is_carried_out(before, destinations, origins, after)
   require at < origins.size, after.agenda.items[at].kind is :topic(_)
 
   spec origin = origins[at]
-  spec number = numbers[origin] else stretch_of(before, origin)
-  claim has_time(after, at) == will_have_time(before, numbers, origin)
+  spec number = destinations[origin] else stretch_of(before, origin)
+  claim has_time(after, at) == will_have_time(before, destinations, origin)
   claim stretch_of(after, at) == number
 
   schedule.stretches_cover_the_day(after.agenda)
-  prove will_be_in(before, numbers, origin, number)
-  stretches_correspond(before, numbers, origins, after, number)
+  prove will_be_in(before, destinations, origin, number)
+  stretches_correspond(before, destinations, origins, after, number)
   now = after.planned.stretches[number]
-  stretch_is_settled(before, numbers, origins, after, number)
+  stretch_is_settled(before, destinations, origins, after, number)
   prove timed_in(after, now)[at - now.first]
-    == will_be_timed(before, numbers, origins, now)[at - now.first]
+    == will_be_timed(before, destinations, origins, now)[at - now.first]
 }
 
 proof fn is_still_too_long(
   before: Timetable,
-  numbers: [Size?],
+  destinations: [Size?],
   origins: List<Size>,
   after: Timetable,
   at: Size,
   number: Size,
 ) {
-  require is_room_found(before, numbers), is_carried_out(before, numbers, origins, after)
+  require is_room_found(before, destinations), is_carried_out(before, destinations, origins, after)
   require is_proposed(after, at), number < after.planned.stretches.size
 
   spec stretch = after.planned.stretches[number]
   claim stretch.first <= at <= stretch.past_last
-    or need_in(after, at).shortest > unclaimed(after, stretch)
+    or need_unless_parked(after, at).shortest > unclaimed(after, stretch)
 
   schedule.stretches_cover_the_day(before.agenda)
   schedule.stretches_cover_the_day(after.agenda)
 
   // The last stretch is still the last, so each new stretch is one of the old ones.
-  stretches_correspond(before, numbers, origins, after, before.planned.stretches.size - 1)
-  stretches_correspond(before, numbers, origins, after, number)  // This one, in particular.
-  stretch_is_settled(before, numbers, origins, after, number)
-  topic_is_settled(before, numbers, origins, after, at)
+  stretches_correspond(before, destinations, origins, after, before.planned.stretches.size - 1)
+  stretches_correspond(before, destinations, origins, after, number)  // This one, in particular.
+  stretch_is_settled(before, destinations, origins, after, number)
+  topic_is_settled(before, destinations, origins, after, at)
   origin = origins[at]
-  prove numbers[origin] is none and is_proposed(before, origin)
-  prove need_in(after, at) == need_in(before, origin)
+  prove destinations[origin] is none and is_proposed(before, origin)
+  prove need_unless_parked(after, at) == need_unless_parked(before, origin)
 }
 
 proof fn room_takes_unclaimed_minutes(day: Timetable, at: Size, stretch: Stretch) {
   require is_proposed(day, at), has_room_for(day, at, stretch)
 
-  claim need_in(day, at).shortest <= unclaimed(day, stretch)
+  claim need_unless_parked(day, at).shortest <= unclaimed(day, stretch)
 
   Stretch { first, past_last, start, end, .. } = stretch
   offset = outline.landing(day.agenda.items, at, first, past_last).0 - first
   needs = needs_with(day.agenda.items, at, stretch, offset)
   given = rounding.share(needs, start, end)
   others = given.without(offset)
-  prove every i in 0..past_last - first { needs.without(offset)[i] == need_in(day, first + i) }
+  prove every i in 0..past_last - first {
+    needs.without(offset)[i] == need_unless_parked(day, first + i)
+  }
+
   prove every i in 0..past_last - first { kept_minimum(day, first + i) <= others[i] }
   prove range_list(first, past_last).sum(i => kept_minimum(day, i)) <= others.sum()
 }
