@@ -11,6 +11,9 @@ pub data Arranged { items: List<Item>, at: Size }
 // A new running order, and the position that each of its items had before.
 pub data Reordered { items: List<Item>, origins: List<Size> }
 
+// Somewhere to put an item: the position of the one to go in front of, and the depth to have there.
+pub data Place { position: Size, depth: Size }
+
 pub type Direction = up | down | inward | outward
 
 // Returns none if the item has nowhere to go in that direction.
@@ -51,14 +54,14 @@ pub fn move(items: [Item], at: Size, direction: Direction) -> Arranged? {
     at - 1 <= moved.at <= at + 1
   }
 
-  (position, depth) = try match direction {
+  place = try match direction {
     :up => place_above(items, at)
     :down => place_below(items, at)
     :inward => place_inside(items, at)
     :outward => place_outside(items, at)
   }
 
-  relocate(items, at, position, depth)
+  relocate(items, at, place)
 }
 
 // Takes a topic to its `landing`.
@@ -67,10 +70,9 @@ pub fn land(items: [Item], at: Size, first: Size, last: Size) -> Arranged {
 
   claim is_only_moved(items, at, result) and is_well_nested(result.items)
   claim result.items.without(result.at) == items.without(at)
-  claim result.at == landing(items, at, first, last).0 - if at < first { 1 } else { 0 }
+  claim result.at == landing(items, at, first, last).position - if at < first { 1 } else { 0 }
 
-  (position, depth) = landing(items, at, first, last)
-  relocate(items, at, position, depth)
+  relocate(items, at, landing(items, at, first, last))
 }
 
 // Takes each topic that has a place to it, all at once. Those that share one keep their order.
@@ -83,17 +85,17 @@ pub fn land_all(items: [Item], places: [Place?]) -> Reordered {
   claim every at, origin in result.origins {
     every other_at, other in result.origins {
       if places[origin] is some(place) and places[other] is none {
-        (at < other_at) == (place.0 <= other)
+        (at < other_at) == (place.position <= other)
       }
     }
   }
 
   // In front of an item, the sessions above it end one by one, so the deepest arrivals come first.
   origins = List.filled_by(items.size, at => Size(at)).sorted_by(at => {
-    if places[at] is some((position, depth)) { (position, -depth) } else { (at, 1) }
+    if places[at] is some(place) { (place.position, -place.depth) } else { (at, 1) }
   })
 
-  landed = origins.map(at => Item { ..items[at], depth: places[at]?.1 else items[at].depth })
+  landed = origins.map(at => Item { ..items[at], depth: places[at]?.depth else items[at].depth })
   Reordered { items: landed, origins }
 }
 
@@ -104,7 +106,7 @@ pub fn landing(items: [Item], at: Size, first: Size, last: Size) -> Place {
 
   claim never panics
   claim terminates
-  claim first <= result.0 <= last and can_go(items, at, result.0, result.1)
+  claim first <= result.position <= last and can_go(items, at, result)
 
   // Its own sessions that reach the stretch are those that hold all that it passes on the way.
   is_later = at < first
@@ -125,7 +127,7 @@ pub fn landing(items: [Item], at: Size, first: Size, last: Size) -> Place {
     position += if is_later { 1 } else { -1 }
   }
 
-  (position, depth)
+  Place { position, depth }
 }
 
 fn least_depth(items: [Item], first: Size, last: Size) -> Size {
@@ -159,16 +161,16 @@ pub fn add(items: [Item], selected: Size, take item: Item) -> Arranged {
       and every i in selected + 1..result.at { items[i].depth > 0 }
   }
 
-  if items.is_empty() { return insert(items, (0, 0), item) }
+  if items.is_empty() { return insert(items, Place { position: 0, depth: 0 }, item) }
   above = items[selected]
   if item.kind is :topic(_) {
     depth = if above.kind is :session { above.depth + 1 } else { above.depth }
-    return insert(items, (selected + 1, depth), item)
+    return insert(items, Place { position: selected + 1, depth }, item)
   }
 
   var next = selected + 1
   while next < items.size and items[next].depth > 0 { next += 1 }
-  insert(items, (next, 0), item)
+  insert(items, Place { position: next, depth: 0 }, item)
 }
 
 // A fixed item that has just been given its time moves as little as it can, to be in order with the
@@ -190,11 +192,14 @@ pub fn into_time_order(take arranged: Arranged) -> Arranged {
   start = items[at].fixed()?.start else return arranged
   if items[..at].find_where(item => item.kind is :fixed(other) and other.start > start)
       is some(later) {
-    return relocate(items, at, later, items[later].depth)
+    return relocate(items, at, Place { position: later, depth: items[later].depth })
   }
 
   earlier = items.find_last_where(item => item.kind is :fixed(other) and other.start < start)
-  if earlier is some(last) and last > at { return relocate(items, at, last + 1, items[last].depth) }
+  if earlier is some(last) and last > at {
+    return relocate(items, at, Place { position: last + 1, depth: items[last].depth })
+  }
+
   arranged
 }
 
@@ -211,69 +216,74 @@ pub fn remove(items: [Item], at: Size) -> Arranged {
 }
 
 fn insert(items: [Item], place: Place, take item: Item) -> Arranged {
-  (at, depth) = place
-  Arranged { items: items[..at] + [Item { ..item, depth }] + items[at..], at }
+  at = place.position
+  Arranged { items: items[..at] + [Item { ..item, depth: place.depth }] + items[at..], at }
 }
-
-// A place is the position of the item to go in front of, and the depth to have there.
-pub type Place = (Size, Size)
 
 // A topic or a fixed item steps into and out of the sessions that it meets, so that it can reach
 // every place. A session hops over its neighbors.
 fn place_above(items: [Item], at: Size) -> Place? {
   proved require at < items.size and is_well_nested(items)
 
-  claim if result is some(place) { can_go(items, at, place.0, place.1) }
+  claim if result is some(place) { can_go(items, at, place) }
 
   item = items[at]
   neighbor = try items[..at].find_last_where(other => other.depth <= item.depth)
-  if items[neighbor].depth < item.depth { return (neighbor, item.depth - 1) }
-  if item.kind is not :session and items[neighbor].kind is :session { return (at, item.depth + 1) }
-  (neighbor, item.depth)
+  if items[neighbor].depth < item.depth {
+    return Place { position: neighbor, depth: item.depth - 1 }
+  }
+
+  if item.kind is not :session and items[neighbor].kind is :session {
+    return Place { position: at, depth: item.depth + 1 }
+  }
+
+  Place { position: neighbor, depth: item.depth }
 }
 
 fn place_below(items: [Item], at: Size) -> Place? {
   proved require at < items.size and is_well_nested(items)
 
-  claim if result is some(place) { can_go(items, at, place.0, place.1) }
+  claim if result is some(place) { can_go(items, at, place) }
 
   item = items[at]
   next = end_of(items, at)
   if next == items.size or items[next].depth < item.depth { return place_outside(items, at) }
   if item.kind is not :session and items[next].kind is :session {
-    return (next + 1, item.depth + 1)
+    return Place { position: next + 1, depth: item.depth + 1 }
   }
 
-  (end_of(items, next), item.depth)
+  Place { position: end_of(items, next), depth: item.depth }
 }
 
 fn place_inside(items: [Item], at: Size) -> Place? {
   proved require at < items.size and is_well_nested(items)
 
-  claim if result is some(place) { can_go(items, at, place.0, place.1) }
+  claim if result is some(place) { can_go(items, at, place) }
 
   depth = items[at].depth
   neighbor = try items[..at].last_where(other => other.depth <= depth)
-  if neighbor.depth == depth and neighbor.kind is :session { (at, depth + 1) } else { none }
+  if neighbor.depth != depth or neighbor.kind is not :session { return none }
+  Place { position: at, depth: depth + 1 }
 }
 
 fn place_outside(items: [Item], at: Size) -> Place? {
   proved require at < items.size and is_well_nested(items)
 
-  claim if result is some(place) { can_go(items, at, place.0, place.1) }
+  claim if result is some(place) { can_go(items, at, place) }
 
   parent = try parent_of(items, at)
-  (end_of(items, parent), items[parent].depth)
+  Place { position: end_of(items, parent), depth: items[parent].depth }
 }
 
-fn relocate(items: [Item], at: Size, position: Size, depth: Size) -> Arranged {
-  proved require is_well_nested(items) and can_go(items, at, position, depth)
+fn relocate(items: [Item], at: Size, place: Place) -> Arranged {
+  proved require is_well_nested(items) and can_go(items, at, place)
 
   claim is_only_moved(items, at, result) and is_well_nested(result.items)
-  claim result.at == if position <= at { position } else { position - (end_of(items, at) - at) }
-  claim result.items[result.at].depth == depth
+  claim result.at == place.position - if place.position <= at { 0 } else { end_of(items, at) - at }
+  claim result.items[result.at].depth == place.depth
   claim if end_of(items, at) == at + 1 { result.items.without(result.at) == items.without(at) }
 
+  Place { position, depth } = place
   end = end_of(items, at)
   moved = items[at..end].map(item => Item { ..item, depth: item.depth - items[at].depth + depth })
   others = items[..at] + items[end..]

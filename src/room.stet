@@ -52,7 +52,7 @@ fn outcome_in(day: Timetable, at: Size, stretch: Stretch) -> Outcome {
   claim is_foreseen(day, at, stretch, result)
 
   Stretch { first, past_last, start, end, .. } = stretch
-  offset = outline.landing(day.agenda.items, at, first, past_last).0 - first
+  offset = outline.landing(day.agenda.items, at, first, past_last).position - first
   var needs = day.agenda.items[first..past_last].map(item => schedule.need_of(item))
   needs.insert(offset, need_even_if_parked(day, at))
   prove needs == needs_with(day.agenda.items, at, stretch, offset)
@@ -171,16 +171,27 @@ fn best_of(loads: [Load], home: Size, need: Need) -> Size? {
     every number, load in loads { number == home or need.shortest > load.unclaimed }
   }
 
-  var best: (ByPriority, Int, Size)? = none
+  var best: Merit? = none
   for number, load in loads {
     if number == home or need.shortest > load.unclaimed { continue }
-    merit = (load.gains(need), -(number - home).abs(), number)
+    merit = Merit { gains: load.gains(need), nearness: -(number - home).abs(), stretch: number }
     if best is some(rival) and rival > merit { continue }
     best = merit
   }
 
-  best?.2
+  best?.stretch
 }
+
+// How good a stretch is for a topic. The fields are compared in this order, and greater is better.
+data Merit {
+  gains: ByPriority,
+  // Minus the number of fixed items between it and the topic's own stretch.
+  nearness: Int,
+  // Its number, so that the later of two equals wins.
+  stretch: Size,
+}
+
+Merit is Ordered
 
 // Minutes for each priority, from the highest.
 type ByPriority = [Int; lowest_priority]
@@ -344,7 +355,7 @@ pub spec fn has_room_for(day: Timetable, at: Size, stretch: Stretch) -> Bool {
   Stretch { first, past_last, start, end, .. } = stretch
   items = day.agenda.items
   if not (outline.is_another_stretch(items, at, first, past_last) and start <= end) { return false }
-  offset = outline.landing(items, at, first, past_last).0 - first
+  offset = outline.landing(items, at, first, past_last).position - first
   given = rounding.share(needs_with(items, at, stretch, offset), start, end)
   given[offset] > 0 and losers(day, first, past_last, given.without(offset)).is_empty()
 }

@@ -1,10 +1,11 @@
 // Why a change to the outline loses nothing, and leaves it well nested.
 part of outline
 
-// Whether an item can be put in front of this position, at this depth, without going into itself,
-// into something that isn't a session, or between a session and what that holds.
-spec fn can_go(items: [Item], at: Int, position: Int, depth: Int) -> Bool {
-  if not (0 <= at < items.size and 0 <= position <= items.size) { return false }
+// Whether an item can be put in this place without going into itself, into something that isn't a
+// session, or between a session and what that holds.
+spec fn can_go(items: [Item], at: Int, place: Place) -> Bool {
+  Place { position, depth } = place
+  if not (0 <= at < items.size and position <= items.size) { return false }
   end = end_of(items, at)
   (position <= at or end <= position)
     and depth <= deepest_at(items, if position == end { at } else { position })

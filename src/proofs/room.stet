@@ -19,7 +19,7 @@ spec fn is_foreseen(day: Timetable, at: Size, stretch: Stretch, outcome: Outcome
   Stretch { first, past_last, start, end, .. } = stretch
   items = day.agenda.items
   if not (outline.is_another_stretch(items, at, first, past_last) and start <= end) { return false }
-  offset = outline.landing(items, at, first, past_last).0 - first
+  offset = outline.landing(items, at, first, past_last).position - first
   given = rounding.share(needs_with(items, at, stretch, offset), start, end)
   describes(outcome, day, stretch, given[offset], given.without(offset))
 }
@@ -48,7 +48,7 @@ spec fn has_taken_in(
 ) -> Bool {
   items = before.agenda.items
   if not outline.is_another_stretch(items, at, offered.first, offered.past_last) { return false }
-  offset = outline.landing(items, at, offered.first, offered.past_last).0 - offered.first
+  offset = outline.landing(items, at, offered.first, offered.past_last).position - offered.first
   reached.start == offered.start
     and reached.end == offered.end
     and reached.past_last - reached.first == offered.past_last - offered.first + 1
@@ -70,7 +70,8 @@ proof fn is_reached(before: Timetable, at: Size, number: Size, moved: Arranged, 
   spec reached = after.planned.stretches[stretch_of(after, moved.at)]
   claim has_taken_in(before, at, offered, after, reached)
   claim moved.at - reached.first
-    == outline.landing(before.agenda.items, at, offered.first, offered.past_last).0 - offered.first
+    == outline.landing(before.agenda.items, at, offered.first, offered.past_last).position
+      - offered.first
 
   is_apart(before, at, number)
   schedule.stretches_cover_the_day(before.agenda)
@@ -611,7 +612,7 @@ proof fn room_takes_unclaimed_minutes(day: Timetable, at: Size, stretch: Stretch
   claim need_unless_parked(day, at).shortest <= unclaimed(day, stretch)
 
   Stretch { first, past_last, start, end, .. } = stretch
-  offset = outline.landing(day.agenda.items, at, first, past_last).0 - first
+  offset = outline.landing(day.agenda.items, at, first, past_last).position - first
   needs = needs_with(day.agenda.items, at, stretch, offset)
   given = rounding.share(needs, start, end)
   others = given.without(offset)
