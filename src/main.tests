@@ -1,7 +1,7 @@
 // The command line and the terminal. These tests run the real main on a simulated machine.
 import server/scenarios { CommandResult, read_file, run_command, start_command, write_file }
-import ./keystrokes { ctrl_c }
-import ./machine { on_machine, open, press, quit, saved }
+import ./keystrokes { ctrl_c, ctrl_u }
+import ./machine { on_machine, open, press, quit, saved, screen_after }
 import ./samples { offsite, topic, until }
 
 // Opening a file.
@@ -67,6 +67,41 @@ test "--print writes the timed agenda" with scenarios {
     expect printed.exit_code == 0 and printed.stdout.contains("12:30–13:30  Lunch (60 min)\n")
     expect run_command("--print")
       == CommandResult { exit_code: 1, stderr: "agenda: there's no agenda in agenda.json\n" }
+  })
+}
+
+test "the example in README.md goes as it says" with scenarios {
+  on_machine(() => {
+    process = open("planning.json")
+    process.type_text("m{ctrl_u}Planning day\t\t{ctrl_u}14:30\r")
+    process.type_text("aGoals\t2h\t90\t1\raBudget\t90\t60\t2\raHiring\t60\t45\r")
+    crowded = screen_after(process, "fLunch\t12:00\t1h\r")
+    expect crowded.starts_with("""
+       Planning day                                                       09:00–14:30
+       Time         Min   Item                       Pri  Length
+      ─────────────────── 09:00–12:00: 180 min, but needs at least 195 ───────────────
+       09:00–11:00  120   Goals                      P1   90 ━━━━━━● 120   ideal
+       11:00–12:00   60   Budget                     P2   60 ●────── 90    shortest
+                          Hiring                     P3   45 ······· 60    doesn't fit
+       12:00–13:00   60   ◆ Lunch                                          fixed
+      ─────────────────── 13:00–14:30: 90 min, 90 to spare ───────────────────────────
+       13:00–14:30   90   Free time
+      """)
+    expect crowded.contains("\n T finds room for 1. P parks 1 topic that doesn't fit: Hiring\n")
+
+    press(process, "T", "Moved Hiring to 13:00.")
+    expect quit(process) == 0
+    expect run_command("planning.json --print").stdout == """
+      Planning day
+      09:00–14:30
+
+      09:00–11:00  Goals (120 min)
+      11:00–12:00  Budget (60 min)
+      12:00–13:00  Lunch (60 min)
+      13:00–14:00  Hiring (60 min)
+      14:00–14:30  Free time (30 min)
+
+      """
   })
 }
 
