@@ -86,8 +86,9 @@ fn tiny_days(seed: u32) -> List<Agenda> {
   List.filled_by(days_per_seed, number => tiny_day(u64(Int(seed) * days_per_seed + number)))
 }
 
-// What follows is a plain version of `t` and `T`, written from the rules in NOTES.md. It knows
-// items by their titles, tries every place, and plans the whole day again to see what happens.
+// What follows is a plain version of `t` and `T`, written from the rules in README.md and NOTES.md.
+// It knows items by their titles, tries every place, and plans the whole day again to see what
+// happens.
 
 fn position_of(plan: Agenda, title: Str) -> Size {
   plan.items.find_where(item => item.title == title) else panic("{title} is lost")

@@ -64,7 +64,8 @@ fn is_permitted(needs: [Need], lengths: [Int]) -> Bool {
   true
 }
 
-// A plain version of `share`, written from the rules in NOTES.md. It tries every set of handovers.
+// A plain version of `share`, written from the rules in README.md and NOTES.md. It tries every set
+// of handovers.
 fn plainly_rounded(needs: [Need], start: Time, end: Time) -> List<Minutes> {
   var given = sharing.share(needs, end - start), ways = List<((Int, List<Bool>), List<Int>)>()
   timed = List.filled_by(needs.size, i => i).filter(i => given[i] > 0)
