@@ -14,12 +14,12 @@ pub type Time = Int where 0 <= it <= minutes_per_day
 pub type Length = Int where 1 <= it <= minutes_per_day
 
 // Rounds a time to the nearest multiple of `minutes_step`.
-pub fn nearest_step(time: Int) -> Int {
+pub fn nearest_step(time: Time) -> Int {
   halfway = time + minutes_step / 2
   halfway - halfway % minutes_step
 }
 
-expect [60, 62, 63, 67].map(nearest_step) == [60, 60, 65, 65]
+expect nearest_step(each(58, 60, 62)) == 60 and nearest_step(63) == 65
 
 pub fn time_text(time: Time) -> Text { "{(time / 60).zero_pad(2)}:{(time % 60).zero_pad(2)}" }
 
